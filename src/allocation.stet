@@ -1,0 +1,93 @@
+// Turns the target into a contribution for each parish.
+import ./bands { Bands, banded_amount }
+import ./caps { Cap, Caps, Payer }
+import ./money { Amount, Money, Rate, percent_of, whole }
+import ./sharing { Level, Stake }
+
+// Each step from a parish's first share to what's due from it.
+pub type Contribution {
+  pub readonly banded: Amount,
+  pub readonly first_share: Money,
+  pub readonly cap: Cap,
+  pub readonly cut: Money,
+  pub readonly relief: Money,
+  pub readonly redistributed: Money,
+  pub readonly due: Amount,
+}
+  claim @due == @first_share - @cut - @relief + @redistributed
+  claim @cut >= 0 and @relief >= 0 and @redistributed >= 0
+  claim @due <= @cap.amount
+
+pub data Allocation {
+  contributions: List<Contribution>,
+  pool: Money,   // what was left of the target after the caps and relief
+  level: Level,  // how the pool was shared among the parishes that it didn't bring to their caps
+  shortfall: Money,
+}
+
+// The contribution before any redistribution.
+fn Contribution.new(banded: Amount, first_share: Money, caps: Caps, payer: Payer) -> Contribution {
+  require first_share >= 0
+
+  cap = caps.lowest(payer)
+  capped = min(first_share, cap.amount)
+  due = percent_of(capped, Rate(100) - payer.relief)
+  Contribution {
+    banded,
+    first_share,
+    cap,
+    cut: first_share - capped,
+    relief: capped - due,
+    redistributed: 0,
+    due,
+  }
+}
+
+// A parish that has relief takes no part in the redistribution.
+fn Contribution.stake(self, payer: Payer) -> Stake {
+  Stake { weight: if payer.relief > 0 { 0 } else { @banded }, room: @cap.amount - @due }
+}
+
+fn Contribution.plus(self, share: Money) -> Contribution {
+  require 0 <= share <= @cap.amount - @due
+
+  Contribution { ..self, redistributed: @redistributed + share, due: @due + share }
+}
+
+// The contributions are in the same order as the payers.
+pub fn allocate(target: Amount, bands: Bands, caps: Caps, payers: [Payer]) -> Allocation {
+  claim result.contributions.size == payers.size
+
+  // The contributions and the shortfall add up to the target.
+  claim result.shortfall >= 0
+  claim result.contributions.sum(each => each.due) + result.shortfall == target
+
+  // No parish exceeds a cap, or is asked for more than its income.
+  claim every i, payer in payers { caps.allow(payer, result.contributions[i].due) }
+  claim every i, payer in payers { result.contributions[i].due <= payer.income }
+
+  // Redistribution doesn't take back any relief.
+  claim every i, each in result.contributions {
+    if payers[i].relief > 0 {
+      each.due.units * whole
+        <= min(each.first_share, each.cap.amount).units * (whole - payers[i].relief.units)
+    }
+  }
+
+  // There's no shortfall while a parish that the bands charge could be asked for another cent.
+  claim every i, each in result.contributions {
+    if result.shortfall > 0 and each.banded > 0 and payers[i].relief == 0 {
+      not caps.allow(payers[i], each.due + 0.01)
+    }
+  }
+
+  banded: List<Amount> = payers.map(payer => banded_amount(bands, payer.income))
+  first_shares = sharing.split(target, banded)
+  held = List.filled_by(payers.size, i => Contribution(banded[i], first_shares[i], caps, payers[i]))
+
+  pool = target - held.sum(each => each.due)
+  shared = sharing.fill(pool, List.filled_by(payers.size, i => held[i].stake(payers[i])))
+  contributions = List.filled_by(payers.size, i => held[i].plus(shared.shares[i]))
+
+  Allocation { contributions, pool, level: shared.level, shortfall: shared.left_over }
+}

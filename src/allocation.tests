@@ -1,0 +1,91 @@
+import ./bands { Band }
+
+const flat: Bands = [Band { above: 0, percent: 10 }]
+const tenth_more = Caps { increase_percent: 10 }
+
+fn Allocation.dues(self) -> List<Money> { @contributions.map(each => Money(each.due)) }
+
+test "what a cap cuts off goes to the others, until they reach their own caps" {
+  payers = [
+    Payer { income: 100_000, last_year: 5_000 },
+    Payer { income: 100_000, last_year: 10_000 },
+    Payer { income: 200_000, last_year: 30_000 },
+  ]
+  expect allocate(40_000, flat, tenth_more, payers).dues() == [5_500, 11_000, 23_500]
+
+  short = allocate(50_000, flat, tenth_more, payers)
+  expect short.dues() == [5_500, 11_000, 33_000]
+  expect short.shortfall == 500
+}
+
+test "relief comes off the capped share, and the others make it up" {
+  payers = [
+    Payer { income: 100_000, last_year: 5_000, relief: 50 },
+    Payer { income: 100_000, last_year: 20_000 },
+  ]
+  expect allocate(20_000, flat, tenth_more, payers).dues() == [2_750, 17_250]
+}
+
+test "relief stands even if it leaves a shortfall" {
+  alone = allocate(1_000, flat, Caps {}, [Payer { income: 100_000, last_year: 0, relief: 25 }])
+  expect alone.dues() == [750]
+  expect alone.shortfall == 250
+}
+
+test "if the bands charge nobody, the whole target is a shortfall" {
+  high: Bands = [Band { above: 5_000, percent: 10 }]
+  expect allocate(100, high, Caps {}, [Payer { income: 4_000, last_year: 50 }]).shortfall == 100
+  expect allocate(100, high, Caps {}, []).shortfall == 100
+}
+
+type Thousands = Int where 1 <= it <= 500
+data Sample { income: Thousands, last_year: Thousands, has_half_relief: Bool }
+
+// Rounds each share down to whole cents, and gives each odd cent to whoever is furthest behind.
+fn model_first_shares(target: Int, incomes: [Int]) -> List<Int> {
+  var shares = incomes.map(income => target * income / incomes.sum())
+  while shares.sum() < target {
+    ahead = List.filled_by(shares.size, i => shares[i] * incomes.sum() - target * incomes[i])
+    furthest_behind = ahead.find_min_by(amount => amount) else break
+    shares[furthest_behind] += 1
+  }
+
+  shares
+}
+
+// The model works in cents. It redistributes by charging one further rate on all income, as far as
+// each cap allows, and finds the rate that meets the target by bisection.
+fn model(target: Int, samples: [Sample]) -> List<F64> {
+  first = model_first_shares(target, samples.map(sample => Int(sample.income)))
+  var low = 0.0, high = 1.0, dues = List<F64>()
+  for _ in 0..60 {
+    rate = (low + high) / 2
+    dues = List.filled_by(samples.size, i => {
+      income = samples[i].income * 100_000
+      cap = min(income / 5, samples[i].last_year * 11_000)
+      if samples[i].has_half_relief { return F64(min(cap, first[i]) / 2) }
+      min(F64(cap), F64(first[i]) + F64(income) * rate)
+    })
+
+    if dues.sum() < F64(target) { low = rate } else { high = rate }
+  }
+
+  dues
+}
+
+test "each contribution is within a cent of the model's" (
+  target: Thousands,
+  samples: List<Sample>,
+) {
+  payers = samples.map(sample => Payer {
+    income: Money(sample.income * 1_000),
+    last_year: Money(sample.last_year * 100),
+    relief: if sample.has_half_relief { 50 } else { 0 },
+  })
+
+  caps = Caps { percent_of_income: 20, increase_percent: 10 }
+  dues = allocate(Money(target * 1_000), flat, caps, payers).dues()
+  for i, expected in model(target * 100_000, samples) {
+    expect (F64(dues[i].units) - expected).abs() < 1
+  }
+}

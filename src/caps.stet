@@ -1,0 +1,45 @@
+// The most that a parish can be asked for.
+import json { Json }
+import ./money { Amount, Money, Percent, percent_of, whole }
+
+pub data Caps is Json {
+  percent_of_income: Percent = 100,
+  increase_percent: Percent? = none,
+  maximum: Amount? = none,
+}
+
+// What the caps need to know of a parish. `last_year` is its contribution then, before any relief.
+pub data Payer { income: Amount, last_year: Amount, relief: Percent = 0 }
+
+pub type Kind = income | increase | maximum
+pub data Cap { kind: Kind, amount: Amount }
+
+// The caps as a treasurer would check them, in exact arithmetic and with no rounding.
+pub spec fn Caps.allow(self, payer: Payer, due: Money) -> Bool {
+  due.units * whole <= payer.income.units * @percent_of_income.units
+    and (if @maximum is some(maximum) { due <= maximum })
+    and if @increase_percent is some(increase) and payer.last_year > 0 {
+      due.units * whole <= payer.last_year.units * (whole + increase.units)
+    }
+}
+
+// Returns none if that kind of cap doesn't apply to the payer.
+pub fn Caps.limit(self, kind: Kind, payer: Payer) -> Money? {
+  match kind {
+    :income => percent_of(payer.income, @percent_of_income)
+    :increase if payer.last_year == 0 => none
+    :increase => payer.last_year + percent_of(payer.last_year, try @increase_percent)
+    :maximum => @maximum
+  }
+}
+
+pub fn Caps.lowest(self, payer: Payer) -> Cap {
+  claim @allow(payer, result.amount) and not @allow(payer, result.amount + 0.01)
+
+  var lowest = Cap { kind: :income, amount: percent_of(payer.income, @percent_of_income) }
+  for kind in [Kind.increase, Kind.maximum] {
+    if @limit(kind, payer) is some(amount) and amount < lowest.amount { lowest = Cap { kind, amount } }
+  }
+
+  lowest
+}
