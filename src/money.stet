@@ -22,6 +22,13 @@ pub fn percent_of(amount: Amount, percent: Percent) -> Amount {
   Money.units(amount.units * percent.units / whole)
 }
 
+// Returns none if the sum isn't an Amount. It can't overflow, however many there are.
+pub fn total(amounts: [Money]) -> Amount? {
+  claim if result is some(sum) { sum == amounts.sum() }
+
+  Amount.of(Money.units(try Int.of(amounts.sum(amount => i128(amount.units)))))
+}
+
 // Reads an amount as bookkeepers write it, such as 1234.5, $1,234.50, -20 or (20.00).
 pub fn parse(written: Str) -> SignedAmount? {
   text = written.trim()

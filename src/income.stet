@@ -1,0 +1,149 @@
+// Turns one annual return into assessable income.
+import json { Json }
+import ./money { Amount, Money, Percent, Rate, SignedAmount, percent_of, whole }
+
+// Collections for other charities aren't a category, so no policy can make them assessable.
+pub type Category =
+  | offertory
+  | donations
+  | fundraising
+  | fees
+  | rents
+  | investments
+  | bequests
+  | grants
+  | building_fund
+  | school
+  | cemetery
+  | other
+
+pub Category is Shown, FromText {
+  misfit = "must be a category of income"
+  fn text(self) -> Text { @name }
+  fn read(text: Str) -> Category? { Category.from_name(text) }
+}
+
+pub type Treatment =
+  | income(Category)
+  | passed_on                 // a collection for another charity, which has its own account
+  | passed_on_from(Category)  // the payment of such a collection that was booked as income
+  | not_income                // an expense, a loan, a transfer or a subtotal
+
+pub data Entry { account: Text, amount: SignedAmount, treatment: Treatment }
+
+// In each return, the `first` part of a category is exempt, and then `percent` of the rest.
+pub data Exemption is Json { first: Amount = 0, percent: Percent = 0 }
+pub type Exemptions = Map<Category, Exemption>
+
+// `own` is what's left once collections have been passed on. It's negative for a loss.
+pub data Subtotal { category: Category, own: Money, assessable: Amount }
+
+pub data Income { subtotals: List<Subtotal>, assessable: Amount }
+
+pub type Unusable = no_income | too_large | negative_total | passed_on_out_of_range(Category)
+
+spec fn booked(entries: [Entry], treatment: Treatment) -> Money {
+  entries.filter(entry => entry.treatment == treatment).sum(entry => entry.amount)
+}
+
+fn total(entries: [Entry], treatment: Treatment) -> Money {
+  claim result == booked(entries, treatment)
+
+  entries.sum(entry => if entry.treatment == treatment { entry.amount } else { Money(0) })
+}
+
+fn own_income(entries: [Entry], category: Category) -> Money {
+  total(entries, :income(category)) - total(entries, :passed_on_from(category))
+}
+
+// A loss in one category doesn't reduce the others.
+fn assessable_part(own: SignedAmount, exemption: Exemption) -> Amount {
+  if own <= exemption.first { return 0 }
+  percent_of(own - exemption.first, Rate(100) - exemption.percent)
+}
+
+spec fn assessable_cents(entries: [Entry], exemptions: Exemptions, category: Category) -> Int {
+  exemption = exemptions.get(category) else Exemption {}
+  own = booked(entries, :income(category)) - booked(entries, :passed_on_from(category))
+  max(own.units - exemption.first.units, 0) * (whole - exemption.percent.units) / whole
+}
+
+fn subtotal(entries: [Entry], exemptions: Exemptions, category: Category) -> Subtotal {
+  claim result.assessable.units == assessable_cents(entries, exemptions, category)
+
+  own = own_income(entries, category)
+  exemption = exemptions.get(category) else Exemption {}
+  Subtotal { category, own, assessable: assessable_part(own, exemption) }
+}
+
+// A blank form, or one whose signs are reversed, would otherwise pass for an income of zero.
+fn check_usable(entries: [Entry]) {
+  claim if succeeds {
+    every category in Category.all { booked(entries, :passed_on_from(category)) >= 0 }
+  }
+
+  if not entries.any(entry => entry.treatment is :income(_)) { fail Unusable.no_income }
+  if money.total(entries.map(entry => Money(entry.amount).abs())) is none {
+    fail Unusable.too_large
+  }
+
+  if Category.all.sum(category => total(entries, :income(category))) < 0 {
+    fail Unusable.negative_total
+  }
+
+  for category in Category.all {
+    passed_on = total(entries, :passed_on_from(category))
+    if passed_on < 0 or passed_on > max(total(entries, :income(category)), 0) {
+      fail Unusable.passed_on_out_of_range(category)
+    }
+  }
+}
+
+pub fn assess(entries: [Entry], exemptions: Exemptions) -> Income {
+  claim if succeeds {
+    result.subtotals.map(each => each.category) == Category.all
+      and result.assessable == result.subtotals.sum(each => each.assessable)
+      and every each in result.subtotals {
+        each.assessable.units == assessable_cents(entries, exemptions, each.category)
+      }
+  }
+
+  // A parish is never assessed on more than it received for itself and kept.
+  claim if succeeds {
+    every each in result.subtotals {
+      paid_on = booked(entries, :passed_on_from(each.category))
+      paid_on >= 0 and each.assessable <= max(booked(entries, :income(each.category)) - paid_on, 0)
+    }
+  }
+
+  check_usable(entries)
+  subtotals = Category.all.map(category => subtotal(entries, exemptions, category))
+  Income { subtotals, assessable: subtotals.sum(each => each.assessable) }
+}
+
+// A collection that has its own account changes no category, wherever it is in the return.
+pub proof fn collection_is_ignored(
+  before: [Entry],
+  collection: Entry,
+  after: [Entry],
+  exemptions: Exemptions,
+  category: Category,
+) {
+  require collection.treatment == :passed_on
+  claim assessable_cents(before + [collection] + after, exemptions, category)
+    == assessable_cents(before + after, exemptions, category)
+}
+
+// Nor does one that was booked as income, and then paid on.
+pub proof fn paid_collection_is_ignored(
+  entries: [Entry],
+  received: Entry,
+  paid: Entry,
+  exemptions: Exemptions,
+  category: Category,
+) {
+  require received.treatment is :income(source) and paid.treatment == :passed_on_from(source)
+  require received.amount == paid.amount
+  claim assessable_cents(entries + [received, paid], exemptions, category)
+    == assessable_cents(entries, exemptions, category)
+}

@@ -1,0 +1,46 @@
+fn entry(amount: SignedAmount, treatment: Treatment) -> Entry {
+  Entry { account: "", amount, treatment }
+}
+
+fn assessable(entries: [Entry]) -> Amount {
+  exemptions = Map.of_pairs([
+    (Category.grants, Exemption { percent: 100 }),
+    (Category.bequests, Exemption { first: 1_000, percent: 25 }),
+  ])
+  assess(entries, exemptions).assessable
+}
+
+const offertory = entry(500, :income(:offertory))
+
+test "only the parish's own income counts" {
+  expect assessable([offertory, entry(-20, :income(:offertory)), entry(70, :income(:rents))]) == 550
+  expect assessable([offertory, entry(300, each(Treatment.passed_on, Treatment.not_income))]) == 500
+  expect assessable([offertory, entry(120, :passed_on_from(:offertory))]) == 380
+}
+
+test "an exemption applies to its category's total" {
+  expect assessable([offertory, entry(9_000, :income(:grants))]) == 500
+  expect assessable([entry(700, :income(:bequests))]) == 0
+  expect assessable([entry(700, :income(:bequests)), entry(700, :income(:bequests))]) == 300
+}
+
+test "a loss in one category doesn't reduce another" {
+  expect assessable([offertory, entry(-200, :income(:investments))]) == 500
+}
+
+test "a return that would wrongly pass for zero is refused" {
+  expect assessable([]) fails :no_income
+  expect assessable([entry(300, :passed_on)]) fails :no_income
+  expect assessable([entry(-500, :income(:offertory))]) fails :negative_total
+}
+
+test "what's passed on from a category has to have been in it" {
+  paid = entry(each(-0.01, 500.01), :passed_on_from(:offertory))
+  expect assessable([offertory, paid]) fails :passed_on_out_of_range(:offertory)
+}
+
+test "a return that's too large to add up is refused" {
+  expect assessable(
+    List.filled(100_000, entry(1_000_000_000_000, :income(:other)))
+  ) fails :too_large
+}
