@@ -29,7 +29,10 @@ pub fn Parish.is_open(self, year: Int) -> Bool {
 pub data Family { head: Parish, members: List<Parish> }
 
 // The parishes are in order of id, so that the order of a file's rows can't move an odd cent.
-pub type Register { pub readonly parishes: Map<ParishId, Parish> }
+pub type Register {
+  pub readonly parishes: Map<ParishId, Parish>,
+  absorbed: Map<(ParishId, Year), List<ParishId>>,  // who merged into a parish at the end of a year
+}
 
 pub table Flaw       | message: Str {
   repeated           | "is listed more than once"
@@ -47,11 +50,14 @@ pub fn Register.new(listed: [Parish]) -> Register {
     parishes[parish.id] = parish
   }
 
-  for parish in listed {
-    if merger_flaw(parish, parishes) is some(flaw) { fail Flawed { parish: parish.id, flaw } }
+  var absorbed = Map<(ParishId, Year), List<ParishId>>()
+  for id, parish in parishes {
+    if merger_flaw(parish, parishes) is some(flaw) { fail Flawed { parish: id, flaw } }
+    merger = parish.merger else continue
+    absorbed.get_or_insert((merger.into, merger.last_year), []).push(id)
   }
 
-  Register { parishes }
+  Register { parishes, absorbed }
 }
 
 // A successor has to outlast the parish, which rules out both a gap in the years and a cycle.
@@ -86,13 +92,9 @@ pub fn Register.families(self, year: Year) -> List<Family> {
   families.values()
 }
 
-// The parishes that merged into this one at the end of `year`.
-pub fn Register.absorbed(self, id: ParishId, year: Int) -> List<Parish> {
-  @parishes.filter_map((_, parish) => {
-    if parish.merger is some(merger) and merger.last_year == year and merger.into == id {
-      parish
-    } else {
-      none
-    }
-  })
+// The parishes of `year` that make up this one in the year after: itself, if it was open by then,
+// and any that merged into it.
+pub fn Register.forerunners(self, id: ParishId, year: Year) -> List<ParishId> {
+  absorbed: List<ParishId> = @absorbed.get((id, year)) else []
+  if @parishes.get(id) is some(parish) and parish.is_open(year) { [id] + absorbed } else { absorbed }
 }
