@@ -8,6 +8,9 @@ pub type Amount = Money where 0 <= it <= 1_000_000_000_000
 // A line in a parish's books, where a refund or a loss is negative.
 pub type SignedAmount = Money where -1_000_000_000_000 <= it <= 1_000_000_000_000
 
+// The failure for a total that isn't an Amount.
+pub data TooLarge {}
+
 pub type Rate = Decimal(2)
 pub type Percent = Rate where 0 <= it <= 100
 
