@@ -38,7 +38,9 @@ pub fn Caps.lowest(self, payer: Payer) -> Cap {
 
   var lowest = Cap { kind: :income, amount: percent_of(payer.income, @percent_of_income) }
   for kind in [Kind.increase, Kind.maximum] {
-    if @limit(kind, payer) is some(amount) and amount < lowest.amount { lowest = Cap { kind, amount } }
+    if @limit(kind, payer) is some(amount) and amount < lowest.amount {
+      lowest = Cap { kind, amount }
+    }
   }
 
   lowest

@@ -96,5 +96,9 @@ pub fn Register.families(self, year: Year) -> List<Family> {
 // and any that merged into it.
 pub fn Register.forerunners(self, id: ParishId, year: Year) -> List<ParishId> {
   absorbed: List<ParishId> = @absorbed.get((id, year)) else []
-  if @parishes.get(id) is some(parish) and parish.is_open(year) { [id] + absorbed } else { absorbed }
+  if @parishes.get(id) is some(parish) and parish.is_open(year) {
+    [id] + absorbed
+  } else {
+    absorbed
+  }
 }

@@ -15,8 +15,12 @@ pub fn books(filed: [(ParishId, Year, Amount)]) -> Books {
       Parish { id: "young", name: "Young", first_year: 2025 },
     ]),
   }
+
   for (parish, year, assessable) in filed {
-    sample.returns[(parish, year)] = Return { entries: [], income: Income { subtotals: [], assessable } }
+    sample.returns[(parish, year)] = Return {
+      entries: [],
+      income: Income { subtotals: [], assessable },
+    }
   }
 
   sample

@@ -1,0 +1,59 @@
+import ./bands { Band }
+import ./caps { Caps }
+import ./history { Period }
+import ./sample_books { books }
+
+fn diocese() -> Diocese {
+  Diocese {
+    policy: Policy {
+      diocese: "D",
+      year: 2026,
+      target: 300,
+      average: Period { from: 2024, to: 2024 },
+      bands: [Band { above: 0, percent: 10 }],
+      caps: Caps { increase_percent: 10 },
+    },
+    books: books([("alone", 2024, 1_000), ("hill", 2024, 1_500), ("port", 2024, 500)]),
+    last_year: Map(),
+    hardships: Map(),
+  }
+}
+
+fn Diocese.dues(self) -> Text {
+  assess(self).parishes
+    .map(each => "{each.standing.family.head.id} {each.contribution.due}")
+    .join(", ")
+}
+
+test "a new union pays on its forerunners' income, and a parish too new for a return pays nothing" {
+  expect diocese().dues() == "alone 100.00, union 200.00, young 0.00"
+}
+
+test "an increase is measured from all that the family was asked for, before relief" {
+  var sample = diocese()
+  sample.last_year["hill"] = LastYear { contribution: 60, relief: 40 }
+  sample.last_year["port"] = LastYear { contribution: 50 }
+  expect sample.dues() == "alone 135.00, union 165.00, young 0.00"
+}
+
+test "hardship relief goes to the parish that was granted it" {
+  var sample = diocese()
+  sample.hardships["alone"] = Hardship { percent: 20, reason: "flood" }
+  expect sample.dues() == "alone 80.00, union 220.00, young 0.00"
+}
+
+test "the gaps of every parish are reported together" {
+  expect Diocese { ..diocese(), books: books([("hill", 2024, 1)]) }.dues() fails Gaps {
+    returns: [("alone", 2024), ("port", 2024)],
+  }
+}
+
+test "a total that's too large is refused" {
+  most: Amount = 1_000_000_000_000
+  filed = books([("alone", 2024, 1), ("hill", 2024, most), ("port", 2024, each(0, 1))])
+  expect Diocese { ..diocese(), books: filed }.dues() fails TooLarge {}
+
+  var sample = diocese()
+  sample.last_year["alone"] = LastYear { contribution: most, relief: 1 }
+  expect sample.dues() fails TooLarge {}
+}
