@@ -1,0 +1,87 @@
+// Maps each parish's own accounts to the common categories, and reads its returns.
+import csv
+import unicode
+import ./income { Category, Entry, Treatment }
+import ./money
+import ./register { ParishId, Register }
+import ./sheet { BadRow, Problems, Sheet }
+
+// Some books show income as a credit, or a payment, with a minus sign. Those are reversed.
+data Rule { treatment: Treatment, is_reversed: Bool }
+
+// A rule with no parish is for all of them. An account is kept as its `unicode.name_key`.
+pub type Chart { rules: Map<(ParishId?, Text), Rule> }
+
+data ChartRow is csv.Csv { parish: ParishId?, account: Text, category: Text, sign: Text }
+data ReturnRow is csv.Csv { account: Text, amount: Text }
+
+pub fn read_chart(sheet: Sheet, register: Register, edit problems: Problems) -> Chart {
+  var chart = Chart { rules: Map() }
+  sheet.each_row<ChartRow>(edit problems, row => {
+    if row.parish is some(id) and not register.parishes.has(id) {
+      fail BadRow("{id} isn't in parishes.csv")
+    }
+
+    if row.sign is not "" | "reversed" { fail BadRow("sign must be blank or reversed") }
+
+    treatment = parse_treatment(row.category) else fail BadRow(
+      "category must be one of {Category.all.map(each => each.name).join(", ")}, not_income, passed_on, or passed_on from CATEGORY"
+    )
+    key = (row.parish, unicode.name_key(row.account))
+    if chart.rules.has(key) { fail BadRow("\"{row.account}\" is already mapped") }
+    chart.rules[key] = Rule { treatment, is_reversed: row.sign == "reversed" }
+  })
+
+  chart
+}
+
+fn parse_treatment(text: Str) -> Treatment? {
+  match text.lower_ascii().words().list() {
+    ["not_income"] => :not_income
+    ["passed_on"] => :passed_on
+    ["passed_on", "from", name] => :passed_on_from(try Category.from_name(name))
+    [name] => :income(try Category.from_name(name))
+    else => none
+  }
+}
+
+// A parish's own rule comes first, except that it can't turn a collection into income.
+fn Chart.rule(self, parish: ParishId, account: Str) -> Rule {
+  key = unicode.name_key(account)
+  common = @rules.get((none, key))
+  rule = @rules.get((parish, key))
+    else common
+    else fail BadRow("\"{account}\" isn't mapped in accounts.csv")
+  if common?.treatment is some(:passed_on | :passed_on_from(_)) and rule.treatment is :income(_) {
+    fail BadRow(
+      "\"{account}\" is passed on in every parish, so accounts.csv can't make it income here"
+    )
+  }
+
+  rule
+}
+
+pub fn Chart.read_return(
+  self,
+  parish: ParishId,
+  sheet: Sheet,
+  edit problems: Problems,
+) -> List<Entry> {
+  var entries = List<Entry>()
+  sheet.each_row<ReturnRow>(edit problems, row => {
+    rule = @rule(parish, row.account)
+
+    // Only a line that can't matter, such as a heading, may be blank.
+    if row.amount.is_empty() and rule.treatment is :not_income | :passed_on { return }
+
+    amount =
+      money.parse(row.amount) else fail BadRow("\"{row.amount}\" isn't an amount such as 1,234.50")
+    entries.push(Entry {
+      account: row.account,
+      amount: if rule.is_reversed { -amount } else { amount },
+      treatment: rule.treatment,
+    })
+  })
+
+  entries
+}

@@ -1,0 +1,51 @@
+import ./register { Parish }
+
+const common_rules = """
+  parish,account,category,sign
+  ,Plate,offertory,
+  ,Peter's Pence,passed_on,
+  ,INCOME,not_income,
+
+  """
+
+// Reads a return of the parish anne, and gives its entries and the problems.
+fn read(own_rules: Str, lines: Str) -> (List<Entry>, Text) {
+  register = Register([Parish { id: "anne", name: "Anne" }, Parish { id: "bede", name: "Bede" }])
+  var problems = Problems()
+  chart = read_chart(Sheet { name: "a", text: common_rules + own_rules }, register, edit problems)
+  entries =
+    chart.read_return("anne", Sheet { name: "r", text: "account,amount\n{lines}" }, edit problems)
+  (entries, problems.messages.join("\n"))
+}
+
+test "an account is found whatever its case, and a heading is skipped" {
+  (entries, problems) = read("bede,Plate,rents,", "Income,\n PLATE ,\"$1,200\"")
+  expect entries == [Entry { account: "PLATE", amount: 1_200, treatment: :income(:offertory) }]
+  expect problems == ""
+}
+
+test "a parish's own rule comes first, and may reverse the sign" {
+  expect read("anne,Plate,fees,reversed\nanne,Sent,passed_on from fees,", "Plate,(90)\nSent,5").0
+    == [
+      Entry { account: "Plate", amount: 90, treatment: :income(:fees) },
+      Entry { account: "Sent", amount: 5, treatment: :passed_on_from(:fees) },
+    ]
+}
+
+test "a parish can't turn a diocesan collection into income" {
+  expect read("anne,peter's pence,offertory,", "Peter's Pence,5").1
+    .starts_with(`r:2: "Peter's Pence" is passed on`)
+}
+
+test "nothing in a return is guessed" {
+  expect read("bede,Bingo,fundraising,", "Bingo,5").1 == `r:2: "Bingo" isn't mapped in accounts.csv`
+  expect read("", "Plate,").1 == `r:2: "" isn't an amount such as 1,234.50`
+}
+
+test "a mistake in the chart is reported" {
+  expect read(",plate,rents,", "").1 == `a:5: "plate" is already mapped`
+  expect read("ann,Hall,rents,", "").1 == "a:5: ann isn't in parishes.csv"
+  expect read(",Hall,rents,minus", "").1 == "a:5: sign must be blank or reversed"
+  expect read(",Hall,{each("rent", "", "passed_on from x")},", "").1
+    .starts_with("a:5: category must be")
+}
