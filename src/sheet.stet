@@ -6,6 +6,12 @@ pub type Problems { pub readonly messages: List<Text> = [] }
 
 pub fn Problems.new() -> Problems { Problems {} }
 
+pub fn Problems.of(place: Str, message: Str) -> Problems {
+  var problems = Problems()
+  problems.add(place, message)
+  problems
+}
+
 pub fn Problems.add(edit self, place: Str, message: Str) { @messages.push("{place}: {message}") }
 
 pub fn Problems.stop_if_any(self) {

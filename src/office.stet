@@ -1,0 +1,119 @@
+// Reads the finance office's own lists: parishes, past contributions, relief and estimates.
+import csv
+import ./assessment { Hardship, LastYear }
+import ./estimates { OfficeEstimate }
+import ./money { Amount, Percent, Rate }
+import ./register { Merger, Parish, ParishId, Register, Year }
+import ./sheet { BadRow, Problems, Sheet }
+
+type Words = Text where not it.is_blank(), "can't be blank"
+
+data ParishRow is csv.Csv {
+  parish: ParishId,
+  name: Words,
+  first_year: Year?,
+  last_year: Year?,
+  merged_into: ParishId?,
+}
+
+data ContributionRow is csv.Csv { parish: ParishId, year: Year, contribution: Text, relief: Text? }
+data HardshipRow is csv.Csv { parish: ParishId, year: Year, percent: Text, reason: Words }
+data EstimateRow is csv.Csv { parish: ParishId, year: Year, assessable_income: Text, reason: Words }
+
+// Fails with Problems, since no other file can be checked without the register.
+pub fn read_register(sheet: Sheet) -> Register {
+  var problems = Problems(), parishes = List<Parish>()
+  sheet.each_row<ParishRow>(edit problems, row => {
+    merger: Merger? = match (row.last_year, row.merged_into) {
+      (some(last_year), some(into)) => Merger { last_year, into }
+      (none, none) => none
+      else => fail BadRow("last_year and merged_into have to be given together")
+    }
+
+    parishes.push(Parish { id: row.parish, name: row.name, first_year: row.first_year, merger })
+  })
+
+  problems.stop_if_any()
+
+  Register(parishes) catch e { fail Problems.of(sheet.name, "{e.parish} {e.flaw.message}") }
+}
+
+// Each parish that was open in `year` needs a row, or its limit on increases would silently go.
+pub fn read_contributions(
+  sheet: Sheet,
+  register: Register,
+  year: Int,
+  edit problems: Problems,
+) -> Map<ParishId, LastYear> {
+  var found = Map<ParishId, LastYear>()
+  sheet.each_row<ContributionRow>(edit problems, row => {
+    if row.year != year { return }
+    check_open(register, row.parish, row.year)
+    if found.has(row.parish) { fail repeated(row.parish, row.year) }
+    found[row.parish] = LastYear {
+      contribution: read_amount(row.contribution),
+      relief: read_amount(row.relief else "0"),
+    }
+  })
+
+  for id, parish in register.parishes {
+    if parish.is_open(year) and not found.has(id) {
+      problems.add(sheet.name, "{id} needs a contribution for {year}, even if it was 0")
+    }
+  }
+
+  found
+}
+
+pub fn read_hardships(
+  sheet: Sheet,
+  register: Register,
+  year: Year,
+  edit problems: Problems,
+) -> Map<ParishId, Hardship> {
+  var found = Map<ParishId, Hardship>()
+  sheet.each_row<HardshipRow>(edit problems, row => {
+    if row.year != year { return }
+    check_open(register, row.parish, row.year)
+    if found.has(row.parish) { fail repeated(row.parish, row.year) }
+    percent = read_percent(row.percent) else fail BadRow("percent must be 0 to 100")
+    found[row.parish] = Hardship { percent, reason: row.reason }
+  })
+
+  found
+}
+
+pub fn read_estimates(
+  sheet: Sheet,
+  register: Register,
+  last_year: Year,
+  edit problems: Problems,
+) -> Map<(ParishId, Year), OfficeEstimate> {
+  var found = Map<(ParishId, Year), OfficeEstimate>()
+  sheet.each_row<EstimateRow>(edit problems, row => {
+    if row.year > last_year { return }
+    check_open(register, row.parish, row.year)
+    if found.has((row.parish, row.year)) { fail repeated(row.parish, row.year) }
+    assessable = read_amount(row.assessable_income)
+    if assessable == 0 { fail BadRow("a missing return can't be estimated as zero") }
+    found[(row.parish, row.year)] = OfficeEstimate { assessable, reason: row.reason }
+  })
+
+  found
+}
+
+pub fn check_open(register: Register, id: ParishId, year: Year) {
+  parish = register.parishes.get(id) else fail BadRow("{id} isn't in parishes.csv")
+  if not parish.is_open(year) {
+    fail BadRow("parishes.csv says that {id} isn't open in {year}")
+  }
+}
+
+fn repeated(id: ParishId, year: Year) -> BadRow { BadRow("{id} already has a row for {year}") }
+
+fn read_amount(text: Str) -> Amount {
+  amount = money.parse(text) else fail BadRow("\"{text}\" isn't an amount such as 1,234.50")
+  Amount.of(amount) else fail BadRow("\"{text}\" can't be negative")
+}
+
+fn read_percent(text: Str) -> Percent? { Percent.of(try Rate.read(text.trim_suffix("%"))) }

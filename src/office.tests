@@ -1,0 +1,88 @@
+fn sheet(text: Str) -> Sheet { Sheet { name: "f", text } }
+
+// The parish b merged into a after 2025.
+fn register(more_rows: Str = "") -> Register {
+  read_register(
+    sheet("parish,name,first_year,last_year,merged_into\na,A,,,\nb,B,,2025,a\n{more_rows}")
+  )
+}
+
+fn complaints(read: fn(edit Problems) fails Problems) -> Text {
+  var problems = Problems()
+  read(edit problems) catch stopped { problems = stopped }
+  problems.messages.join("\n")
+}
+
+test "a mistake in the register is named" {
+  (row, expected) = each(
+    ("c,C,,2024,", "f:4: last_year and merged_into have to be given together"),
+    ("c,C,,2024,x", "f: c merged into a parish that isn't listed"),
+    ("c,,,,", "f:4: name can't be blank"),
+    ("c,C,25,,", "f:4: first_year must be 1000 to 9999"),
+    (
+      "../c,C,,,",
+      "f:4: parish must be lower-case letters, digits and inner hyphens, such as st-anne",
+    ),
+  )
+  expect complaints(_ => { _ = register(row) }) == expected
+}
+
+fn contributions(rows: Str, edit problems: Problems) -> Map<ParishId, LastYear> {
+  read_contributions(
+    sheet("parish,year,contribution,relief\n{rows}"),
+    register(),
+    2026,
+    edit problems,
+  )
+}
+
+fn hardships(rows: Str, edit problems: Problems) -> Map<ParishId, Hardship> {
+  read_hardships(sheet("parish,year,percent,reason\n{rows}"), register(), 2027, edit problems)
+}
+
+fn estimates(rows: Str, edit problems: Problems) -> Map<(ParishId, Year), OfficeEstimate> {
+  read_estimates(
+    sheet("parish,year,assessable_income,reason\n{rows}"),
+    register(),
+    2025,
+    edit problems,
+  )
+}
+
+test "only the rows for the right years are used" {
+  var problems = Problems()
+  expect contributions("a,2025,1,\na,2026,$20,5", edit problems).values()
+    == [LastYear { contribution: 20, relief: 5 }]
+  expect hardships("a,2026,50,fire\na,2027,12.5%,roof", edit problems).values()
+    == [Hardship { percent: 12.5, reason: "roof" }]
+  expect estimates("b,2025,9,bank\na,2026,1,bank", edit problems).keys() == [("b", 2025)]
+  expect problems.messages.is_empty()
+}
+
+test "last year's contributions have to be complete" {
+  (rows, expected) = each(
+    ("a,2025,1,", "f: a needs a contribution for 2026, even if it was 0"),
+    ("a,2026,1,\na,2026,1,", "f:3: a already has a row for 2026"),
+    ("a,2026,1,\nx,2026,1,", "f:3: x isn't in parishes.csv"),
+  )
+  expect complaints(problems => { _ = contributions(rows, edit problems) }) == expected
+}
+
+test "relief that couldn't be applied is refused" {
+  (rows, expected) = each(
+    ("b,2027,10,roof", "f:2: parishes.csv says that b isn't open in 2027"),
+    ("a,2027,101,roof", "f:2: percent must be 0 to 100"),
+    ("a,2027,10,", "f:2: reason can't be blank"),
+    ("a,2027,10,roof\na,2027,5,fire", "f:3: a already has a row for 2027"),
+  )
+  expect complaints(problems => { _ = hardships(rows, edit problems) }) == expected
+}
+
+test "an estimate has to be above zero, and the only one" {
+  (rows, expected) = each(
+    ("a,2025,0,guess", "f:2: a missing return can't be estimated as zero"),
+    ("a,2025,-5,guess", `f:2: "-5" can't be negative`),
+    ("a,2025,5,guess\na,2025,6,guess", "f:3: a already has a row for 2025"),
+  )
+  expect complaints(problems => { _ = estimates(rows, edit problems) }) == expected
+}
