@@ -13,6 +13,15 @@ pub data History { figures: List<Figure>, years: Size, average: Amount }
 // The returns that are missing, and can't be estimated.
 pub data Gaps { returns: List<(ParishId, Year)> }
 
+pub fn Gaps.messages(self) -> List<Text> {
+  @returns.map(
+    ((
+      parish,
+      year,
+    )) => "returns/{year}/{parish}.csv: it's missing, and no other year gives an estimate; add one to estimates.csv"
+  )
+}
+
 fn returns_owed(members: [Parish], period: Period) -> List<(ParishId, Year)> {
   claim every year in period.from..=period.to {
     every member in members {

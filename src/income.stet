@@ -42,6 +42,17 @@ pub data Income { subtotals: List<Subtotal>, assessable: Amount }
 
 pub type Unusable = no_income | too_large | negative_total | passed_on_out_of_range(Category)
 
+pub fn Unusable.message(self) -> Text {
+  match self {
+    :no_income => "there's no line of income; enter a 0, or remove the file to have it estimated"
+    :too_large => "its lines add up to more than a trillion"
+    :negative_total =>
+      "its income is below zero; if its books show credits, reverse their sign in accounts.csv"
+    :passed_on_out_of_range(category) =>
+      "what's passed on from {category} has to be between zero and what was received"
+  }
+}
+
 spec fn booked(entries: [Entry], treatment: Treatment) -> Money {
   entries.filter(entry => entry.treatment == treatment).sum(entry => entry.amount)
 }

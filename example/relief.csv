@@ -1,0 +1,2 @@
+parish,year,percent,reason
+san-jose,2027,40,Flood damage to the church

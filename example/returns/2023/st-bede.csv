@@ -1,0 +1,3 @@
+account,amount
+Offertory,251000
+Mission Sunday,2400

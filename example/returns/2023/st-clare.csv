@@ -1,0 +1,3 @@
+account,amount
+Offertory,172300
+Hall hire,9000

@@ -1,0 +1,3 @@
+account,amount
+Offertory,246500
+Mission Sunday,2150

@@ -1,0 +1,3 @@
+account,amount
+Offertory,165800
+Hall hire,9600

@@ -1,0 +1,4 @@
+account,amount
+Colectas,175250
+Kermés,24800
+Enviado a Cáritas,7050

@@ -1,0 +1,3 @@
+account,amount
+Offertory,97400
+Mission Sunday,850

@@ -1,0 +1,118 @@
+// Loads a diocese's folder. README.md describes its files.
+import io
+import json
+import ./accounts { Chart }
+import ./assessment { Diocese }
+import ./estimates { Books, Return }
+import ./income
+import ./office
+import ./policy { Policy }
+import ./register { ParishId, Register, Year }
+import ./sheet { BadRow, Problems, Sheet }
+
+// Fails with every problem that it finds, or with the first file that it can't read.
+pub fn load(folder: Path) -> Diocese {
+  rules = policy.parse(io.read_text("{folder}/policy.json")) catch json.Error(e) {
+    fail Problems.of("policy.json", e.public_message())
+  }
+
+  register = office.read_register(read_sheet(folder, "parishes.csv"))
+
+  // A broken rule would be reported again for each return that uses it, so stop here.
+  var problems = Problems()
+  chart = accounts.read_chart(read_sheet(folder, "accounts.csv"), register, edit problems)
+  problems.stop_if_any()
+
+  var diocese = Diocese {
+    policy: rules,
+    books: Books { register, returns: read_returns(folder, rules, register, chart, edit problems) },
+    last_year: office.read_contributions(
+      read_sheet(folder, "contributions.csv"),
+      register,
+      rules.year - 1,
+      edit problems,
+    ),
+    hardships: Map(),
+  }
+
+  if read_optional_sheet(folder, "relief.csv") is some(sheet) {
+    diocese.hardships = office.read_hardships(sheet, register, rules.year, edit problems)
+  }
+
+  if read_optional_sheet(folder, "estimates.csv") is some(sheet) {
+    diocese.books.estimates =
+      office.read_estimates(sheet, register, rules.average.to, edit problems)
+  }
+
+  problems.stop_if_any()
+
+  diocese
+}
+
+fn read_sheet(folder: Path, name: Str) -> Sheet {
+  Sheet { name, text: io.read_text("{folder}/{name}") }
+}
+
+fn read_optional_sheet(folder: Path, name: Str) -> Sheet? {
+  read_sheet(folder, name) catch io.Error { reason: :missing, .. } { return none }
+}
+
+fn read_returns(
+  folder: Path,
+  rules: Policy,
+  register: Register,
+  chart: Chart,
+  edit problems: Problems,
+) -> Map<(ParishId, Year), Return> {
+  var returns = Map<(ParishId, Year), Return>()
+  for year in return_years(folder, rules.average.to, edit problems) {
+    for file in visible_names("{folder}/returns/{year}") {
+      name = "returns/{year}/{file}"
+      parish = filer(file, year, register) catch bad {
+        problems.add(name, bad.message)
+        continue
+      }
+
+      earlier_problems = problems.messages.size
+      sheet = Sheet { name, text: io.read_text("{folder}/returns/{year}/{file}") }
+      entries = chart.read_return(parish, sheet, edit problems)
+      if problems.messages.size > earlier_problems { continue }
+
+      assessed = income.assess(entries, rules.exemptions) catch unusable {
+        problems.add(name, unusable.message())
+        continue
+      }
+
+      returns[(parish, year)] = Return { entries, income: assessed }
+    }
+  }
+
+  returns
+}
+
+// Years after `last_year` are left alone, so that their returns can't change a past assessment.
+fn return_years(folder: Path, last_year: Year, edit problems: Problems) -> List<Year> {
+  var years = List<Year>()
+  for name in visible_names("{folder}/returns") {
+    if name.to_int() is some(number) and Year.of(number) is some(year) and name == "{year}" {
+      if year <= last_year { years.push(year) }
+    } else {
+      problems.add("returns/{name}", "expected a folder that's named for a year")
+    }
+  }
+
+  years
+}
+
+// A file with a wrong name is refused, or its parish would be estimated although it had filed.
+fn filer(file: Str, year: Year, register: Register) -> ParishId {
+  stem = file.strip_suffix(".csv") else fail BadRow("a return's name has to end in .csv")
+  parish = ParishId.of(stem) else fail BadRow("{stem} isn't in parishes.csv")
+  office.check_open(register, parish, year)
+  parish
+}
+
+// Leaves out hidden files, and Excel's lock files.
+fn visible_names(folder: Path) -> List<Text> {
+  io.list_names(folder).filter(name => not name.starts_with(".") and not name.starts_with("~$"))
+}
