@@ -1,15 +1,116 @@
 // The finance council's comparison of all the parishes.
-import unicode
-import ./assessment { Assessment }
-import ./money { show }
+import ./assessment { Assessed, Assessment }
+import ./money { Money, show, show_percent }
+import ./page { Page }
+import ./wording
 
-pub fn summary(assessment: Assessment) -> Text {
-  unicode.format_table(
+pub fn report(assessment: Assessment) -> Text {
+  policy = assessment.policy
+  var page = Page("{policy.diocese}: parish assessments for {policy.year}")
+  add_summary(edit page, assessment)
+
+  page.heading("Compared with last year")
+  var compared: List<List<Text>> = [
     [
-      ["Contributions", show(assessment.parishes.sum(each => each.contribution.due))],
-      ["Declared shortfall", show(assessment.shortfall)],
-      ["Target", show(assessment.policy.target)],
+      "Parish",
+      "Average income",
+      "{policy.year - 1}",
+      "{policy.year}",
+      "Change",
+      "Of income",
+      "Notes",
     ],
-    [:left, :right],
+  ]
+  for each in assessment.parishes {
+    compared.push(compared_row(name(each), [each]) + [notes(each)])
+  }
+
+  compared.push(compared_row("Total", assessment.parishes))
+  page.columns(compared, [:left, :right, :right, :right, :right, :right])
+
+  page.heading("How the target was shared")
+  var steps: List<List<Text>> = [
+    ["Parish", "First share", "Cut by cap", "Relief", "Redistributed", "Contribution"],
+  ]
+  for each in assessment.parishes { steps.push(steps_row(name(each), [each])) }
+  steps.push(steps_row("Total", assessment.parishes))
+  page.columns(steps, [:left, :right, :right, :right, :right, :right])
+
+  figures = assessment.parishes.flat_map(each => each.standing.history.figures)
+  add_section(
+    edit page,
+    "Estimated returns",
+    figures.filter_map(figure => wording.estimate(figure, policy.estimate_uplift_percent)),
   )
+  add_section(edit page, "Hardship relief", assessment.parishes.filter_map(hardship))
+  add_section(
+    edit page,
+    "Mergers",
+    assessment.parishes.filter_map(each => wording.mergers(each.standing.family)),
+  )
+  page.text
+}
+
+fn add_summary(edit page: Page, assessment: Assessment) {
+  rows: List<List<Text>> = [
+    ["Contributions", show(assessment.parishes.sum(each => each.contribution.due))],
+    ["Declared shortfall", show(assessment.shortfall)],
+    ["Target", show(assessment.policy.target)],
+  ]
+  page.columns(rows, [:left, :right])
+  if assessment.shortfall > 0 {
+    page.paragraph(
+      "The target can't be met: every parish that the bands charge is at its cap or has relief."
+    )
+  }
+}
+
+// A row adds up the parishes that it's given, which are one or all of them.
+fn compared_row(title: Str, parishes: [Assessed]) -> List<Text> {
+  income = parishes.sum(each => each.standing.history.average)
+  before = parishes.sum(each => each.standing.last_year.contribution)
+  due = parishes.sum(each => each.contribution.due)
+  change = wording.change(before, due) else "-"
+  [title, show(income), show(before), show(due), change, wording.percentage(due, income) else "-"]
+}
+
+fn steps_row(title: Str, parishes: [Assessed]) -> List<Text> {
+  [
+    title,
+    show(parishes.sum(each => each.contribution.first_share)),
+    show(parishes.sum(each => each.contribution.cut)),
+    show(parishes.sum(each => each.contribution.relief)),
+    show(parishes.sum(each => each.contribution.redistributed)),
+    show(parishes.sum(each => each.contribution.due)),
+  ]
+}
+
+fn name(parish: Assessed) -> Text { wording.label(parish.standing.family.head) }
+
+fn notes(parish: Assessed) -> Text {
+  Assessed { standing, contribution } = parish
+  var found = List<Str>()
+  if standing.history.years == 0 {
+    found.push("no return due yet")
+  } else if contribution.banded == 0 {
+    found.push("not charged by the bands")
+  } else if contribution.due == contribution.cap.amount {
+    found.push(wording.cap_name(contribution.cap.kind))
+  }
+
+  if contribution.relief > 0 { found.push("relief") }
+  if standing.last_year.relief > 0 { found.push("relief last year") }
+  if standing.history.figures.any(figure => figure.is_estimate()) { found.push("ESTIMATED") }
+  found.join(", ")
+}
+
+fn hardship(parish: Assessed) -> Text? {
+  granted = try parish.standing.hardship
+  "{name(parish)}, {show_percent(granted.percent)}: {granted.reason}"
+}
+
+fn add_section(edit page: Page, title: Str, paragraphs: [Text]) {
+  if paragraphs.is_empty() { return }
+  page.heading(title)
+  for paragraph in paragraphs { page.paragraph(paragraph) }
 }

@@ -22,7 +22,7 @@ fn assess_folder(input: cli.File) -> Assessment { assess(folder.load(input.path(
 
 fn run(command: Command) {
   match command {
-    :council(input) => print(comparison.summary(assess_folder(input)))
+    :council(input) => print(comparison.report(assess_folder(input)))
   }
 }
 

@@ -29,6 +29,14 @@ fn has_line(report: Str, wanted: Str) -> Bool {
   report.lines().any(line => line.words().list().join(" ") == wanted)
 }
 
+const council_report: Str = embed "../test/expected/comparison.txt"
+
+test "the council's comparison of the example" with scenarios {
+  with_example(() => {
+    expect run_command("council d") == CommandResult { stdout: council_report }
+  })
+}
+
 test "what the caps don't allow is declared as a shortfall" with scenarios {
   with_example(() => {
     expect has_line(run_command("council d").stdout, "Declared shortfall 0.00")
@@ -59,6 +67,17 @@ test "every problem is reported at once, and nothing is assessed" with scenarios
       "returns/2025/st-bede.csv: parishes.csv says that st-bede isn't open in 2025",
       "relief.csv:2: percent must be 0 to 100",
     ])
+  })
+}
+
+test "a merged parish's missing return is estimated from both forerunners" with scenarios {
+  with_example(() => {
+    remove("returns/2025/holy-family.csv")
+    expect run_command("council d").stdout
+      .replace("\n", " ")
+      .contains(
+        "estimated at 442,995.00 from the 2024 return for st-bede (246,500.00) and the 2024 return for st-clare (175,400.00)"
+      )
   })
 }
 
