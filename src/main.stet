@@ -2,28 +2,38 @@
 import cli
 import io
 import system
-import ./assessment { Assessment, assess }
+import ./assessment { Diocese, assess }
 import ./comparison
 import ./folder
 import ./history { Gaps }
 import ./money { TooLarge }
 import ./sheet { Problems }
+import ./statement
 
 // Shares a diocese's budget among its parishes, from their annual returns.
 type Command =
-  | council(folder: cli.File)  // print the finance council's comparison
+  | council(folder: cli.File)           // print the finance council's comparison
+  | parish(folder: cli.File, id: Text)  // print one parish's calculation
 
 Command is cli.Cli
 
 const exit_bad_input: u8 = 1
 const exit_file_error: u8 = 2
 
-fn assess_folder(input: cli.File) -> Assessment { assess(folder.load(input.path())) }
-
 fn run(command: Command) {
   match command {
-    :council(input) => print(comparison.report(assess_folder(input)))
+    :council(input) => print(comparison.report(assess(folder.load(input.path()))))
+    :parish(input, id) => print_statement(folder.load(input.path()), id)
   }
+}
+
+// A parish that has merged gets the statement of the one that it's now part of.
+fn print_statement(diocese: Diocese, id: Str) {
+  assessment = assess(diocese)
+  parish = assessment.parishes.first_where(
+    each => each.standing.family.members.any(member => member.id == id)
+  ) else fail Problems.of("parishes.csv", "there's no parish {id} in {diocese.policy.year}")
+  print(statement.report(assessment, diocese.books, parish))
 }
 
 fn print(text: Str) { io.with_stdout(add => add(text)) }

@@ -106,3 +106,49 @@ test "a file that can't be read ends with 2" with scenarios {
       == CommandResult { exit_code: 2, stderr: "assess: x/policy.json: no such file or folder\n" }
   })
 }
+
+const st_anne_statement: Str = embed "../test/expected/st-anne.txt"
+
+test "the statement of a capped parish with a missing return" with scenarios {
+  with_example(() => {
+    expect run_command("parish d st-anne") == CommandResult { stdout: st_anne_statement }
+  })
+}
+
+test "a statement shows relief, losses, mergers and what was passed on" with scenarios {
+  with_example(() => {
+    relieved = run_command("parish d san-jose").stdout
+    expect has_line(relieved, "Enviado a Cáritas 6,200.00 passed on, so taken out of offertory")
+    expect has_line(relieved, "offertory 161,800.00 0.00 161,800.00")
+    expect has_line(relieved, "Hardship relief of 40% -6,030.28 Flood damage to the church")
+    expect has_line(run_command("parish d cathedral").stdout, "investments -12,300.00 a loss 0.00")
+
+    merged = run_command("parish d holy-family").stdout
+    expect has_line(merged, "2023 st-clare 181,300.00 return")
+    expect has_line(merged, "Average 423,100.00 3 years")
+    expect has_line(merged, "Redistributed from others 2,259.31")
+    expect merged.replace("\n", " ").contains("8,149.02 x 40,441.00 / 145,864.86")
+    expect run_command("parish d st-bede").stdout == merged
+  })
+}
+
+test "a parish that's too new to assess is told why" with scenarios {
+  with_example(() => {
+    expect run_command("parish d new") == refusal(["parishes.csv: there's no parish new in 2027"])
+
+    change("parishes.csv", "st-luke,", "new,New,2027,,\nst-luke,")
+    expect run_command("parish d new").stdout.contains("it has no income to assess yet")
+    expect has_line(
+      run_command("council d").stdout,
+      "New (new) 0.00 0.00 0.00 - - no return due yet",
+    )
+  })
+}
+
+test "the size of a collection for others changes nothing that the council sees" with scenarios {
+  with_example(() => {
+    change("returns/2025/holy-family.csv", "Mission Sunday,3900", "Mission Sunday,999999")
+    change("returns/2025/san-jose.csv", "Kermés", "Colectas,5000\nEnviado a Cáritas,5000\nKermés")
+    expect run_command("council d").stdout == council_report
+  })
+}
