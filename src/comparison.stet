@@ -1,4 +1,6 @@
 // The finance council's comparison of all the parishes.
+import csv
+import printf
 import ./assessment { Assessed, Assessment }
 import ./money { Money, show, show_percent }
 import ./page { Page }
@@ -113,4 +115,50 @@ fn add_section(edit page: Page, title: Str, paragraphs: [Text]) {
   if paragraphs.is_empty() { return }
   page.heading(title)
   for paragraph in paragraphs { page.paragraph(paragraph) }
+}
+
+// The first four columns are those of contributions.csv, so this can be next year's input.
+data Row is csv.Csv {
+  parish: Text,
+  year: Int,
+  contribution: Money,
+  relief: Money,
+  name: Text,
+  average_income: Money,
+  banded_amount: Money,
+  first_share: Money,
+  cap: Money,
+  cut_by_cap: Money,
+  redistributed: Money,
+  last_contribution: Money,
+  notes: Text,
+}
+
+pub fn spreadsheet(assessment: Assessment) -> Text {
+  // The ids are :general, so that one such as 007 is written as it is, and reads back.
+  var sheet = csv.Writer.for_people(',', [:general])
+  sheet.write_header<Row>()
+  for each in assessment.parishes {
+    Assessed { standing, contribution } = each
+    row = Row {
+      parish: standing.family.head.id,
+      year: assessment.policy.year,
+      contribution: contribution.due,
+      relief: contribution.relief,
+      name: printf.replace_control_chars(standing.family.head.name),
+      average_income: standing.history.average,
+      banded_amount: contribution.banded,
+      first_share: contribution.first_share,
+      cap: contribution.cap.amount,
+      cut_by_cap: contribution.cut,
+      redistributed: contribution.redistributed,
+      last_contribution: standing.last_year.contribution,
+      notes: notes(each),
+    }
+
+    sheet.write_record(row) catch _ { panic("the header was written from the same type") }
+  }
+
+  // Without a byte-order mark, Excel garbles accented names.
+  "\u{feff}{sheet.take_text()}"
 }

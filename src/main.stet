@@ -1,29 +1,34 @@
 // The command line. Each command loads a diocese's folder, assesses it and writes a report.
 import cli
+import file_trees
 import io
 import system
 import ./assessment { Diocese, assess }
 import ./comparison
 import ./folder
 import ./history { Gaps }
-import ./money { TooLarge }
+import ./money { TooLarge, show }
 import ./sheet { Problems }
 import ./statement
 
 // Shares a diocese's budget among its parishes, from their annual returns.
 type Command =
-  | council(folder: cli.File)           // print the finance council's comparison
-  | parish(folder: cli.File, id: Text)  // print one parish's calculation
+  | council(folder: cli.File)                 // print the finance council's comparison
+  | parish(folder: cli.File, id: Text)        // print one parish's calculation
+  | publish(folder: cli.File, out: cli.File)  // write every report to a new folder
 
 Command is cli.Cli
 
 const exit_bad_input: u8 = 1
 const exit_file_error: u8 = 2
 
+data NotPublished { message: Text }
+
 fn run(command: Command) {
   match command {
     :council(input) => print(comparison.report(assess(folder.load(input.path()))))
     :parish(input, id) => print_statement(folder.load(input.path()), id)
+    :publish(input, out) => publish(folder.load(input.path()), out.path())
   }
 }
 
@@ -34,6 +39,31 @@ fn print_statement(diocese: Diocese, id: Str) {
     each => each.standing.family.members.any(member => member.id == id)
   ) else fail Problems.of("parishes.csv", "there's no parish {id} in {diocese.policy.year}")
   print(statement.report(assessment, diocese.books, parish))
+}
+
+// The folder appears whole or not at all, so it never mixes the reports of two calculations.
+fn publish(diocese: Diocese, out: Path) {
+  assessment = assess(diocese)
+  options = system.TreeOptions {
+    max_total_bytes: Size.largest(),
+    mode: 0o666,
+    allow_empty_target: true,
+  }
+
+  file_trees.save_tree_with(out, options, tree => {
+    tree.add_file("comparison.txt", add => add(comparison.report(assessment)))
+    tree.add_file("comparison.csv", add => add(comparison.spreadsheet(assessment)))
+    for parish in assessment.parishes {
+      text = statement.report(assessment, diocese.books, parish)
+      tree.add_file("parishes/{parish.standing.family.head.id}.txt", add => add(text))
+    }
+  }) catch e {
+    fail NotPublished { message: "couldn't create {out.display()}: {e}" }
+  }
+
+  print(
+    "Assessed {assessment.parishes.size.with_noun("parish", "parishes")}, with a shortfall of {show(assessment.shortfall)}.\n"
+  )
 }
 
 fn print(text: Str) { io.with_stdout(add => add(text)) }
@@ -54,6 +84,7 @@ fn main() -> u8 {
       Gaps(gaps) => complain(exit_bad_input, gaps.messages())
       TooLarge(_) => complain(exit_bad_input, ["the amounts add up to more than a trillion"])
       io.Error(e) => complain(exit_file_error, [e.unquoted()])
+      NotPublished(e) => complain(exit_file_error, [e.message])
     }
   }
 

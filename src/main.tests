@@ -1,5 +1,8 @@
 // These tests run the real main on a simulated machine, which has the example in the folder d.
-import server/scenarios { CommandResult, main_host, read_file, run_command, write_file }
+import server/scenarios {
+  CommandResult, check_all_or_nothing, check_concurrent, main_host, read_file, run_command,
+  write_file,
+}
 
 const example: [(Str, [u8])] = embed "../example/"
 
@@ -150,5 +153,48 @@ test "the size of a collection for others changes nothing that the council sees"
     change("returns/2025/holy-family.csv", "Mission Sunday,3900", "Mission Sunday,999999")
     change("returns/2025/san-jose.csv", "Kermés", "Colectas,5000\nEnviado a Cáritas,5000\nKermés")
     expect run_command("council d").stdout == council_report
+  })
+}
+
+test "publish writes every report, and never replaces a folder" with scenarios {
+  with_example(() => {
+    expect run_command("publish d out")
+      == CommandResult { stdout: "Assessed 5 parishes, with a shortfall of 0.00.\n" }
+    expect read_file("out/parishes/st-anne.txt") == st_anne_statement
+
+    change("policy.json", "190000", "1")
+    expect run_command("publish d out")
+      == CommandResult { exit_code: 2, stderr: "assess: couldn't create out: it already exists\n" }
+    expect read_file("out/comparison.txt") == council_report
+  })
+}
+
+test "the published spreadsheet serves as next year's contributions" with scenarios {
+  with_example(() => {
+    change("parishes.csv", "st-luke,", "007,=1+1,2027,,\nst-luke,")
+    expect run_command("publish d out").exit_code == 0
+    published = read_file("out/comparison.csv") else panic("it was published")
+    expect published.contains("'=1+1")
+
+    write_file("d/contributions.csv", published)
+    change("policy.json", "2027", "2028")
+    expect has_line(
+      run_command("parish d san-jose").stdout,
+      "increase limit 16,583.24 10% more than last year's 15,075.68, before any relief",
+    )
+  })
+}
+
+test "whatever fails, all of the reports are published or none" with scenarios {
+  set_time_limit(120s)
+  with_example(() => check_all_or_nothing("publish d out"))
+}
+
+test "two runs that publish at once don't mix their reports" with scenarios {
+  set_time_limit(120s)
+  with_example(() => {
+    for (name, contents) in example { write_file("e/{name}", contents) }
+    change("policy.json", "190000", "150000")
+    check_concurrent("publish d out", "publish e out", busy: ["busy"])
   })
 }
