@@ -198,3 +198,36 @@ test "two runs that publish at once don't mix their reports" with scenarios {
     check_concurrent("publish d out", "publish e out", busy: ["busy"])
   })
 }
+
+test "damaged input is refused or assessed, and never crashes the program" (
+  file: u8,
+  position: u16,
+  byte: u8?,
+) with scenarios {
+  set_time_limit(120s)
+  (name, contents) = example[Int(file) % example.size]
+  var damaged = copy contents
+  index = Int(position) % damaged.size
+  if byte is some(other) { damaged[index] = other } else { damaged.truncate(index) }
+
+  with_example(() => {
+    write_file("d/{name}", damaged)
+    outcome = run_command("council d")
+    expect outcome.exit_code
+      == if damaged.utf8() is none { 2 } else if outcome.stdout.is_empty() { 1 } else { 0 }
+  })
+}
+
+test "the largest amounts are shared exactly, and larger ones are refused" with scenarios {
+  with_example(() => {
+    change("policy.json", "190000", "1000000000000")
+    change("policy.json", `"percent_of_income": 12, "increase_percent": 10, "maximum": 120000`, "")
+    change("returns/2025/holy-family.csv", "404900", "999000000000")
+    change("contributions.csv", "44500", "0.01")
+    expect run_command("publish d out").exit_code == 0
+    expect has_line(run_command("parish d holy-family").stdout, "Contribution 333,000,288,133.33")
+
+    change("returns/2024/st-bede.csv", "246500", "999000000000")
+    expect run_command("council d") == refusal(["the amounts add up to more than a trillion"])
+  })
+}

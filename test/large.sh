@@ -1,0 +1,59 @@
+#!/bin/sh
+# Assesses a diocese far larger than any real one, and checks the main rules on what's published.
+set -eu
+parishes=${PARISHES:-3000}
+target=$((parishes * 9000))
+mkdir -p big/returns/2023 big/returns/2024 big/returns/2025
+
+cat > big/policy.json <<POLICY
+{
+  "diocese": "Large", "year": 2027, "target": $target, "average": { "from": 2023, "to": 2025 },
+  "bands": [{ "above": 0, "percent": 5 }, { "above": 100000, "percent": 11 }],
+  "caps": { "percent_of_income": 12, "increase_percent": 10 }
+}
+POLICY
+
+# Every tenth parish merges into the one before it after 2025, and every seventh misses a return.
+# A parish's income is the same each year, so that's also its average.
+awk -v parishes="$parishes" 'BEGIN {
+  print "parish,name,first_year,last_year,merged_into" > "big/parishes.csv"
+  print "parish,year,contribution,relief" > "big/contributions.csv"
+  print "parish,account,category,sign\n,Missions,passed_on," > "big/accounts.csv"
+  for (line = 1; line <= 50; line++) print ",Week " line ",offertory," > "big/accounts.csv"
+
+  for (p = 1; p <= parishes; p++) {
+    weekly = 500 + p * 7919 % 6000
+    head = p % 10 == 0 ? p - 1 : p
+    last = head == p ? 2000 + p * 104729 % 20000 : 0
+    print "p" p ",Parish " p ",," (head == p ? "," : "2025,p" head) > "big/parishes.csv"
+    if (head == p) print "p" p ",2026," last "," > "big/contributions.csv"
+    print "p" head "," weekly * 50 "," last > "facts.csv"
+
+    for (year = 2023; year <= 2025; year++) {
+      if (p % 7 == 0 && year == 2023 + p % 3) continue
+      file = "big/returns/" year "/p" p ".csv"
+      print "account,amount\nMissions,99999" > file
+      for (line = 1; line <= 50; line++) print "Week " line "," weekly > file
+      close(file)
+    }
+  }
+}'
+
+"$PROGRAM" publish big reports | grep -q 'shortfall of 0.00'
+
+awk -F, -v target="$target" '
+  function cents(amount) { sub(/\./, "", amount); return amount + 0 }
+  function wrong(message) { print message; failed = 1 }
+  FILENAME == "facts.csv" { income[$1] += $2; last[$1] += $3; next }
+  FNR > 1 {
+    total += cents($3)
+    if (cents($6) != income[$1] * 100) wrong($1 " has the wrong average")
+    if (cents($3) > income[$1] * 12 || cents($3) > last[$1] * 110) wrong($1 " is over a cap")
+    delete income[$1]
+  }
+  END {
+    for (parish in income) wrong(parish " was left out")
+    if (total != target * 100) wrong("the contributions miss the target")
+    exit failed
+  }
+' facts.csv reports/comparison.csv
