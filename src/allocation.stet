@@ -2,7 +2,7 @@
 import ./bands { Bands, banded_amount }
 import ./caps { Cap, Caps, Payer }
 import ./money { Amount, Money, Rate, percent_of, whole }
-import ./sharing { Level, Stake }
+import ./sharing { Level, Stake, is_in_proportion }
 
 // Each step from a parish's first share to what's due from it.
 pub type Contribution {
@@ -61,6 +61,34 @@ pub fn allocate(target: Amount, bands: Bands, caps: Caps, payers: [Payer]) -> Al
   // The contributions and the shortfall add up to the target.
   claim result.shortfall >= 0
   claim result.contributions.sum(each => each.due) + result.shortfall == target
+
+  // First shares follow the bands.
+  claim every i, each in result.contributions {
+    each.banded == banded_amount(bands, payers[i].income)
+  }
+
+  claim every each in result.contributions {
+    if each.banded == 0 {
+      each.due == 0
+    } else {
+      is_in_proportion(
+        each.first_share,
+        target,
+        each.banded,
+        result.contributions.sum(other => other.banded),
+      )
+    }
+  }
+
+  // So does redistribution, among those that have no relief and stay below their caps.
+  claim every i, each in result.contributions {
+    if each.banded > 0 and payers[i].relief == 0 and each.due < each.cap.amount {
+      each.due == each.first_share + each.redistributed
+        and is_in_proportion(
+          each.redistributed, result.level.rest, each.banded, result.level.weight,
+        )
+    }
+  }
 
   // No parish exceeds a cap, or is asked for more than its income.
   claim every i, payer in payers { caps.allow(payer, result.contributions[i].due) }
