@@ -22,3 +22,29 @@ SPEC.md leaves these open. Each has the answer that the program gives today.
 5. A shortfall is declared only when every parish that the bands charge is at its cap.
 6. A merged parish's income counts once, for the parish that it's now part of.
 7. Redistribution never takes back a parish's hardship relief.
+
+## Other rules
+- Averages, bands, caps and what's left after an exemption or relief are rounded down to the cent.
+- When a sum is shared, odd cents go to the largest remainders, and in a tie to the earlier id.
+- An amount, a return's lines together, and a total of incomes or of last year's contributions can
+  each be at most a trillion. A percentage is 0 to 100, with up to two decimal places.
+- Accounts match whatever their case. One that's on several lines of a return is added up.
+- An unmapped account stops the assessment, and so does a blank amount that could affect income.
+- A parish can't map as income an account that's passed on in the rules for all parishes.
+- A category that made a loss counts as zero, and doesn't reduce the others.
+- A return is refused if it has no line of income, if its income is below zero, or if it passes on
+  more from a category than it received. One that states an income of 0 is accepted.
+- A file in returns/ that isn't the return of a parish open in that year is refused. Hidden files,
+  Excel's lock files, and returns and estimates for years after the averaged ones are ignored.
+- A return that has arrived replaces the finance office's estimate.
+- An estimate may rest on a year before the averaged ones, or on the office's figure for another
+  year. Its uplift isn't compounded. After a merger it needs a figure for each parish that merged,
+  and a year before a merger is never estimated from one after it.
+- Years before a parish opened are left out of its average. One that opened after the averaged
+  years, with no forerunner, pays nothing yet.
+- A merged parish's increase is measured from the sum of its forerunners' contributions. It doesn't
+  inherit their account rules.
+- Every parish that was open last year needs a row in contributions.csv. Rows for other years, there
+  and in relief.csv, are ignored.
+- Asking for the statement of a parish that has merged gives its successor's.
+- `publish` never replaces a folder that has anything in it.
