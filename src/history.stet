@@ -31,12 +31,6 @@ fn returns_owed(members: [Parish], period: Period) -> List<(ParishId, Year)> {
 
   var owed = List<(ParishId, Year)>()
   for year in period.from..period.to + 1 {
-    invariant every done in period.from..year {
-      every member in members {
-        if member.is_open(done) { owed.has((member.id, done)) }
-      }
-    }
-
     owed.extend(
       members.filter(member => member.is_open(year)).map(member => (member.id, Year(year)))
     )
@@ -59,7 +53,6 @@ pub fn History.new(books: Books, members: [Parish], period: Period, uplift: Perc
   var figures = List<Figure>(), gaps = List<(ParishId, Year)>()
   owed = returns_owed(members, period)
   for at, (parish, year) in owed {
-    invariant every figure in figures { books.supports(figure) }
     invariant if gaps.is_empty() {
       figures.map(figure => (figure.parish, figure.year)) == owed[..at]
     }

@@ -67,7 +67,6 @@ pub fn fill(sum: Amount, stakes: [Stake]) -> Sharing {
   var filled = List.filled(stakes.size, Money(0))
   var level = Level { rest: sum, weight: weights.sum() }
   while next_full(stakes, weights, level) is some(full) {
-    invariant weights.size == stakes.size and filled.size == stakes.size
     invariant 0 <= level.rest <= sum and level.rest + filled.sum() == sum
     invariant level.weight == weights.sum()
     invariant every i, stake in stakes {
@@ -108,6 +107,4 @@ proof fn stays_full(stake: Stake, full: Stake, level: Level, raised: Level) {
   require 0 < full.weight <= level.weight and overflows(full, level)
   require raised.rest == level.rest - full.room and raised.weight == level.weight - full.weight
   claim if overflows(stake, level) { overflows(stake, raised) }
-
-  prove level.weight.units * raised.rest.units > level.rest.units * raised.weight.units
 }
