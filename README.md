@@ -69,10 +69,11 @@ These are proved of the calculation, for every input that it accepts:
 - Every return that's owed for the averaged years is counted, either as it was filed or as an
   estimate that's marked as one and is above zero.
 
-These are only tested: reading the files and mapping accounts; following mergers; adding up last
-year's contributions and matching relief to its parish; the size of an estimate; counting the years
-of an average; what the reports print; and that `publish` writes all of its files or none. The sizes
-of numbers are checked at run time.
+These are only tested: reading the files and mapping accounts; following mergers, and telling which
+years a parish owes a return for; the size of an estimate; counting the years of an average; adding
+up last year's contributions; handing each step's results, and any relief, to the right parish; what
+the reports print; and that `publish` writes all of its files or none. The sizes of numbers are
+checked at run time.
 
 Nothing can check that accounts.csv tells the truth, so each statement shows how every line of the
 parish's returns was treated.
