@@ -30,7 +30,9 @@ SPEC.md leaves these open. Each has the answer that the program gives today.
   each be at most a trillion. A percentage is 0 to 100, with up to two decimal places.
 - Accounts match whatever their case. One that's on several lines of a return is added up.
 - An unmapped account stops the assessment, and so does a blank amount that could affect income.
-- A parish can't map as income an account that's passed on in the rules for all parishes.
+- A parish can't map as income an account that's passed on in the rules for all parishes. If those
+  take it out of a category, the parish's own row has to as well, though it may name another. So if
+  some parishes keep that collection out of their income, map the payment for each parish instead.
 - A category that made a loss counts as zero, and doesn't reduce the others.
 - A return is refused if it has no line of income, if its income is below zero, or if it passes on
   more from a category than it received. One that states an income of 0 is accepted.

@@ -45,8 +45,30 @@ fn parse_treatment(text: Str) -> Treatment? {
   }
 }
 
-// A parish's own rule comes first, except that it can't turn a collection into income.
+// What the parish's own rule says of an account, or else what the rule for all parishes says.
+spec fn Chart.treatment(self, parish: ParishId, key: Text) -> Treatment? {
+  (@rules.get((parish, key)) else @rules.get((none, key)))?.treatment
+}
+
+// Whether this treatment keeps out of income what the rule for all parishes says is passed on.
+spec fn Chart.keeps_passed_on(self, key: Text, treatment: Treatment) -> Bool {
+  match @rules.get((none, key))?.treatment {
+    some(:passed_on) => treatment is not :income(_)
+    some(:passed_on_from(_)) => treatment is :passed_on_from(_)
+    else => true
+  }
+}
+
+// A parish's own rule comes first, except that it can't leave a collection in its income.
 fn Chart.rule(self, parish: ParishId, account: Str) -> Rule {
+  claim if succeeds {
+    result.treatment == @treatment(parish, unicode.name_key(account))
+  }
+
+  claim succeeds
+    == (@treatment(parish, unicode.name_key(account)) is some(treatment)
+      and @keeps_passed_on(unicode.name_key(account), treatment))
+
   key = unicode.name_key(account)
   common = @rules.get((none, key))
   rule = @rules.get((parish, key))
@@ -58,7 +80,21 @@ fn Chart.rule(self, parish: ParishId, account: Str) -> Rule {
     )
   }
 
+  // The receipt was booked as income, so merely ignoring the payment would leave it there.
+  if common?.treatment is some(:passed_on_from(source))
+      and rule.treatment is not :passed_on_from(_) {
+    fail BadRow(
+      "\"{account}\" is passed on from {source} in every parish, so accounts.csv has to take it out of a category here too"
+    )
+  }
+
   rule
+}
+
+// Whether the line is treated as accounts.csv says, and no rule of the parish's undoes a
+// collection.
+pub spec fn Chart.agrees(self, parish: ParishId, key: Text, treatment: Treatment) -> Bool {
+  @treatment(parish, key) == treatment and @keeps_passed_on(key, treatment)
 }
 
 pub fn Chart.read_return(
@@ -67,8 +103,16 @@ pub fn Chart.read_return(
   sheet: Sheet,
   edit problems: Problems,
 ) -> List<Entry> {
+  claim every entry in result {
+    @agrees(parish, unicode.name_key(entry.account), entry.treatment)
+  }
+
   var entries = List<Entry>()
   sheet.each_row<ReturnRow>(edit problems, row => {
+    invariant every entry in entries {
+      @agrees(parish, unicode.name_key(entry.account), entry.treatment)
+    }
+
     rule = @rule(parish, row.account)
 
     // Only a line that can't matter, such as a heading, may be blank.

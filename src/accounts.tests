@@ -37,6 +37,42 @@ test "a parish can't turn a diocesan collection into income" {
     .starts_with(`r:2: "Peter's Pence" is passed on`)
 }
 
+test "a parish can't leave the payment of a diocesan collection in its income" {
+  own = each("not_income", "passed_on")
+  expect read(
+    ",Sent,passed_on from offertory,\nanne,Sent,{own},",
+    "Plate,500\nSent,{each("120", "")}",
+  ).1
+    == `r:3: "Sent" is passed on from offertory in every parish, `
+      + "so accounts.csv has to take it out of a category here too"
+}
+
+test "whatever a parish's own rule says, a diocesan collection is refused or isn't assessed" {
+  own = each(
+    "offertory",
+    "fees",
+    "not_income",
+    "passed_on",
+    "passed_on from offertory",
+    "passed_on from fees",
+  )
+  sign = each("", "reversed")
+  common = each("passed_on", "passed_on from offertory")
+
+  // The parish received 500 for itself, and 120 for a charity.
+  plate = if common == "passed_on" { 300 } else { 420 }
+  (entries, problems) = read(
+    ",Fees,fees,\n,Sent,{common},\nanne,Sent,{own},{sign}",
+    "Plate,{plate}\nFees,200\nSent,{if sign == "" { 120 } else { -120 }}",
+  )
+  if problems == "" { expect income.assess(entries, Map()).assessable <= 500 }
+}
+
+test "a parish may take a diocesan collection out of another category" {
+  expect read(",Sent,passed_on from offertory,\nanne,Sent,passed_on from fees,reversed", "Sent,-5")
+    == ([Entry { account: "Sent", amount: 5, treatment: :passed_on_from(:fees) }], "")
+}
+
 test "nothing in a return is guessed" {
   expect read("bede,Bingo,fundraising,", "Bingo,5").1 == `r:2: "Bingo" isn't mapped in accounts.csv`
   expect read("", "Plate,").1 == `r:2: "" isn't an amount such as 1,234.50`
