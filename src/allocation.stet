@@ -25,9 +25,33 @@ pub data Allocation {
   shortfall: Money,
 }
 
+// The cap is the most that the policy allows, and the share is cut only as far as that. Relief
+// then takes off exactly its percentage, with any part of a cent in the parish's favor.
+pub spec fn Contribution.is_capped_and_relieved(self, caps: Caps, payer: Payer) -> Bool {
+  capped = min(@first_share, @cap.amount)
+  caps.allow(payer, @cap.amount)
+    and not caps.allow(payer, @cap.amount + 0.01)
+    and @first_share - @cut == capped
+    and (capped - @relief).units == capped.units * (whole - payer.relief.units) / whole
+}
+
+// Everyone takes what's redistributed at the one rate that `level` gives, to within a cent, and is
+// brought to the cap only if that rate would reach it. A level with no weight has filled them all.
+pub spec fn Contribution.is_redistributed_at(self, level: Level, payer: Payer) -> Bool {
+  if @banded == 0 or payer.relief > 0 {
+    @redistributed == 0
+  } else if @due < @cap.amount {
+    is_in_proportion(@redistributed, level.rest, @banded, level.weight)
+  } else {
+    level.weight == 0
+      or (@redistributed.units - 1) * level.weight.units < level.rest.units * @banded.units
+  }
+}
+
 // The contribution before any redistribution.
 fn Contribution.new(banded: Amount, first_share: Money, caps: Caps, payer: Payer) -> Contribution {
   require first_share >= 0
+  claim result.is_capped_and_relieved(caps, payer)
 
   cap = caps.lowest(payer)
   capped = min(first_share, cap.amount)
@@ -80,25 +104,23 @@ pub fn allocate(target: Amount, bands: Bands, caps: Caps, payers: [Payer]) -> Al
     }
   }
 
-  // So does redistribution, among those that have no relief and stay below their caps.
-  claim every i, each in result.contributions {
-    if each.banded > 0 and payers[i].relief == 0 and each.due < each.cap.amount {
-      each.due == each.first_share + each.redistributed
-        and is_in_proportion(
-          each.redistributed, result.level.rest, each.banded, result.level.weight,
-        )
-    }
-  }
+  // Caps and relief take off no more and no less than the policy says.
+  claim every i, each in result.contributions { each.is_capped_and_relieved(caps, payers[i]) }
+
+  // Redistribution follows the bands too, so nobody is filled to the cap ahead of the others.
+  claim result.pool == result.contributions.sum(each => each.redistributed) + result.shortfall
+  claim result.level.weight >= 0
+  claim every i, each in result.contributions { each.is_redistributed_at(result.level, payers[i]) }
 
   // No parish exceeds a cap, or is asked for more than its income.
   claim every i, payer in payers { caps.allow(payer, result.contributions[i].due) }
   claim every i, payer in payers { result.contributions[i].due <= payer.income }
 
-  // Redistribution doesn't take back any relief.
+  // A parish that has relief pays just what its relief leaves, so redistribution takes none back.
   claim every i, each in result.contributions {
     if payers[i].relief > 0 {
-      each.due.units * whole
-        <= min(each.first_share, each.cap.amount).units * (whole - payers[i].relief.units)
+      each.due.units
+        == min(each.first_share, each.cap.amount).units * (whole - payers[i].relief.units) / whole
     }
   }
 
@@ -118,4 +140,20 @@ pub fn allocate(target: Amount, bands: Bands, caps: Caps, payers: [Payer]) -> Al
   contributions = List.filled_by(payers.size, i => held[i].plus(shared.shares[i]))
 
   Allocation { contributions, pool, level: shared.level, shortfall: shared.left_over }
+}
+
+// Compares any two parishes, with no mention of the level. While one could take more, no other has
+// been asked for a larger part of its banded amount, but for an odd cent each.
+pub proof fn nobody_takes_more_than_their_part(
+  level: Level,
+  one: Contribution,
+  one_payer: Payer,
+  other: Contribution,
+  other_payer: Payer,
+) {
+  require one.is_redistributed_at(level, one_payer)
+    and other.is_redistributed_at(level, other_payer)
+  require one.banded > 0 and one_payer.relief == 0 and one.due < one.cap.amount
+  claim (other.redistributed.units - 1) * one.banded.units
+    < (one.redistributed.units + 1) * other.banded.units
 }

@@ -32,6 +32,24 @@ test "relief stands even if it leaves a shortfall" {
   expect alone.shortfall == 250
 }
 
+test "a parish is brought to its cap only once the others pay at its rate" {
+  payers = [
+    Payer { income: 100_000, last_year: 5_000 },
+    Payer { income: 100_000, last_year: 12_000 },
+    Payer { income: 200_000, last_year: 30_000 },
+  ]
+  expect allocate(40_000, flat, tenth_more, payers).dues() == [5_500, 11_500, 23_000]
+}
+
+test "only full relief lets a parish pay nothing" {
+  (relief, due) = each((Rate(100), Money(0)), (99.99, 0.10), (0.01, 999.90))
+  payers = [
+    Payer { income: 100_000, last_year: 0, relief },
+    Payer { income: 100_000, last_year: 0 },
+  ]
+  expect allocate(2_000, flat, Caps {}, payers).dues() == [due, Money(2_000) - due]
+}
+
 test "if the bands charge nobody, the whole target is a shortfall" {
   high: Bands = [Band { above: 5_000, percent: 10 }]
   expect allocate(100, high, Caps {}, [Payer { income: 4_000, last_year: 50 }]).shortfall == 100

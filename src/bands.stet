@@ -1,6 +1,6 @@
 // The diocese's bands, which are marginal: each rate applies only to the income inside its band.
 import json { Json }
-import ./money { Amount, Money, Percent, percent_of }
+import ./money { Amount, Money, Percent, percent_of, whole }
 
 pub data Band is Json { above: Amount, percent: Percent }
 
@@ -11,6 +11,10 @@ pub type Bands = List<Band>
 // The part of the income that falls in the band at `index`.
 pub fn income_within(bands: Bands, index: Size, income: Amount) -> Amount {
   require index < bands.size
+  claim result == match bands.get(index + 1) {
+    some(next) => min(max(income - bands[index].above, 0), next.above - bands[index].above)
+    none => max(income - bands[index].above, 0)
+  }
 
   top = if bands.get(index + 1) is some(next) { min(income, next.above) } else { income }
   top - min(income, bands[index].above)
@@ -18,6 +22,8 @@ pub fn income_within(bands: Bands, index: Size, income: Amount) -> Amount {
 
 pub fn charge_within(bands: Bands, index: Size, income: Amount) -> Amount {
   require index < bands.size
+  claim result.units
+    == income_within(bands, index, income).units * bands[index].percent.units / whole
 
   percent_of(income_within(bands, index, income), bands[index].percent)
 }

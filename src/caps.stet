@@ -35,6 +35,7 @@ pub fn Caps.limit(self, kind: Kind, payer: Payer) -> Money? {
 
 pub fn Caps.lowest(self, payer: Payer) -> Cap {
   claim @allow(payer, result.amount) and not @allow(payer, result.amount + 0.01)
+  claim @limit(result.kind, payer) == Money(result.amount)
 
   var lowest = Cap { kind: :income, amount: percent_of(payer.income, @percent_of_income) }
   for kind in [Kind.increase, Kind.maximum] {

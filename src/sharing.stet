@@ -55,6 +55,7 @@ pub fn fill(sum: Amount, stakes: [Stake]) -> Sharing {
   }
 
   // Nobody is filled unless their exact share would have filled them.
+  claim result.level.weight >= 0
   claim every i, stake in stakes {
     if result.level.weight > 0 {
       (result.shares[i].units - 1) * result.level.weight.units
