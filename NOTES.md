@@ -3,6 +3,11 @@
 ## Open questions
 SPEC.md leaves these open. Each has the answer that the program gives today.
 
+- **Should relief give way before a shortfall is declared?** No. Rule 5 used to say that a shortfall
+  needs every charged parish to be at its cap, which can't hold together with rule 7: a parish that
+  has relief only reaches its cap if the relief is taken back. The program has always kept the
+  relief, as the council's report says, and rule 5 now says so too. To have it the other way, rule 7
+  would have to go.
 - **Are the bands' rates final, or only proportions?** Proportions. The bands are marginal, as in an
   income tax, and what they give is scaled up or down to meet the target.
 - **Who pays for hardship relief?** The other parishes, as far as their caps allow. A parish that has
@@ -19,7 +24,8 @@ SPEC.md leaves these open. Each has the answer that the program gives today.
 2. No parish pays more than its cap, even after redistribution.
 3. Collections passed on to other charities never count as income.
 4. A missing return is estimated openly, and never taken as zero.
-5. A shortfall is declared only when every parish that the bands charge is at its cap.
+5. A shortfall is declared only when every parish that the bands charge is at its cap, or has relief
+   and pays all of its capped first share that the relief leaves.
 6. A merged parish's income counts once, for the parish that it's now part of.
 7. Redistribution never takes back a parish's hardship relief.
 

@@ -125,6 +125,7 @@ pub fn allocate(target: Amount, bands: Bands, caps: Caps, payers: [Payer]) -> Al
   }
 
   // There's no shortfall while a parish that the bands charge could be asked for another cent.
+  // One that has relief can't be, since the claim above fixes what it pays.
   claim every i, each in result.contributions {
     if result.shortfall > 0 and each.banded > 0 and payers[i].relief == 0 {
       not caps.allow(payers[i], each.due + 0.01)

@@ -32,6 +32,17 @@ test "relief stands even if it leaves a shortfall" {
   expect alone.shortfall == 250
 }
 
+test "a shortfall leaves a relieved parish below its cap, and every other at its own" {
+  payers = [
+    Payer { income: 100_000, last_year: 20_000, relief: 50 },
+    Payer { income: 100_000, last_year: 10_000 },
+  ]
+  short = allocate(20_000, flat, tenth_more, payers)
+  expect short.contributions.map(each => Money(each.cap.amount)) == [22_000, 11_000]
+  expect short.dues() == [5_000, 11_000]
+  expect short.shortfall == 4_000
+}
+
 test "a parish is brought to its cap only once the others pay at its rate" {
   payers = [
     Payer { income: 100_000, last_year: 5_000 },

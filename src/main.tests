@@ -49,6 +49,7 @@ test "what the caps don't allow is declared as a shortfall" with scenarios {
     report = run_command("council d").stdout
     expect has_line(report, "Contributions 4,600.00")
     expect has_line(report, "Declared shortfall 185,400.00")
+    expect report.contains("every parish that the bands charge is at its cap or has relief.")
   })
 }
 
