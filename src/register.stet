@@ -20,9 +20,15 @@ pub data Parish { id: ParishId, name: Text, first_year: Year? = none, merger: Me
 
 // A parish owes a return for each year in which it's open.
 pub fn Parish.is_open(self, year: Int) -> Bool {
+  claim result == ((@first_year else year) <= year <= (@merger?.last_year else year))
+
   if @first_year is some(first) and year < first { return false }
   if @merger is some(merger) and year > merger.last_year { return false }
   true
+}
+
+pub fn Parish.has_merged(self, year: Int) -> Bool {
+  @merger is some(merger) and merger.last_year < year
 }
 
 // A parish that's assessed, and all those whose history it carries, starting with itself.
@@ -32,6 +38,15 @@ pub data Family { head: Parish, members: List<Parish> }
 pub type Register {
   pub readonly parishes: Map<ParishId, Parish>,
   absorbed: Map<(ParishId, Year), List<ParishId>>,  // who merged into a parish at the end of a year
+}
+  claim every id, parish in @parishes { parish.id == id and is_succeeded(parish, @parishes) }
+
+// A parish that merges was open until then, and its successor is open in the next year.
+spec fn is_succeeded(parish: Parish, parishes: Map<ParishId, Parish>) -> Bool {
+  merger = parish.merger else return true
+  parish.is_open(merger.last_year)
+    and parishes.get(merger.into) is some(successor)
+    and successor.is_open(merger.last_year + 1)
 }
 
 pub table Flaw       | message: Str {
@@ -44,17 +59,25 @@ pub table Flaw       | message: Str {
 pub data Flawed { parish: ParishId, flaw: Flaw }
 
 pub fn Register.new(listed: [Parish]) -> Register {
+  claim if succeeds { is_permutation(result.parishes.values(), listed) }
+
   var parishes = Map<ParishId, Parish>()
-  for parish in listed.sorted_by(each => each.id[..]) {
+  sorted = listed.sorted_by(each => each.id[..])
+  for at, parish in sorted {
+    invariant parishes.values() == sorted[..at]
+    invariant every id, each in parishes { each.id == id }
+
     if parishes.has(parish.id) { fail Flawed { parish: parish.id, flaw: :repeated } }
     parishes[parish.id] = parish
   }
 
   var absorbed = Map<(ParishId, Year), List<ParishId>>()
-  for id, parish in parishes {
-    if merger_flaw(parish, parishes) is some(flaw) { fail Flawed { parish: id, flaw } }
+  for at, parish in sorted {
+    invariant every each in sorted[..at] { is_succeeded(each, parishes) }
+
+    if merger_flaw(parish, parishes) is some(flaw) { fail Flawed { parish: parish.id, flaw } }
     merger = parish.merger else continue
-    absorbed.get_or_insert((merger.into, merger.last_year), []).push(id)
+    absorbed.get_or_insert((merger.into, merger.last_year), []).push(parish.id)
   }
 
   Register { parishes, absorbed }
@@ -68,28 +91,80 @@ fn merger_flaw(parish: Parish, parishes: Map<ParishId, Parish>) -> Flaw? {
   if successor.is_open(merger.last_year + 1) { none } else { :successor_not_open }
 }
 
-// The parish that this one is part of in `year`, after any number of mergers.
+// The id of the parish that this one is part of in `year`, after any number of mergers.
+pub spec fn Register.part_of(self, parish: Parish, year: Year) -> ParishId {
+  decreases max(year - (parish.merger?.last_year else year), 0)
+
+  // Whatever has opened by then is part of a parish that's open, so its income isn't lost.
+  claim if @parishes.get(parish.id) == parish and (parish.first_year else year) <= year {
+    @parishes.get(result) is some(heir) and heir.is_open(year)
+  }
+
+  if parish.merger is some(merger)
+      and merger.last_year < year
+      and @parishes.get(merger.into) is some(successor)
+      and successor.is_open(merger.last_year + 1) {
+    @part_of(successor, year)
+  } else {
+    parish.id
+  }
+}
+
 fn Register.heir(self, parish: Parish, year: Year) -> ParishId {
+  proved require is_succeeded(parish, @parishes)
+  claim result == @part_of(parish, year)
+
   merger = parish.merger else return parish.id
   if merger.last_year >= year { return parish.id }
   @heir(@parishes.get(merger.into) else panic("every successor is in the register"), year)
 }
 
+spec fn Register.has_joined(self, parish: Parish, head: ParishId, year: Year) -> Bool {
+  parish.has_merged(year) and @part_of(parish, year) == head
+}
+
+// The parishes whose history `head` carries in `year`: itself, and then all that merged into it.
+pub spec fn Register.members(self, head: Parish, year: Year) -> [Parish] {
+  [head] + @parishes.values().filter(parish => @has_joined(parish, head.id, year))
+}
+
 // One family for each parish that's open in `year`.
 pub fn Register.families(self, year: Year) -> List<Family> {
-  var families = Map<ParishId, Family>()
-  for id, parish in @parishes {
-    if parish.is_open(year) { families[id] = Family { head: parish, members: [parish] } }
+  claim result.map(family => family.head)
+    == @parishes.values().filter(parish => parish.is_open(year))
+  claim every family in result { family.members == @members(family.head, year) }
+
+  listed = @parishes.values()
+  var joined = Map<ParishId, List<Parish>>()
+  for at, parish in listed {
+    invariant every head: ParishId {
+      (joined.get(head) else []) == listed[..at].filter(each => @has_joined(each, head, year))
+    }
+
+    if parish.has_merged(year) { joined.get_or_insert(@heir(parish, year), []).push(parish) }
   }
 
-  for id, parish in @parishes {
-    heir = @heir(parish, year)
-    if heir == id { continue }
-    edit family = families.get(heir) else panic("a successor is open until it merges in turn")
-    family.members.push(parish)
+  var families = List<Family>()
+  for at, head in listed {
+    invariant families.map(family => family.head)
+      == listed[..at].filter(parish => parish.is_open(year))
+    invariant every family in families { family.members == @members(family.head, year) }
+
+    if head.is_open(year) {
+      families.push(Family { head, members: [head] + (joined.get(head.id) else []) })
+    }
   }
 
-  families.values()
+  families
+}
+
+// A parish is in the family of the one that it's now part of, once, and in no other.
+pub proof fn is_in_one_family(register: Register, parish: Parish, head: Parish, year: Year) {
+  require register.parishes.get(parish.id) == parish
+  require register.parishes.get(head.id) == head and head.is_open(year)
+  claim every member in register.members(head, year) { register.parishes.get(member.id) == member }
+  claim register.members(head, year).count(member => member.id == parish.id)
+    == if register.part_of(parish, year) == head.id { 1 } else { 0 }
 }
 
 // The parishes of `year` that make up this one in the year after: itself, if it was open by then,

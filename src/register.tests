@@ -16,6 +16,14 @@ test "a family follows every merger up to the year" {
   expect register.outline(2025) == "c+a+b d"
 }
 
+test "a parish that hasn't opened yet is in no family, even if it's to merge" {
+  later = Parish { ..merged("b", 2026, "a"), first_year: 2025 }
+  register = Register([parish("a"), later])
+  expect register.outline(2024) == "a"
+  expect register.outline(each(2025, 2026)) == "a b"
+  expect register.outline(2027) == "a+b"
+}
+
 test "a register that contradicts itself is refused" {
   expect Register([parish("a"), parish("a")]) fails Flawed { flaw: :repeated, .. }
   expect Register([merged("a", 2022, "b")]) fails Flawed { flaw: :unknown_successor, .. }
