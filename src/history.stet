@@ -22,15 +22,35 @@ pub fn Gaps.messages(self) -> List<Text> {
   )
 }
 
+// How many of these parishes have this id and owe a return for this year of the period.
+pub spec fn times_owed(members: [Parish], period: Period, id: ParishId, year: Int) -> Int {
+  if period.from <= year <= period.to {
+    members.count(member => member.id == id and member.is_open(year))
+  } else {
+    0
+  }
+}
+
 fn returns_owed(members: [Parish], period: Period) -> List<(ParishId, Year)> {
-  claim every year in period.from..=period.to {
-    every member in members {
-      if member.is_open(year) { result.has((member.id, year)) }
+  claim every id: ParishId {
+    every year: Year {
+      result.count(each => each.0 == id and each.1 == year) == times_owed(members, period, id, year)
     }
+  }
+
+  claim every each in result {
+    period.from <= each.1 <= period.to and members.any(member => member.is_open(each.1))
   }
 
   var owed = List<(ParishId, Year)>()
   for year in period.from..period.to + 1 {
+    invariant every id: ParishId {
+      every then: Year {
+        owed.count(each => each.0 == id and each.1 == then)
+          == if then < year { times_owed(members, period, id, then) } else { 0 }
+      }
+    }
+
     owed.extend(
       members.filter(member => member.is_open(year)).map(member => (member.id, Year(year)))
     )
@@ -39,15 +59,49 @@ fn returns_owed(members: [Parish], period: Period) -> List<(ParishId, Year)> {
   owed
 }
 
-pub fn History.new(books: Books, members: [Parish], period: Period, uplift: Percent) -> History {
-  // Each return that's owed is in the average, as it was filed or as an estimate above zero.
-  claim if succeeds {
-    result.figures.map(figure => (figure.parish, figure.year)) == returns_owed(members, period)
-      and every figure in result.figures { books.supports(figure) }
+fn years_open(members: [Parish], period: Period) -> Size {
+  claim result == range_list(period.from, period.to + 1)
+    .count(year => members.any(member => member.is_open(year)))
+  claim every year in period.from..=period.to {
+    if members.any(member => member.is_open(year)) { result > 0 }
   }
 
-  claim if succeeds and result.years > 0 {
-    result.average.units == result.figures.sum(figure => figure.amount).units / result.years
+  var years = 0
+  for year in period.from..period.to + 1 {
+    if members.any(member => member.is_open(year)) { years += 1 }
+  }
+
+  years
+}
+
+// There's one figure for each return that's owed, and no other.
+pub spec fn History.covers(self, members: [Parish], period: Period) -> Bool {
+  every id: ParishId {
+    every year: Year {
+      @figures.count(figure => figure.parish == id and figure.year == year)
+        == times_owed(members, period, id, year)
+    }
+  }
+}
+
+// The figures are averaged over the years in which any of the parishes was open.
+pub spec fn History.is_averaged(self, members: [Parish], period: Period) -> Bool {
+  @years == range_list(period.from, period.to + 1)
+      .count(year => members.any(member => member.is_open(year)))
+    and if @years == 0 {
+      @figures.is_empty() and @average == 0
+    } else {
+      @average.units == @figures.sum(figure => figure.amount).units / @years
+    }
+}
+
+pub fn History.new(books: Books, members: [Parish], period: Period, uplift: Percent) -> History {
+  claim if succeeds { result.covers(members, period) }
+  claim if succeeds { result.is_averaged(members, period) }
+
+  // Each figure is as it was filed, or an estimate above zero.
+  claim if succeeds {
+    every figure in result.figures { books.supports(figure) }
   }
 
   var figures = List<Figure>(), gaps = List<(ParishId, Year)>()
@@ -66,6 +120,11 @@ pub fn History.new(books: Books, members: [Parish], period: Period, uplift: Perc
   if not gaps.is_empty() { fail Gaps { returns: gaps } }
 
   total = money.total(figures.map(figure => Money(figure.amount))) else fail TooLarge {}
-  years = Set.of(figures.map(figure => figure.year)).size
+  years = years_open(members, period)
+  prove figures.size == owed.size
+  prove if owed.size > 0 { years > 0 } by {
+    prove period.from <= owed[0].1 <= period.to and members.any(member => member.is_open(owed[0].1))
+  }
+
   History { figures, years, average: if years == 0 { 0 } else { Money(total).div(years, :down) } }
 }

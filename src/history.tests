@@ -36,6 +36,13 @@ test "the years before a parish opened aren't averaged as zeros" {
   expect average("young", [], to: 2024) == 0
 }
 
+test "a year counts if only a forerunner was open in it, and counts once however many were" {
+  sample = books([("vale", 2021, 10), ("hill", 2021, 20), ("port", 2021, 30)])
+  members = sample.register.families(2027)[1].members
+  history = History(sample, members, Period { from: 2021, to: 2025 }, 0)
+  expect (history.figures.size, history.years, history.average) == (12, 5, 60)
+}
+
 test "every return that can't be estimated is reported" {
   expect average("alone", []) fails Gaps {
     returns: [("alone", 2023), ("alone", 2024), ("alone", 2025)],
