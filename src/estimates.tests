@@ -44,3 +44,14 @@ test "zero is accepted from a return, but never as an estimate" {
   expect sample.amount("alone", each(2021, 2023)) is none
   expect sample.amount("young", 2025) is none
 }
+
+test "the uplift is rounded down once, and isn't compounded" {
+  expect books([("alone", 2020, 100.19)]).amount("alone", 2023) == 130.22
+}
+
+test "an estimate reaches the ends of the calendar, and stops at a trillion" {
+  expect books([("alone", 1000, 10)]).amount("alone", 9999) == 9_009
+  expect books([("alone", 9999, 10)]).amount("alone", 1000) == 10
+  expect books([]).amount("alone", each(1000, 9999)) is none
+  expect books([("alone", 1000, 1_000_000_000_000)]).amount("alone", each(1001, 9999)) is none
+}

@@ -99,9 +99,15 @@ pub fn History.new(books: Books, members: [Parish], period: Period, uplift: Perc
   claim if succeeds { result.covers(members, period) }
   claim if succeeds { result.is_averaged(members, period) }
 
-  // Each figure is as it was filed, or an estimate above zero.
+  // It stops for a gap only where there's no return and no estimate.
+  claim if fails Gaps(gaps) {
+    gaps.returns.size > 0
+      and every each in gaps.returns { not books.has_figure(each.0, each.1, uplift) }
+  }
+
+  // Each figure is as it was filed, or the estimate that the rules give, which is above zero.
   claim if succeeds {
-    every figure in result.figures { books.supports(figure) }
+    every figure in result.figures { books.supports(figure) and books.explains(figure, uplift) }
   }
 
   var figures = List<Figure>(), gaps = List<(ParishId, Year)>()

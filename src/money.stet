@@ -28,6 +28,7 @@ pub fn percent_of(amount: Amount, percent: Percent) -> Amount {
 // Returns none if the sum isn't an Amount. It can't overflow, however many there are.
 pub fn total(amounts: [Money]) -> Amount? {
   claim if result is some(sum) { sum == amounts.sum() }
+  claim (result is none) == not (0 <= amounts.sum() <= 1_000_000_000_000)
 
   Amount.of(Money.units(try Int.of(amounts.sum(amount => i128(amount.units)))))
 }

@@ -40,6 +40,20 @@ pub type Register {
   absorbed: Map<(ParishId, Year), List<ParishId>>,  // who merged into a parish at the end of a year
 }
   claim every id, parish in @parishes { parish.id == id and is_succeeded(parish, @parishes) }
+  claim every id: ParishId {
+    every year: Year {
+      (@absorbed.get((id, year)) else []) == merging(@parishes.values(), id, year)
+    }
+  }
+
+// The ids of those that merge into `id` at the end of `year`.
+spec fn merging(parishes: [Parish], id: ParishId, year: Year) -> [ParishId] {
+  parishes
+    .filter(
+      parish => parish.merger is some(merger) and merger.into == id and merger.last_year == year
+    )
+    .map(parish => parish.id)
+}
 
 // A parish that merges was open until then, and its successor is open in the next year.
 spec fn is_succeeded(parish: Parish, parishes: Map<ParishId, Parish>) -> Bool {
@@ -74,6 +88,11 @@ pub fn Register.new(listed: [Parish]) -> Register {
   var absorbed = Map<(ParishId, Year), List<ParishId>>()
   for at, parish in sorted {
     invariant every each in sorted[..at] { is_succeeded(each, parishes) }
+    invariant every id: ParishId {
+      every year: Year {
+        (absorbed.get((id, year)) else []) == merging(sorted[..at], id, year)
+      }
+    }
 
     if merger_flaw(parish, parishes) is some(flaw) { fail Flawed { parish: parish.id, flaw } }
     merger = parish.merger else continue
@@ -169,7 +188,14 @@ pub proof fn is_in_one_family(register: Register, parish: Parish, head: Parish, 
 
 // The parishes of `year` that make up this one in the year after: itself, if it was open by then,
 // and any that merged into it.
+pub spec fn Register.made_from(self, id: ParishId, year: Year) -> [ParishId] {
+  others = merging(@parishes.values(), id, year)
+  if @parishes.get(id) is some(parish) and parish.is_open(year) { [id] + others } else { others }
+}
+
 pub fn Register.forerunners(self, id: ParishId, year: Year) -> List<ParishId> {
+  claim result == @made_from(id, year)
+
   absorbed: List<ParishId> = @absorbed.get((id, year)) else []
   if @parishes.get(id) is some(parish) and parish.is_open(year) {
     [id] + absorbed
