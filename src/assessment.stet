@@ -2,10 +2,10 @@
 import ./allocation { Contribution, allocate }
 import ./caps { Payer }
 import ./estimates { Books }
-import ./history { Gaps, History }
+import ./history { Gaps, History, times_owed }
 import ./money { Amount, Money, Percent, TooLarge }
 import ./policy { Policy }
-import ./register { Family, ParishId }
+import ./register { Family, Parish, ParishId, is_in_one_family }
 import ./sharing { Level }
 
 pub data LastYear { contribution: Amount, relief: Amount = 0 }
@@ -24,6 +24,14 @@ pub data Standing { family: Family, history: History, last_year: LastYear, hards
 pub data Assessed { standing: Standing, contribution: Contribution }
 
 pub fn Standing.payer(self) -> Payer {
+  claim result.income == @history.average
+  claim result.last_year == @last_year.contribution + @last_year.relief
+  claim if @hardship is some(granted) {
+    result.relief == granted.percent
+  } else {
+    result.relief == 0
+  }
+
   Payer {
     income: @history.average,
     last_year: @last_year.contribution + @last_year.relief,
@@ -42,7 +50,58 @@ pub type Assessment {
   claim @shortfall >= 0
     and @parishes.sum(each => each.contribution.due) + @shortfall == @policy.target
 
+// The parishes that are open in the year that's assessed. No two have the same id.
+spec fn Diocese.open_parishes(self) -> [Parish] {
+  @books.register.parishes.values().filter(parish => parish.is_open(@policy.year))
+}
+
+// Whether `total` is what these parishes were asked for last year, all together.
+spec fn Diocese.were_asked(self, members: [Parish], total: LastYear) -> Bool {
+  total.contribution.units
+      == members.sum(member => @last_year.get(member.id)?.contribution.units else 0)
+    and total.relief.units == members.sum(member => @last_year.get(member.id)?.relief.units else 0)
+}
+
+// The standing has its own family's history and last year, its own relief, and nobody else's.
+spec fn Diocese.gives(self, standing: Standing) -> Bool {
+  Family { head, members } = standing.family
+  members == @books.register.members(head, @policy.year)
+    and standing.history.covers(members, @policy.average)
+    and standing.history.is_averaged(members, @policy.average)
+    and (every figure in standing.history.figures {
+      @books.supports(figure) and @books.explains(figure, @policy.estimate_uplift_percent)
+    })
+    and @were_asked(members, standing.last_year)
+    and standing.hardship == @hardships.get(head.id)
+}
+
+// Of all the returns that are owed for the averaged years, the standing counts those of the
+// parishes that are now part of it, once each, and none of any other parish.
+spec fn Diocese.counts_once(self, standing: Standing) -> Bool {
+  every id, parish in @books.register.parishes {
+    every year in @policy.average.from..=@policy.average.to {
+      is_its_own = @books.register.part_of(parish, @policy.year) == standing.family.head.id
+      standing.history.figures.count(figure => figure.parish == id and figure.year == year)
+        == if is_its_own and parish.is_open(year) { 1 } else { 0 }
+    }
+  }
+}
+
 pub fn assess(diocese: Diocese) -> Assessment {
+  // Each open parish is assessed exactly once, on what's on file for it.
+  claim if succeeds {
+    result.parishes.map(each => each.standing.family.head) == diocese.open_parishes()
+  }
+
+  claim if succeeds {
+    every each in result.parishes { diocese.gives(each.standing) }
+  }
+
+  // Each return that any parish owes is counted once, for the parish that it's now part of.
+  claim if succeeds {
+    every each in result.parishes { diocese.counts_once(each.standing) }
+  }
+
   claim if succeeds { identical(result.policy, diocese.policy) }
   claim if succeeds {
     every each in result.parishes {
@@ -52,6 +111,11 @@ pub fn assess(diocese: Diocese) -> Assessment {
 
   policy = diocese.policy
   standings = diocese.standings()
+  prove every i, standing in standings { diocese.counts_once(standing) } by {
+    prove standing.family.head == diocese.open_parishes()[i]
+    nothing_is_counted_twice(diocese, standing)
+  }
+
   allocation =
     allocate(policy.target, policy.bands, policy.caps, standings.map(standing => standing.payer()))
   parishes = List.filled_by(standings.size, i => Assessed {
@@ -70,11 +134,26 @@ pub fn assess(diocese: Diocese) -> Assessment {
 
 // The diocese's totals are checked here, so that no later sum can be too large.
 fn Diocese.standings(self) -> List<Standing> {
+  claim if succeeds {
+    result.map(standing => standing.family.head) == @open_parishes()
+  }
+
+  claim if succeeds {
+    every standing in result { @gives(standing) }
+  }
+
   _ = money.total(@last_year.map((_, each) => each.contribution + each.relief))
     else fail TooLarge {}
 
   var standings = List<Standing>(), gaps = Gaps { returns: [] }
-  for family in @books.register.families(@policy.year) {
+  families = @books.register.families(@policy.year)
+  for at, family in families {
+    invariant if gaps.returns.is_empty() {
+      standings.map(each => each.family.head) == families[..at].map(each => each.head)
+    }
+
+    invariant every standing in standings { @gives(standing) }
+
     history = History(
       @books, family.members, @policy.average, @policy.estimate_uplift_percent,
     ) catch Gaps(found) {
@@ -82,16 +161,10 @@ fn Diocese.standings(self) -> List<Standing> {
       continue
     }
 
-    asked = family.members.filter_map(member => @last_year.get(member.id))
-    last_year = LastYear {
-      contribution: asked.sum(each => each.contribution),
-      relief: asked.sum(each => each.relief),
-    }
-
     standings.push(Standing {
       family,
       history,
-      last_year,
+      last_year: @last_year_of(family.members),
       hardship: @hardships.get(family.head.id),
     })
   }
@@ -100,4 +173,44 @@ fn Diocese.standings(self) -> List<Standing> {
   _ = money.total(standings.map(each => Money(each.history.average))) else fail TooLarge {}
 
   standings
+}
+
+fn Diocese.last_year_of(self, members: [Parish]) -> LastYear {
+  claim @were_asked(members, result)
+
+  var total = LastYear { contribution: 0 }
+  for at, member in members {
+    invariant @were_asked(members[..at], total)
+
+    asked = @last_year.get(member.id) else continue
+    total.contribution += asked.contribution
+    total.relief += asked.relief
+  }
+
+  total
+}
+
+proof fn nothing_is_counted_twice(diocese: Diocese, standing: Standing) {
+  require diocese.open_parishes().has(standing.family.head) and diocese.gives(standing)
+  claim diocese.counts_once(standing)
+
+  Family { head, members } = standing.family
+  parishes = diocese.books.register.parishes
+  prove parishes.get(head.id) == head and head.is_open(diocese.policy.year)
+  prove every id, parish in parishes {
+    every year in diocese.policy.average.from..=diocese.policy.average.to {
+      times_owed(members, diocese.policy.average, id, year)
+        == if diocese.books.register.part_of(parish, diocese.policy.year) == head.id
+            and parish.is_open(year) {
+              1
+            } else {
+              0
+            }
+    }
+  } by {
+    is_in_one_family(diocese.books.register, parish, head, diocese.policy.year)
+    prove every member in members {
+      if member.id == id { member == parish }
+    }
+  }
 }

@@ -42,6 +42,12 @@ test "hardship relief goes to the parish that was granted it" {
   expect sample.dues() == "alone 80.00, union 220.00, young 0.00"
 }
 
+test "a merged parish's relief doesn't pass to its successor" {
+  var sample = diocese()
+  sample.hardships["hill"] = Hardship { percent: 20, reason: "flood" }
+  expect sample.dues() == "alone 100.00, union 200.00, young 0.00"
+}
+
 test "the gaps of every parish are reported together" {
   expect Diocese { ..diocese(), books: books([("hill", 2024, 1)]) }.dues() fails Gaps {
     returns: [("alone", 2024), ("port", 2024)],
