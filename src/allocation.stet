@@ -25,6 +25,15 @@ pub data Allocation {
   shortfall: Money,
 }
 
+// The first share is within a cent of its part of the target. What the bands don't charge is free.
+pub spec fn Contribution.is_first_share_of(self, target: Amount, all_banded: Money) -> Bool {
+  if @banded == 0 {
+    @first_share == 0 and @due == 0
+  } else {
+    is_in_proportion(@first_share, target, @banded, all_banded)
+  }
+}
+
 // The cap is the most that the policy allows, and the share is cut only as far as that. Relief
 // then takes off exactly its percentage, with any part of a cent in the parish's favor.
 pub spec fn Contribution.is_capped_and_relieved(self, caps: Caps, payer: Payer) -> Bool {
@@ -92,16 +101,7 @@ pub fn allocate(target: Amount, bands: Bands, caps: Caps, payers: [Payer]) -> Al
   }
 
   claim every each in result.contributions {
-    if each.banded == 0 {
-      each.due == 0
-    } else {
-      is_in_proportion(
-        each.first_share,
-        target,
-        each.banded,
-        result.contributions.sum(other => other.banded),
-      )
-    }
+    each.is_first_share_of(target, result.contributions.sum(other => other.banded))
   }
 
   // Caps and relief take off no more and no less than the policy says.

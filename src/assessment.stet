@@ -1,5 +1,6 @@
 // The whole calculation, from what the diocese has on file to what's due from each parish.
 import ./allocation { Contribution, allocate }
+import ./bands { banded_amount }
 import ./caps { Payer }
 import ./estimates { Books }
 import ./history { Gaps, History, times_owed }
@@ -49,6 +50,7 @@ pub type Assessment {
 }
   claim @shortfall >= 0
     and @parishes.sum(each => each.contribution.due) + @shortfall == @policy.target
+  claim @pool == @parishes.sum(each => each.contribution.redistributed) + @shortfall
 
 // The parishes that are open in the year that's assessed. No two have the same id.
 spec fn Diocese.open_parishes(self) -> [Parish] {
@@ -106,6 +108,34 @@ pub fn assess(diocese: Diocese) -> Assessment {
   claim if succeeds {
     every each in result.parishes {
       diocese.policy.caps.allow(each.standing.payer(), each.contribution.due)
+    }
+  }
+
+  // Each contribution is worked out from that parish's own standing, by the policy's rules.
+  claim if succeeds {
+    every each in result.parishes {
+      payer = each.standing.payer()
+      each.contribution.banded == banded_amount(diocese.policy.bands, payer.income)
+        and each.contribution.is_capped_and_relieved(diocese.policy.caps, payer)
+        and each.contribution.is_redistributed_at(result.level, payer)
+    }
+  }
+
+  claim if succeeds {
+    every each in result.parishes {
+      each.contribution.is_first_share_of(
+        diocese.policy.target,
+        result.parishes.sum(other => other.contribution.banded),
+      )
+    }
+  }
+
+  // There's a shortfall only if each charged parish is at its cap, or pays what its relief leaves.
+  claim if succeeds and result.shortfall > 0 {
+    every each in result.parishes {
+      each.contribution.banded == 0
+        or each.standing.payer().relief > 0
+        or each.contribution.due == each.contribution.cap.amount
     }
   }
 
