@@ -91,10 +91,12 @@ fn Chart.rule(self, parish: ParishId, account: Str) -> Rule {
   rule
 }
 
-// Whether the line is treated as accounts.csv says, and no rule of the parish's undoes a
-// collection.
-pub spec fn Chart.agrees(self, parish: ParishId, key: Text, treatment: Treatment) -> Bool {
-  @treatment(parish, key) == treatment and @keeps_passed_on(key, treatment)
+// Whether each line is treated as accounts.csv says, and none leaves a collection in income.
+pub spec fn Chart.maps(self, parish: ParishId, entries: [Entry]) -> Bool {
+  every entry in entries {
+    key = unicode.name_key(entry.account)
+    @treatment(parish, key) == entry.treatment and @keeps_passed_on(key, entry.treatment)
+  }
 }
 
 pub fn Chart.read_return(
@@ -103,15 +105,11 @@ pub fn Chart.read_return(
   sheet: Sheet,
   edit problems: Problems,
 ) -> List<Entry> {
-  claim every entry in result {
-    @agrees(parish, unicode.name_key(entry.account), entry.treatment)
-  }
+  claim @maps(parish, result)
 
   var entries = List<Entry>()
   sheet.each_row<ReturnRow>(edit problems, row => {
-    invariant every entry in entries {
-      @agrees(parish, unicode.name_key(entry.account), entry.treatment)
-    }
+    invariant @maps(parish, entries)
 
     rule = @rule(parish, row.account)
 

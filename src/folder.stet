@@ -12,6 +12,12 @@ import ./sheet { BadRow, Problems, Sheet }
 
 // Fails with every problem that it finds, or with the first file that it can't read.
 pub fn load(folder: Path) -> Diocese {
+  claim if succeeds {
+    every _, filed in result.books.returns {
+      filed.income.is_from(filed.entries, result.policy.exemptions)
+    }
+  }
+
   rules = policy.parse(io.read_text("{folder}/policy.json")) catch json.Error(e) {
     fail Problems.of("policy.json", e.public_message())
   }
@@ -64,6 +70,13 @@ fn read_returns(
   chart: Chart,
   edit problems: Problems,
 ) -> Map<(ParishId, Year), Return> {
+  // Each return is mapped by its own parish's rules, and its income is worked out from those lines.
+  claim if succeeds {
+    every key, filed in result {
+      filed.income.is_from(filed.entries, rules.exemptions) and chart.maps(key.0, filed.entries)
+    }
+  }
+
   var returns = Map<(ParishId, Year), Return>()
   for year in return_years(folder, rules.average.to, edit problems) {
     for file in visible_names("{folder}/returns/{year}") {

@@ -110,7 +110,13 @@ fn check_usable(entries: [Entry]) {
   }
 }
 
+// Whether this is what the lines come to, once collections and exempt income are out.
+pub spec fn Income.is_from(self, entries: [Entry], exemptions: Exemptions) -> Bool {
+  @assessable.units == Category.all.sum(category => assessable_cents(entries, exemptions, category))
+}
+
 pub fn assess(entries: [Entry], exemptions: Exemptions) -> Income {
+  claim if succeeds { result.is_from(entries, exemptions) }
   claim if succeeds {
     result.subtotals.map(each => each.category) == Category.all
       and result.assessable == result.subtotals.sum(each => each.assessable)
