@@ -3,6 +3,8 @@ import server/scenarios {
   CommandResult, check_all_or_nothing, check_concurrent, main_host, read_file, run_command,
   write_file,
 }
+import ./model_diocese { ModelDiocese, dollars, dues }
+import ./money { Money }
 
 const example: [(Str, [u8])] = embed "../example/"
 
@@ -231,4 +233,69 @@ test "the largest amounts are shared exactly, and larger ones are refused" with 
     change("returns/2024/st-bede.csv", "246500", "999000000000")
     expect run_command("council d") == refusal(["the amounts add up to more than a trillion"])
   })
+}
+
+// A row of comparison.csv, by its headings. The model's dioceses have no comma before the notes.
+fn spreadsheet_rows(text: Str) -> List<Map<Text, Text>> {
+  lines = text.trim_prefix("\u{feff}").lines()
+  headings = lines[0].split(',').list()
+  lines[1..].map(line => {
+    cells = line.split(',').list()
+    Map.of_pairs(List.filled_by(headings.size, i => (Text(headings[i]), Text(cells[i]))))
+  })
+}
+
+fn cents(row: Map<Text, Text>, heading: Str) -> Int {
+  row[heading].replace(".", "").to_int() else panic("that column holds amounts")
+}
+
+fn shown(amount: Int) -> Text { Money.units(amount).text().with_commas() }
+
+fn check_against_model(diocese: ModelDiocese) {
+  for name, text in diocese.files() { write_file("d/{name}", text) }
+  outcome = run_command("publish d out")
+  expect (outcome.exit_code, outcome.stderr) == (0, "")
+
+  expected = diocese.expected()
+  rows = spreadsheet_rows(read_file("out/comparison.csv") else panic("it was published"))
+  expect rows.map(row => row["parish"]) == expected.map(each => each.id)
+
+  council = read_file("out/comparison.txt") else panic("it was published")
+  shortfall = diocese.target - rows.sum(row => cents(row, "contribution"))
+  expect shortfall >= 0 and has_line(council, "Declared shortfall {shown(shortfall)}")
+  expect outcome.stdout.ends_with("with a shortfall of {shown(shortfall)}.\n")
+
+  all_banded = max(expected.sum(each => each.banded), 1)
+  exact = dues(diocese.target, expected, rows.map(row => cents(row, "first_share")))
+  for i, row in rows {
+    parish = expected[i]
+    expect ["average_income", "banded_amount", "cap", "last_contribution"].map(name => row[name])
+      == [parish.average, parish.banded, parish.cap, parish.asked].map(dollars)
+
+    (first, due) = (cents(row, "first_share"), cents(row, "contribution"))
+    expect (first * all_banded - diocese.target * parish.banded).abs() < all_banded
+    expect (F64(due) - exact[i]).abs() < 1 and due <= parish.cap
+    expect cents(row, "cut_by_cap") == max(first - parish.cap, 0)
+    expect cents(row, "relief") == (min(first, parish.cap) * parish.relief_percent).ceil_div(100)
+
+    steps = ["first_share", "cut_by_cap", "relief", "redistributed"].map(name => cents(row, name))
+    expect steps[0] - steps[1] - steps[2] + steps[3] == due
+    expect has_line(council, "Parish ({parish.id}) {steps.map(shown).join(" ")} {shown(due)}")
+
+    statement = read_file("out/parishes/{parish.id}.txt") else panic("each parish gets one")
+    expect has_line(statement, "Contribution to D: {shown(due)}")
+    expect has_line(statement, "Contribution {shown(due)}")
+    expect statement.count(" is missing. Its ") == parish.estimated.size
+    expect statement.contains("rests partly on ESTIMATED") == not parish.estimated.is_empty()
+    for (id, year) in parish.estimated {
+      expect [statement, council].all(
+        text => text.contains("The {year} return of {id} is missing.")
+      )
+    }
+  }
+}
+
+test "what's published for a random diocese agrees with a plain model" (seed: u64) with scenarios {
+  set_time_limit(120s)
+  scenarios.run(main, autostart: false, () => check_against_model(ModelDiocese(seed)))
 }

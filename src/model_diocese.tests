@@ -1,0 +1,190 @@
+// Random dioceses, as the files of a folder, and a plain model of README.md that says what their
+// reports should hold. It uses none of the program's code, and its amounts are in cents.
+import random
+
+// `plate` includes `paid_on`, which went to a charity. So did `mission`, which has its own account.
+data Filed { plate: Int, paid_on: Int, mission: Int, bequest: Int }
+
+pub data ModelParish {
+  id: Text,
+  first_year: Int,
+  last_year: Int = 9999,
+  into: Text = "",
+  filed: Map<Int, Filed> = Map(),
+  office: Map<Int, Int> = Map(),
+  asked: Int = 0,
+  relief_then: Int = 0,
+  relief_percent: Int = 0,
+}
+
+pub data ModelDiocese { target: Int, parishes: List<ModelParish> }
+
+fn ModelParish.is_open(self, year: Int) -> Bool { @first_year <= year <= @last_year }
+
+// A parish may merge into any that's made before it. Each has something on file for its first year,
+// so that no return is beyond estimating.
+pub fn ModelDiocese.new(seed: u64) -> ModelDiocese {
+  var rng = random.new(seed), parishes = List<ModelParish>()
+  for index in 0..1 + rng.below(7) {
+    var parish = ModelParish { id: "p{9 - index}", first_year: max(2017 + rng.below(12), 2022) }
+    last_year = 2022 + rng.below(8)
+    if parishes.get(rng.below(index + 1)) is some(heir)
+        and heir.is_open(last_year + 1)
+        and parish.is_open(last_year) {
+      (parish.last_year, parish.into) = (last_year, heir.id)
+    }
+
+    for year in parish.first_year..=min(parish.last_year, 2025) {
+      if rng.below(4) == 0 { parish.office[year] = 1 + rng.below(30_000_000) }
+      if rng.below(3) == 0 and (year > parish.first_year or parish.office.has(year)) { continue }
+      paid_on = rng.below(900_000)
+      parish.filed[year] = Filed {
+        plate: paid_on + 1 + rng.below(30_000_000),
+        paid_on,
+        mission: rng.below(900_000),
+        bequest: rng.below(3_000_000),
+      }
+    }
+
+    if parish.is_open(2026) and rng.below(5) > 0 {
+      (parish.asked, parish.relief_then) = (rng.below(3_000_000), rng.below(2) * rng.below(500_000))
+    }
+
+    if parish.is_open(2027) and rng.below(4) == 0 { parish.relief_percent = 1 + rng.below(100) }
+    parishes.push(parish)
+  }
+
+  ModelDiocese { target: rng.below(1_500_000 * parishes.size), parishes }
+}
+
+pub fn dollars(cents: Int) -> Text { "{cents / 100}.{(cents % 100).zero_pad(2)}" }
+
+pub fn ModelDiocese.files(self) -> Map<Text, Text> {
+  var files = Map<Text, Text>()
+  files["policy.json"] = `{"diocese": "D", "year": 2027, "target": `
+    + dollars(@target)
+    + `, "average": {"from": 2023, "to": 2025}, "estimate_uplift_percent": 4,`
+    + `"bands": [{"above": 20000, "percent": 5}, {"above": 150000, "percent": 9}],`
+    + `"caps": {"percent_of_income": 11, "increase_percent": 8, "maximum": 25000},`
+    + `"exemptions": {"bequests": {"first": 10000, "percent": 75}}}`
+  files["returns/.keep"] = ""
+  var chart = "parish,account,category,sign\n,Plate,offertory,\n,Bequest,bequests,\n"
+    + ",Mission,passed_on,\n,Paid on,passed_on from offertory,\n"
+  var register = "parish,name,first_year,last_year,merged_into\n"
+  var asked = "parish,year,contribution,relief\n"
+  var relief = "parish,year,percent,reason\n"
+  var estimates = "parish,year,assessable_income,reason\n"
+  for index, parish in @parishes {
+    id = parish.id
+    merger = if parish.into == "" { "," } else { "{parish.last_year},{parish.into}" }
+    register.add("{id},Parish,{parish.first_year},{merger}\n")
+    asked.add("{id},2025,1,1\n")
+    if parish.is_open(2026) {
+      asked.add("{id},2026,{dollars(parish.asked)},{dollars(parish.relief_then)}\n")
+    }
+
+    relief.add("{id},2026,99,Last year's\n")
+    if parish.relief_percent > 0 { relief.add("{id},2027,{parish.relief_percent},Flood\n") }
+    for year, cents in parish.office { estimates.add("{id},{year},{dollars(cents)},Bank\n") }
+
+    // Every second parish books its offertory as a credit.
+    minus = if index % 2 == 0 { "-" } else { "" }
+    if index % 2 == 0 { chart.add("{id},Plate,offertory,reversed\n") }
+    for year, filed in parish.filed {
+      files["returns/{year}/{id}.csv"] = "account,amount\nPlate,{minus}{dollars(filed.plate)}\n"
+        + "Paid on,{dollars(filed.paid_on)}\nMission,{dollars(filed.mission)}\n"
+        + "Bequest,{dollars(filed.bequest)}\n"
+    }
+  }
+
+  files["accounts.csv"] = chart
+  files["parishes.csv"] = register
+  files["contributions.csv"] = asked
+  files["relief.csv"] = relief
+  files["estimates.csv"] = estimates
+  files
+}
+
+// A parish's income in `then`, raised by 4% for each year until `year`.
+fn ModelDiocese.income(self, parish: ModelParish, then: Int, year: Int) -> Int {
+  filed =
+    parish.filed.get(then).map(it => it.plate - it.paid_on + max(it.bequest - 1_000_000, 0) / 4)
+  if (filed else parish.office.get(then)) is some(cents) {
+    return cents + cents * 4 / 100 * (year - then)
+  }
+
+  @parishes
+    .filter(each => each.id == parish.id or (each.into == parish.id and each.last_year == then - 1))
+    .sum(each => @income(each, then - 1, year))
+}
+
+fn ModelDiocese.family(self, head: ModelParish) -> List<ModelParish> {
+  joined = @parishes.filter(each => each.into == head.id and each.last_year < 2027)
+  [head] + joined.flat_map(each => @family(each))
+}
+
+pub data Expected {
+  id: Text,
+  average: Int,
+  banded: Int,
+  cap: Int,
+  asked: Int,
+  relief_percent: Int,
+  estimated: List<(Text, Int)>,
+}
+
+fn ModelDiocese.expected_of(self, head: ModelParish) -> Expected {
+  family = @family(head)
+  var total = 0, years = 0, estimated = List<(Text, Int)>()
+  for year in 2023..=2025 {
+    open = family.filter(each => each.is_open(year))
+    if not open.is_empty() { years += 1 }
+    for each in open {
+      total += @income(each, year, year)
+      if not each.filed.has(year) { estimated.push((each.id, year)) }
+    }
+  }
+
+  average = total / max(years, 1)
+  banded = (average.clamp(2_000_000, 15_000_000) - 2_000_000) * 5 / 100
+    + max(average - 15_000_000, 0) * 9 / 100
+  before = family.sum(each => each.asked + each.relief_then)
+  var cap = min(average * 11 / 100, 2_500_000)
+  if before > 0 { cap = min(cap, before * 108 / 100) }
+  Expected {
+    id: head.id,
+    average,
+    banded,
+    cap,
+    asked: family.sum(each => each.asked),
+    relief_percent: head.relief_percent,
+    estimated,
+  }
+}
+
+pub fn ModelDiocese.expected(self) -> List<Expected> {
+  @parishes
+    .filter(each => each.is_open(2027))
+    .map(head => @expected_of(head))
+    .sorted_by(each => each.id[..])
+}
+
+// What each pays after these first shares. The rate of redistribution is found by bisection.
+pub fn dues(target: Int, parishes: [Expected], first_shares: [Int]) -> List<F64> {
+  var low = 0.0, high = F64(target), found = List<F64>()
+  for _ in 0..100 {
+    rate = (low + high) / 2
+    found = List.filled_by(parishes.size, i => {
+      Expected { cap, banded, relief_percent, .. } = parishes[i]
+      if relief_percent > 0 {
+        return F64(min(cap, first_shares[i]) * (100 - relief_percent) / 100)
+      }
+
+      min(F64(cap), F64(first_shares[i]) + F64(banded) * rate)
+    })
+
+    if found.sum() < F64(target) { low = rate } else { high = rate }
+  }
+
+  found
+}
