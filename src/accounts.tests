@@ -78,6 +78,12 @@ test "nothing in a return is guessed" {
   expect read("", "Plate,").1 == `r:2: "" isn't an amount such as 1,234.50`
 }
 
+test "a collection may be left blank, but not a payment that comes out of income" {
+  expect read("", "Peter's Pence,") == ([], "")
+  expect read(",Sent,passed_on from offertory,", "Sent,").1
+    == `r:2: "" isn't an amount such as 1,234.50`
+}
+
 test "a mistake in the chart is reported" {
   expect read(",plate,rents,", "").1 == `a:5: "plate" is already mapped`
   expect read("ann,Hall,rents,", "").1 == "a:5: ann isn't in parishes.csv"

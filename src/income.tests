@@ -37,6 +37,7 @@ test "a return that would wrongly pass for zero is refused" {
 test "what's passed on from a category has to have been in it" {
   paid = entry(each(-0.01, 500.01), :passed_on_from(:offertory))
   expect assessable([offertory, paid]) fails :passed_on_out_of_range(:offertory)
+  expect assessable([offertory, entry(500, :passed_on_from(:offertory))]) == 0
 }
 
 test "a return that's too large to add up is refused" {

@@ -55,6 +55,26 @@ test "what the caps don't allow is declared as a shortfall" with scenarios {
   })
 }
 
+test "a shortfall of one cent is declared and explained" with scenarios {
+  with_example(() => {
+    change("policy.json", `"maximum": 120000`, `"maximum": 0`)
+    change("policy.json", "190000", "0.01")
+    report = run_command("council d").stdout
+    expect has_line(report, "Declared shortfall 0.01")
+      and report.contains("The target can't be met")
+  })
+}
+
+test "a parish below the lowest band pays nothing, and the council is told why" with scenarios {
+  with_example(() => {
+    change("policy.json", `"above": 20000`, `"above": 100000`)
+    expect has_line(
+      run_command("council d").stdout,
+      "St Luke (st-luke) 92,700.00 5,400.00 0.00 -100.0% 0.0% not charged by the bands, relief last year, ESTIMATED",
+    )
+  })
+}
+
 test "every problem is reported at once, and nothing is assessed" with scenarios {
   with_example(() => {
     change("returns/2023/st-anne.csv", "Hall hire", "Bingo")
@@ -73,6 +93,47 @@ test "every problem is reported at once, and nothing is assessed" with scenarios
       "returns/2025/st-bede.csv: parishes.csv says that st-bede isn't open in 2025",
       "relief.csv:2: percent must be 0 to 100",
     ])
+  })
+}
+
+test "a return that's misnamed or has the wrong signs isn't taken as missing, or as zero"
+    with scenarios {
+  with_example(() => {
+    write_file("d/returns/02025/st-anne.csv", "account,amount\nOffertory,1\n")
+    write_file("d/returns/2025/St-Anne.csv", "account,amount\nOffertory,1\n")
+    write_file("d/returns/2025/san-jose.csv", "account,amount\nColectas,-1\n")
+    write_file("d/returns/2025/st-luke.csv", "account,amount\nOffertory,\n")
+    expect run_command("council d") == refusal([
+      "returns/02025: expected a folder that's named for a year",
+      "returns/2025/St-Anne.csv: St-Anne isn't in parishes.csv",
+      "returns/2025/san-jose.csv: its income is below zero; if its books show credits, reverse their sign in accounts.csv",
+      `returns/2025/st-luke.csv:2: "" isn't an amount such as 1,234.50`,
+    ])
+  })
+}
+
+test "a parish's own rule can't get a collection assessed" with scenarios {
+  with_example(() => {
+    change("accounts.csv", "san-jose,Enviado", "san-jose,Enviado a Cáritas,not_income,\n,Enviado")
+    why = `"Enviado a Cáritas" is passed on from offertory in every parish, `
+      + "so accounts.csv has to take it out of a category here too"
+    expect run_command("publish d out") == refusal([
+      "returns/2023/san-jose.csv:4: {why}",
+      "returns/2024/san-jose.csv:4: {why}",
+      "returns/2025/san-jose.csv:4: {why}",
+    ])
+    expect read_file("out/comparison.txt") is none
+  })
+}
+
+test "an estimate says what it rests on" with scenarios {
+  with_example(() => {
+    remove("returns/2025/st-luke.csv")
+    remove("returns/2023/san-jose.csv")
+    change("policy.json", `"estimate_uplift_percent": 5`, `"estimate_uplift_percent": 0`)
+    report = run_command("council d").stdout.replace("\n", " ")
+    expect report.contains("at 88,000.00 from the 2024 estimate for st-luke (88,000.00).")
+    expect report.contains("at 193,700.00 from the 2024 return for san-jose (193,700.00).")
   })
 }
 
@@ -102,6 +163,8 @@ test "later years and hidden files are left alone" with scenarios {
     before = run_command("council d")
     write_file("d/returns/2026/st-anne.csv", "unfinished")
     write_file("d/returns/2025/.DS_Store", "")
+    write_file("d/returns/2025/~$st-anne.csv", "")
+    change("estimates.csv", "st-luke,", "st-luke,2026,unfinished,Later\nst-luke,")
     expect run_command("council d") == before
   })
 }
@@ -127,9 +190,12 @@ test "a statement shows relief, losses, mergers and what was passed on" with sce
     expect has_line(relieved, "Enviado a Cáritas 6,200.00 passed on, so taken out of offertory")
     expect has_line(relieved, "offertory 161,800.00 0.00 161,800.00")
     expect has_line(relieved, "Hardship relief of 40% -6,030.28 Flood damage to the church")
+    expect relieved.replace("\n", " ").contains("A parish that has relief takes none of it.")
     expect has_line(run_command("parish d cathedral").stdout, "investments -12,300.00 a loss 0.00")
 
     merged = run_command("parish d holy-family").stdout
+    expect merged.contains("carries the history of St Bede (st-bede) up to 2024")
+    expect has_line(merged, "The 2023 return of st-clare")
     expect has_line(merged, "2023 st-clare 181,300.00 return")
     expect has_line(merged, "Average 423,100.00 3 years")
     expect has_line(merged, "Redistributed from others 2,259.31")
@@ -178,6 +244,8 @@ test "the published spreadsheet serves as next year's contributions" with scenar
     expect run_command("publish d out").exit_code == 0
     published = read_file("out/comparison.csv") else panic("it was published")
     expect published.contains("'=1+1")
+    expect published.starts_with("\u{feff}parish,")
+      and published.contains("increase limit, ESTIMATED")
 
     write_file("d/contributions.csv", published)
     change("policy.json", "2027", "2028")
