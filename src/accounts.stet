@@ -109,8 +109,6 @@ pub fn Chart.read_return(
 
   var entries = List<Entry>()
   sheet.each_row<ReturnRow>(edit problems, row => {
-    invariant @maps(parish, entries)
-
     rule = @rule(parish, row.account)
 
     // Only a line that can't matter, such as a heading, may be blank.

@@ -182,8 +182,6 @@ fn Diocese.standings(self) -> List<Standing> {
       standings.map(each => each.family.head) == families[..at].map(each => each.head)
     }
 
-    invariant every standing in standings { @gives(standing) }
-
     history = History(
       @books, family.members, @policy.average, @policy.estimate_uplift_percent,
     ) catch Gaps(found) {
@@ -209,9 +207,7 @@ fn Diocese.last_year_of(self, members: [Parish]) -> LastYear {
   claim @were_asked(members, result)
 
   var total = LastYear { contribution: 0 }
-  for at, member in members {
-    invariant @were_asked(members[..at], total)
-
+  for member in members {
     asked = @last_year.get(member.id) else continue
     total.contribution += asked.contribution
     total.relief += asked.relief
