@@ -34,7 +34,7 @@ Each needs all of the columns below, and may have others.
 |-|-|-|
 | policy.json | | The year's decisions. See below. |
 | parishes.csv | parish, name, first_year, last_year, merged_into | Every parish, past and present. `parish` is an id such as `st-anne`. The years are the first and last that it owes a return for, and may be blank. |
-| accounts.csv | parish, account, category, sign | What each account means. A row with no parish is for all of them, and a parish's own row comes first. `sign` is blank, or `reversed` if the books show that account as negative. |
+| accounts.csv | parish, account, category, sign | What each account means. A row with no parish is for all of them, and a parish's own row comes first, but can't undo a `passed_on`. `sign` is blank, or `reversed` if the books show that account as negative. |
 | returns/YEAR/PARISH.csv | account, amount | One annual return, in the parish's own words. Amounts may look like `1234.5`, `"$1,234.50"` or `(20.00)`. |
 | contributions.csv | parish, year, contribution, relief | What each parish was asked for last year, and the amount of any relief. Last year's published comparison.csv will do as it is. |
 | relief.csv (optional) | parish, year, percent, reason | Hardship relief, for the year that's assessed. |
@@ -58,22 +58,49 @@ account is one of these:
 | `estimate_uplift_percent` (optional) | What an estimate adds for each year since the figure that it's based on. |
 
 ## What's proved, and what's tested
-These are proved of the calculation, for every input that it accepts:
+These are proved, for every input that the program accepts. The proofs start from the rows that have
+been read, and stop at the assessment from which the reports are written.
+
+**Income**
+- Each line that's read from a return is treated as accounts.csv says for that parish. If the rules
+  for all parishes say that an account is passed on, no parish's own rule makes it income. If they
+  take it out of a category, it's taken out of one in every parish.
+- A return's assessable income is its own income, less what it passed on and what's exempt. So a
+  collection that's mapped as passed on adds nothing, whether it has its own account or is booked as
+  income and paid on from that category in the same return.
+- A missing return is marked as an estimate, is above zero, and is exactly what step 2 gives. The
+  figures that it cites are the ones on file.
+
+**Parishes**
+- Each parish that's open in the year is assessed exactly once, and no other is.
+- Every return that's owed for the averaged years counts once, for the parish that it's now part of
+  after any number of mergers, and for no other.
+- The average is over the years in which the parish or any that merged into it was open. It's 0 if
+  there were none.
+- A parish has its own relief, and its increase is measured from what it and those that merged into
+  it were asked for last year, before relief.
+
+**Contributions**
 - The contributions and the declared shortfall add up to the target, to the cent.
 - No parish pays more than any of its caps, or than its average income, even after redistribution.
-- There's a shortfall only if every parish that the bands charge is at a cap or has relief.
-- Redistribution takes back no relief.
-- Each first share is within a cent of its exact proportion, and the parishes that stay below their
-  caps and have no relief take what's redistributed at one rate, to within a cent each.
-- A collection that's mapped as passed on adds nothing to a return's assessable income.
-- Every return that's owed for the averaged years is counted, either as it was filed or as an
-  estimate that's marked as one and is above zero.
+- Each first share is within a cent of its exact proportion by the bands, and is cut only as far as
+  the lowest cap.
+- A parish that has relief pays exactly what its percentage leaves of that, rounded down. So
+  redistribution takes none of it back.
+- The others take what's redistributed at one rate, to within a cent each, and none is brought to
+  its cap unless that rate would take it there.
+- There's a shortfall only if every parish that the bands charge is at its cap or has relief.
 
-These are only tested: reading the files and mapping accounts; following mergers, and telling which
-years a parish owes a return for; the size of an estimate; counting the years of an average; adding
-up last year's contributions; handing each step's results, and any relief, to the right parish; what
-the reports print; and that `publish` writes all of its files or none. The sizes of numbers are
-checked at run time.
+These are only tested, mostly by comparing what's published for random dioceses with
+[a plain model](src/model_diocese.tests), and by examples:
+- Reading the files: the policy, each row's amount and sign, that no row or return is skipped, and
+  that only the right years' rows are used.
+- That good input is accepted, and that bad input is refused with the right message.
+- Who gets an odd cent.
+- What the reports print, and that `publish` writes all of its files or none.
+
+The sizes of numbers are checked at run time. `stet prove` lists one assumption, that
+`Standing.payer` returns, which is safe since `assess` makes those same calls itself.
 
 Nothing can check that accounts.csv tells the truth, so each statement shows how every line of the
 parish's returns was treated.
