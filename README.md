@@ -93,8 +93,8 @@ been read, and stop at the assessment from which the reports are written.
 
 These are only tested, mostly by comparing what's published for random dioceses with
 [a plain model](src/model_diocese.tests), and by examples:
-- Reading the files: the policy, each row's amount and sign, that no row or return is skipped, and
-  that only the right years' rows are used.
+- Reading the files: the policy, the cells of each row (such as an amount, a sign or a category),
+  that no row or return is skipped, and that only the right years' rows are used.
 - That good input is accepted, and that bad input is refused with the right message.
 - Who gets an odd cent.
 - What the reports print, and that `publish` writes all of its files or none.
