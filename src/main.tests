@@ -112,6 +112,21 @@ test "a return that's misnamed or has the wrong signs isn't taken as missing, or
   })
 }
 
+test "an amount that's split at its comma is refused" with scenarios {
+  with_example(() => {
+    write_file("d/returns/2025/san-jose.csv", "account,amount,notes\nColectas,150,000\n")
+    change("contributions.csv", "99000,", "99,000")
+    change("estimates.csv", "88000,From bank statements", "88,000")
+    advice = "may be one amount or two cells; if it's one, put it in quotes, and if it's two, add .00 to the first"
+    expect run_command("council d") == refusal([
+      "returns/2025/san-jose.csv:2: 150,000 {advice}",
+      "contributions.csv:2: 99,000 {advice}",
+      "contributions.csv: cathedral needs a contribution for 2026, even if it was 0",
+      "estimates.csv:2: 88,000 {advice}",
+    ])
+  })
+}
+
 test "a parish's own rule can't get a collection assessed" with scenarios {
   with_example(() => {
     change("accounts.csv", "san-jose,Enviado", "san-jose,Enviado a Cáritas,not_income,\n,Enviado")
