@@ -34,6 +34,9 @@ SPEC.md leaves these open. Each has the answer that the program gives today.
 - When a sum is shared, odd cents go to the largest remainders, and in a tie to the earlier id.
 - An amount, a return's lines together, and a total of incomes or of last year's contributions can
   each be at most a trillion. A percentage is 0 to 100, with up to two decimal places.
+- A row is refused if an amount may have been split at its comma, as in `st-anne,2026,24,000`, or
+  moved by such a split in a spare column. So two real cells such as `540,600` need quotes or cents.
+  A decimal comma isn't looked for: `150,50` without quotes is two cells.
 - Accounts match whatever their case. One that's on several lines of a return is added up.
 - An unmapped account stops the assessment, and so does a blank amount that could affect income.
 - A parish can't map as income an account that's passed on in the rules for all parishes. If those

@@ -2,7 +2,6 @@
 import csv
 import unicode
 import ./income { Category, Entry, Treatment }
-import ./money
 import ./register { ParishId, Register }
 import ./sheet { BadRow, Problems, Sheet }
 
@@ -17,7 +16,7 @@ data ReturnRow is csv.Csv { account: Text, amount: Text }
 
 pub fn read_chart(sheet: Sheet, register: Register, edit problems: Problems) -> Chart {
   var chart = Chart { rules: Map() }
-  sheet.each_row<ChartRow>(edit problems, row => {
+  sheet.each_row<ChartRow>(edit problems, (row, _) => {
     if row.parish is some(id) and not register.parishes.has(id) {
       fail BadRow("{id} isn't in parishes.csv")
     }
@@ -108,14 +107,13 @@ pub fn Chart.read_return(
   claim @maps(parish, result)
 
   var entries = List<Entry>()
-  sheet.each_row<ReturnRow>(edit problems, row => {
+  sheet.each_row<ReturnRow>(edit problems, (row, cells) => {
     rule = @rule(parish, row.account)
 
     // Only a line that can't matter, such as a heading, may be blank.
     if row.amount.is_empty() and rule.treatment is :not_income | :passed_on { return }
 
-    amount =
-      money.parse(row.amount) else fail BadRow("\"{row.amount}\" isn't an amount such as 1,234.50")
+    amount = cells.amount("amount")
     entries.push(Entry {
       account: row.account,
       amount: if rule.is_reversed { -amount } else { amount },

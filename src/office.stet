@@ -4,7 +4,7 @@ import ./assessment { Hardship, LastYear }
 import ./estimates { OfficeEstimate }
 import ./money { Amount, Percent, Rate }
 import ./register { Merger, Parish, ParishId, Register, Year }
-import ./sheet { BadRow, Problems, Sheet }
+import ./sheet { BadRow, Cells, Problems, Sheet }
 
 type Words = Text where not it.is_blank(), "can't be blank"
 
@@ -23,7 +23,7 @@ data EstimateRow is csv.Csv { parish: ParishId, year: Year, assessable_income: T
 // Fails with Problems, since no other file can be checked without the register.
 pub fn read_register(sheet: Sheet) -> Register {
   var problems = Problems(), parishes = List<Parish>()
-  sheet.each_row<ParishRow>(edit problems, row => {
+  sheet.each_row<ParishRow>(edit problems, (row, _) => {
     merger: Merger? = match (row.last_year, row.merged_into) {
       (some(last_year), some(into)) => Merger { last_year, into }
       (none, none) => none
@@ -46,13 +46,13 @@ pub fn read_contributions(
   edit problems: Problems,
 ) -> Map<ParishId, LastYear> {
   var found = Map<ParishId, LastYear>()
-  sheet.each_row<ContributionRow>(edit problems, row => {
+  sheet.each_row<ContributionRow>(edit problems, (row, cells) => {
     if row.year != year { return }
     check_open(register, row.parish, row.year)
     if found.has(row.parish) { fail repeated(row.parish, row.year) }
     found[row.parish] = LastYear {
-      contribution: read_amount(row.contribution),
-      relief: read_amount(row.relief else "0"),
+      contribution: read_amount(cells, "contribution"),
+      relief: if row.relief is none { 0 } else { read_amount(cells, "relief") },
     }
   })
 
@@ -72,7 +72,7 @@ pub fn read_hardships(
   edit problems: Problems,
 ) -> Map<ParishId, Hardship> {
   var found = Map<ParishId, Hardship>()
-  sheet.each_row<HardshipRow>(edit problems, row => {
+  sheet.each_row<HardshipRow>(edit problems, (row, _) => {
     if row.year != year { return }
     check_open(register, row.parish, row.year)
     if found.has(row.parish) { fail repeated(row.parish, row.year) }
@@ -90,11 +90,11 @@ pub fn read_estimates(
   edit problems: Problems,
 ) -> Map<(ParishId, Year), OfficeEstimate> {
   var found = Map<(ParishId, Year), OfficeEstimate>()
-  sheet.each_row<EstimateRow>(edit problems, row => {
+  sheet.each_row<EstimateRow>(edit problems, (row, cells) => {
     if row.year > last_year { return }
     check_open(register, row.parish, row.year)
     if found.has((row.parish, row.year)) { fail repeated(row.parish, row.year) }
-    assessable = read_amount(row.assessable_income)
+    assessable = read_amount(cells, "assessable_income")
     if assessable == 0 { fail BadRow("a missing return can't be estimated as zero") }
     found[(row.parish, row.year)] = OfficeEstimate { assessable, reason: row.reason }
   })
@@ -111,9 +111,8 @@ pub fn check_open(register: Register, id: ParishId, year: Year) {
 
 fn repeated(id: ParishId, year: Year) -> BadRow { BadRow("{id} already has a row for {year}") }
 
-fn read_amount(text: Str) -> Amount {
-  amount = money.parse(text) else fail BadRow("\"{text}\" isn't an amount such as 1,234.50")
-  Amount.of(amount) else fail BadRow("\"{text}\" can't be negative")
+fn read_amount(cells: Cells, heading: Str) -> Amount {
+  Amount.of(cells.amount(heading)) else fail BadRow("{heading} can't be negative")
 }
 
 fn read_percent(text: Str) -> Percent? { Percent.of(try Rate.read(text.trim_suffix("%"))) }

@@ -82,7 +82,7 @@ test "an estimate has to be above zero, and the only one" {
   (rows, expected) = each(
     ("a,2025,0,guess", "f:2: a missing return can't be estimated as zero"),
     ("x,2025,5,guess", "f:2: x isn't in parishes.csv"),
-    ("a,2025,-5,guess", `f:2: "-5" can't be negative`),
+    ("a,2025,-5,guess", "f:2: assessable_income can't be negative"),
     ("a,2025,5,guess\na,2025,6,guess", "f:3: a already has a row for 2025"),
   )
   expect complaints(problems => { _ = estimates(rows, edit problems) }) == expected

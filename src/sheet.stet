@@ -1,5 +1,6 @@
 // Reads the CSV files that people keep in spreadsheets.
 import csv
+import ./money { SignedAmount }
 
 // Mistakes in the input are collected, so that they can all be mended before the next run.
 pub type Problems { pub readonly messages: List<Text> = [] }
@@ -30,19 +31,25 @@ pub data Sheet { name: Text, text: Text }
 pub fn Sheet.each_row<T: csv.Csv + Owned>(
   self,
   edit problems: Problems,
-  handle: fn(T) fails BadRow,
+  handle: fn(T, Cells) fails BadRow,
 ) {
   {
     var reader = csv.named_reader(@text, csv.guess_separator(@text))
     reader.rename_columns(name => name.trim().lower_ascii().replace(" ", "_"))
-    missing = csv.column_names<T>().filter(column => not reader.names.has(column))
+    needed = csv.column_names<T>()
+    missing = needed.filter(column => not reader.names.has(column))
     if not missing.is_empty() {
       return problems.add(@name, "the first row has no heading for {missing.join(", ")}")
     }
 
+    lines = @text.lines()
     while reader.next() {
       if reader.row.all(cell => cell.is_blank()) { continue }
-      handle(decode<T>(reader)) catch bad { problems.add("{@name}:{reader.line}", bad.message) }
+      source = lines[reader.line - 1..].first_items(1 + reader.row.sum(cell => cell.count("\n")))
+      cells = Cells { row: reader.row, headings: reader.names, needed, source }
+      handle(decode<T>(reader), cells) catch bad {
+        problems.add("{@name}:{reader.line}", bad.message)
+      }
     }
   } catch e {
     problems.add("{@name}:{e.line}", "{e.kind.message()}")
@@ -53,4 +60,41 @@ fn decode<T: csv.Csv + Owned>(reader: csv.Reader) -> T {
   reader.decode<T>(csv.RecordOptions { trim_cells: true }) catch e {
     fail BadRow("{e.column} {e.message}")
   }
+}
+
+// A row, with the lines that it was read from. Amounts are read from this, since one cell isn't
+// enough to tell 99 from 99,000. A column that isn't `needed` is spare.
+pub type Cells { row: [Text], headings: [Text], needed: [Text], source: [Str] }
+
+pub fn Cells.amount(self, heading: Str) -> SignedAmount {
+  column = @headings.find_where(each => each == heading) else panic("the row's type has that field")
+  for at in 0..@row.size - 1 {
+    if (at == column or @may_shift(at, column)) and @split_amount(at) is some(joined) {
+      fail BadRow(
+        "{joined} may be one amount or two cells; if it's one, put it in quotes, and if it's two, add .00 to the first"
+      )
+    }
+  }
+
+  written = @row[column].trim()
+  money.parse(written) else fail BadRow("\"{written}\" isn't an amount such as 1,234.50")
+}
+
+// A split in a spare column moves the cells after it to the right. But an amount that's under the
+// last heading hasn't moved, or the row would be too long.
+fn Cells.may_shift(self, at: Size, amount_column: Size) -> Bool {
+  not @needed.has(@headings[at])
+    and @headings[at..].any(heading => @needed.has(heading))
+    and amount_column < @headings.size - 1
+}
+
+const around_amount = ascii_set("() \t")
+
+// Returns this cell and the next, if all that's between them could be a comma between thousands.
+fn Cells.split_amount(self, at: Size) -> Text? {
+  joined = "{@row[at]},{@row[at + 1]}"
+  if money.parse(joined.trim_chars(around_amount)) is none { return none }
+
+  // With quotes or another separator, the two aren't written like this.
+  if @source.any(line => line.contains(joined)) { joined.trim() } else { none }
 }
