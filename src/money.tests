@@ -18,3 +18,7 @@ test "an amount that's shown reads back" (amount: SignedAmount) {
 expect percent_of(199.99, 12.5) == 24.99
 expect show_percent(12.5) == "12.5%"
 expect show_percent(100) == "100%"
+
+test "a half that's written with a decimal comma isn't read as five hundred" {
+  expect parse("0,500") is none
+}
