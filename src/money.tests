@@ -22,3 +22,11 @@ expect show_percent(100) == "100%"
 test "a half that's written with a decimal comma isn't read as five hundred" {
   expect parse("0,500") is none
 }
+
+test "an amount with commas is accepted only as a report would show it" {
+  first = each("", "0", "00", "000", "01", "1", "10", "100", "1000")
+  written = "{first},{each("", "5", "50", "000", "500", "5000")}{each("", ",", ",25", ",250")}.00"
+  plain = parse(written.replace(",", ""))
+  expect parse(written)
+    == if plain is some(amount) and show(amount) == written { plain } else { none }
+}
