@@ -62,6 +62,7 @@ fn is_grouped(integer: Str) -> Bool {
   groups = rest else return is_digits(first)
   is_digits(first)
     and first.size <= 3
+    and not first.starts_with("0")
     and groups.split(',').all(group => group.size == 3 and is_digits(group))
 }
 

@@ -59,6 +59,12 @@ test "only the rows for the right years are used" {
   expect problems.messages.is_empty()
 }
 
+test "a parish that had full relief isn't taken for a split amount" {
+  var problems = Problems()
+  expect contributions("a,2026,0,850", edit problems).values()
+    == [LastYear { contribution: 0, relief: 850 }]
+}
+
 test "last year's contributions have to be complete" {
   (rows, expected) = each(
     ("a,2025,1,", "f: a needs a contribution for 2026, even if it was 0"),
