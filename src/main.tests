@@ -255,6 +255,16 @@ test "later years and hidden files are left alone" with scenarios {
   })
 }
 
+test "relief isn't dropped because its file is misnamed" with scenarios {
+  with_example(() => {
+    write_file("d/Relief.csv", read_file("d/relief.csv") else panic("the example has that file"))
+    remove("relief.csv")
+    expect run_command("council d") == refusal([
+      "Relief.csv: save it as relief.csv to have it read, or move it out of the folder",
+    ])
+  })
+}
+
 test "a file that can't be read ends with 2" with scenarios {
   with_example(() => {
     expect run_command("council x")

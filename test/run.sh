@@ -15,3 +15,12 @@ code=0
 "$PROGRAM" council missing 2> err || code=$?
 test "$code" = 2
 grep -q 'no such file or folder' err
+
+# A link to a list that has gone isn't the same as having no list.
+cp -R "$example" linked
+rm linked/relief.csv
+ln -s gone.csv linked/relief.csv
+code=0
+"$PROGRAM" council linked > /dev/null 2> err || code=$?
+test "$code" = 2
+grep -q 'relief.csv: no such file or folder' err
