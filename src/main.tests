@@ -1,4 +1,5 @@
 // These tests run the real main on a simulated machine, which has the example in the folder d.
+import file_details
 import random
 import server/scenarios {
   CommandResult, check_all_or_nothing, check_concurrent, main_host, read_file, run_command,
@@ -24,6 +25,16 @@ fn change(file: Str, from: Str, to: Str) {
 
 fn remove(file: Str) {
   main_host().edit_disk(disk => { _ = disk.files.swap_remove("d/{file}") })
+}
+
+fn make_broken_link(file: Str) {
+  top: Path = "d"
+  link = top.inside(file) else panic("the example's names are plain")
+  main_host().edit_disk(disk => {
+    with Fs, Disk, FileInfo, FileControl = edit disk {
+      file_details.make_symlink("gone", link) catch _ { panic("the name is free") }
+    }
+  })
 }
 
 fn refusal(messages: [Str]) -> CommandResult {
@@ -262,6 +273,28 @@ test "relief isn't dropped because its file is misnamed" with scenarios {
     expect run_command("council d") == refusal([
       "Relief.csv: save it as relief.csv to have it read, or move it out of the folder",
     ])
+  })
+}
+
+test "no file that's misnamed or unreadable is taken to be absent" with scenarios {
+  set_time_limit(120s)
+  file = each("relief.csv", "estimates.csv", "returns/2025/st-luke.csv")  // These may be absent.
+  mishap = each("capitals", "two endings", "workbook", "broken link", "folder")
+  with_example(() => {
+    text = read_file("d/{file}") else panic("the example has that file")
+    name = file.split('/').last() else panic("a split has at least one part")
+    remove(file)
+    match mishap {
+      "capitals" => write_file("d/{file.replace(name, name.upper_ascii())}", text)
+      "two endings" => write_file("d/{file}.csv", text)
+      "workbook" => write_file("d/{file.replace(".csv", ".xlsx")}", text)
+      "folder" => write_file("d/{file}/{name}", text)
+      else => make_broken_link(file)
+    }
+
+    outcome = run_command("council d")
+    expect outcome.exit_code == if mishap is "broken link" | "folder" { 2 } else { 1 }
+    expect outcome.stdout == "" and outcome.stderr.lower_ascii().contains(file.trim_suffix("csv"))
   })
 }
 
