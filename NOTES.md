@@ -47,6 +47,8 @@ SPEC.md leaves these open. Each has the answer that the program gives today.
   more from a category than it received. One that states an income of 0 is accepted.
 - A file in returns/ that isn't the return of a parish open in that year is refused. Hidden files,
   Excel's lock files, and returns and estimates for years after the averaged ones are ignored.
+- If relief.csv or estimates.csv is absent, a file whose name differs only in case or ending, such
+  as Relief.csv or relief.xlsx, is refused. A broken link is a file that can't be read.
 - A return that has arrived replaces the finance office's estimate.
 - An estimate may rest on a year before the averaged ones, or on the office's figure for another
   year. Its uplift isn't compounded. After a merger it needs a figure for each parish that merged,

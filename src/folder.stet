@@ -41,11 +41,11 @@ pub fn load(folder: Path) -> Diocese {
     hardships: Map(),
   }
 
-  if read_optional_sheet(folder, "relief.csv") is some(sheet) {
+  if read_optional_sheet(folder, "relief.csv", edit problems) is some(sheet) {
     diocese.hardships = office.read_hardships(sheet, register, rules.year, edit problems)
   }
 
-  if read_optional_sheet(folder, "estimates.csv") is some(sheet) {
+  if read_optional_sheet(folder, "estimates.csv", edit problems) is some(sheet) {
     diocese.books.estimates =
       office.read_estimates(sheet, register, rules.average.to, edit problems)
   }
@@ -59,8 +59,18 @@ fn read_sheet(folder: Path, name: Str) -> Sheet {
   Sheet { name, text: io.read_text("{folder}/{name}") }
 }
 
-fn read_optional_sheet(folder: Path, name: Str) -> Sheet? {
-  read_sheet(folder, name) catch io.Error { reason: :missing, .. } { return none }
+// Returns none if there's no such sheet. A broken link fails, and a near miss such as Relief.csv is
+// a problem, since going on without the sheet would change what parishes pay.
+fn read_optional_sheet(folder: Path, name: Str, edit problems: Problems) -> Sheet? {
+  if io.exists("{folder}/{name}") { return read_sheet(folder, name) }
+
+  for other in visible_names(folder) {
+    if other.lower_ascii().starts_with(name.trim_suffix("csv")) {
+      problems.add(other, "save it as {name} to have it read, or move it out of the folder")
+    }
+  }
+
+  none
 }
 
 fn read_returns(

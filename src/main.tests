@@ -298,6 +298,17 @@ test "no file that's misnamed or unreadable is taken to be absent" with scenario
   })
 }
 
+test "other files may be kept beside the office's lists" with scenarios {
+  with_example(() => {
+    write_file("d/relief.xlsx", "")
+    expect run_command("council d") == CommandResult { stdout: council_report }
+
+    for file in ["relief.csv", "relief.xlsx"] { remove(file) }
+    for file in ["relief-2026.csv", "relief/letter.pdf"] { write_file("d/{file}", "") }
+    expect run_command("parish d san-jose").stdout.contains("Westhaven: 15,273.48")
+  })
+}
+
 test "a file that can't be read ends with 2" with scenarios {
   with_example(() => {
     expect run_command("council x")
