@@ -59,6 +59,10 @@ test "only the rows for the right years are used" {
   expect problems.messages.is_empty()
 }
 
+test "an unfinished row for next year's relief doesn't stop this year's assessment" {
+  expect complaints(problems => { _ = hardships("a,2028,10,", edit problems) }) == ""
+}
+
 test "a parish that had full relief isn't taken for a split amount" {
   var problems = Problems()
   expect contributions("a,2026,0,850", edit problems).values()
