@@ -63,6 +63,17 @@ test "an unfinished row for next year's relief doesn't stop this year's assessme
   expect complaints(problems => { _ = hardships("a,2028,10,", edit problems) }) == ""
 }
 
+test "a row for another year is ignored, whatever else it holds" {
+  parish = each("a", "b", "unknown", "St Anne", "")
+  row = "{parish},2030,{each("", "n/a", "-1", "540")},{each("", "later", "600")}\n"
+  var problems = Problems()
+  expect contributions("{row}{row}a,2026,1,", edit problems).values()
+    == [LastYear { contribution: 1 }]
+  expect hardships(row + row, edit problems).is_empty()
+  expect estimates(row + row, edit problems).is_empty()
+  expect problems.messages == []
+}
+
 test "a parish that had full relief isn't taken for a split amount" {
   var problems = Problems()
   expect contributions("a,2026,0,850", edit problems).values()
