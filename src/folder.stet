@@ -130,9 +130,7 @@ fn return_years(folder: Path, last_year: Year, edit problems: Problems) -> List<
 // A file with a wrong name is refused, or its parish would be estimated although it had filed.
 fn filer(file: Str, year: Year, register: Register) -> ParishId {
   stem = file.strip_suffix(".csv") else fail BadRow("a return's name has to end in .csv")
-  parish = ParishId.of(stem) else fail BadRow("{stem} isn't in parishes.csv")
-  office.check_open(register, parish, year)
-  parish
+  office.open_parish(register, stem, year)
 }
 
 // Leaves out hidden files, and Excel's lock files.

@@ -16,9 +16,10 @@ data ParishRow is csv.Csv {
   merged_into: ParishId?,
 }
 
-data ContributionRow is csv.Csv { parish: ParishId, year: Year, contribution: Text, relief: Text? }
-data HardshipRow is csv.Csv { parish: ParishId, year: Year, percent: Text, reason: Words }
-data EstimateRow is csv.Csv { parish: ParishId, year: Year, assessable_income: Text, reason: Words }
+// Only `year` is checked as these are decoded, since a row for another year is ignored.
+data ContributionRow is csv.Csv { parish: Text, year: Year, contribution: Text, relief: Text? }
+data HardshipRow is csv.Csv { parish: Text, year: Year, percent: Text, reason: Text }
+data EstimateRow is csv.Csv { parish: Text, year: Year, assessable_income: Text, reason: Text }
 
 // Fails with Problems, since no other file can be checked without the register.
 pub fn read_register(sheet: Sheet) -> Register {
@@ -48,9 +49,9 @@ pub fn read_contributions(
   var found = Map<ParishId, LastYear>()
   sheet.each_row<ContributionRow>(edit problems, (row, cells) => {
     if row.year != year { return }
-    check_open(register, row.parish, row.year)
-    if found.has(row.parish) { fail repeated(row.parish, row.year) }
-    found[row.parish] = LastYear {
+    id = open_parish(register, row.parish, row.year)
+    if found.has(id) { fail repeated(id, row.year) }
+    found[id] = LastYear {
       contribution: read_amount(cells, "contribution"),
       relief: if row.relief is none { 0 } else { read_amount(cells, "relief") },
     }
@@ -74,10 +75,10 @@ pub fn read_hardships(
   var found = Map<ParishId, Hardship>()
   sheet.each_row<HardshipRow>(edit problems, (row, _) => {
     if row.year != year { return }
-    check_open(register, row.parish, row.year)
-    if found.has(row.parish) { fail repeated(row.parish, row.year) }
+    id = open_parish(register, row.parish, row.year)
+    if found.has(id) { fail repeated(id, row.year) }
     percent = read_percent(row.percent) else fail BadRow("percent must be 0 to 100")
-    found[row.parish] = Hardship { percent, reason: row.reason }
+    found[id] = Hardship { percent, reason: read_reason(row.reason) }
   })
 
   found
@@ -92,21 +93,27 @@ pub fn read_estimates(
   var found = Map<(ParishId, Year), OfficeEstimate>()
   sheet.each_row<EstimateRow>(edit problems, (row, cells) => {
     if row.year > last_year { return }
-    check_open(register, row.parish, row.year)
-    if found.has((row.parish, row.year)) { fail repeated(row.parish, row.year) }
+    id = open_parish(register, row.parish, row.year)
+    if found.has((id, row.year)) { fail repeated(id, row.year) }
     assessable = read_amount(cells, "assessable_income")
     if assessable == 0 { fail BadRow("a missing return can't be estimated as zero") }
-    found[(row.parish, row.year)] = OfficeEstimate { assessable, reason: row.reason }
+    found[(id, row.year)] = OfficeEstimate { assessable, reason: read_reason(row.reason) }
   })
 
   found
 }
 
-pub fn check_open(register: Register, id: ParishId, year: Year) {
-  parish = register.parishes.get(id) else fail BadRow("{id} isn't in parishes.csv")
+pub fn open_parish(register: Register, written: Str, year: Year) -> ParishId {
+  if written.is_empty() { fail BadRow("parish can't be blank") }
+
+  unknown = BadRow("{written} isn't in parishes.csv")
+  id = ParishId.of(written) else fail unknown
+  parish = register.parishes.get(id) else fail unknown
   if not parish.is_open(year) {
     fail BadRow("parishes.csv says that {id} isn't open in {year}")
   }
+
+  id
 }
 
 fn repeated(id: ParishId, year: Year) -> BadRow { BadRow("{id} already has a row for {year}") }
@@ -116,3 +123,5 @@ fn read_amount(cells: Cells, heading: Str) -> Amount {
 }
 
 fn read_percent(text: Str) -> Percent? { Percent.of(try Rate.read(text.trim_suffix("%"))) }
+
+fn read_reason(text: Str) -> Words { Words.of(text) else fail BadRow("reason can't be blank") }

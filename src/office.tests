@@ -102,6 +102,9 @@ test "relief that couldn't be applied is refused" {
 test "an estimate has to be above zero, and the only one" {
   (rows, expected) = each(
     ("a,2025,0,guess", "f:2: a missing return can't be estimated as zero"),
+    (",2025,5,guess", "f:2: parish can't be blank"),
+    ("a,2025,5,", "f:2: reason can't be blank"),
+    ("St Anne,2025,5,guess", "f:2: St Anne isn't in parishes.csv"),
     ("x,2025,5,guess", "f:2: x isn't in parishes.csv"),
     ("a,2025,-5,guess", "f:2: assessable_income can't be negative"),
     ("a,2025,5,guess\na,2025,6,guess", "f:3: a already has a row for 2025"),
