@@ -8,8 +8,11 @@ pub data Caps is Json {
   maximum: Amount? = none,
 }
 
-// What the caps need to know of a parish. `last_year` is its contribution then, before any relief.
-pub data Payer { income: Amount, last_year: Amount, relief: Percent = 0 }
+// A contribution and its relief together, each of which is an Amount.
+pub type BeforeRelief = Money where 0 <= it <= 2_000_000_000_000
+
+// What the caps need to know of a parish.
+pub data Payer { income: Amount, last_year: BeforeRelief, relief: Percent = 0 }
 
 pub type Kind = income | increase | maximum
 pub data Cap { kind: Kind, amount: Amount }
@@ -28,7 +31,8 @@ pub fn Caps.limit(self, kind: Kind, payer: Payer) -> Money? {
   match kind {
     :income => percent_of(payer.income, @percent_of_income)
     :increase if payer.last_year == 0 => none
-    :increase => payer.last_year + percent_of(payer.last_year, try @increase_percent)
+    :increase =>
+      Money.units(payer.last_year.units * (whole + (try @increase_percent).units) / whole)
     :maximum => @maximum
   }
 }
