@@ -64,3 +64,12 @@ test "a split is found after blank lines and line breaks in cells" {
   expect amount_in("account,amount,\"Our\r\nnotes\"\r\n\r\n\"Sunday\r\nplate\",-$150,000.25\r\n")
     .starts_with("g:4: -$150,000.25 may be one amount or two cells")
 }
+
+test "a split in a spare column is found wherever it would move a cell that's read" {
+  expect amount_in(
+    each(
+      "account,change,amount,notes,checked\nPlate,(1,140,000),150000",
+      "amount,budget,account,notes\n150000,1,140,Plate",
+    )
+  ).contains("1,140 may be one amount or two cells")
+}
