@@ -8,6 +8,21 @@ SPEC.md leaves these open. Each has the answer that the program gives today.
   has relief only reaches its cap if the relief is taken back. The program has always kept the
   relief, as the council's report says, and rule 5 now says so too. To have it the other way, rule 7
   would have to go.
+- **What of a collection that's booked as income in one year and paid on in the next?** It's taken
+  out in the year that it's paid. So one from the last averaged year is assessed, against rule 3,
+  until a later assessment. The alternative is to have each return state what's still to be paid on.
+- **May a parish take a diocesan collection out of another category?** Yes. If it names an exempt
+  one, and the receipt was really in its offertory, the collection is assessed. The alternative is
+  to refuse that, and map the payment for each parish.
+- **Is a merged parish averaged as a whole, or part by part?** As a whole, over the years in which
+  any part was open. So a young parish that averages 92,700 over two years adds only 61,800 once it
+  merges into one with three. Adding up the parts' own averages would keep the total the same.
+- **Does a merger with a parish that was asked for nothing lift the limit on increases?** No. The
+  whole is limited by what the others were asked for, however much income the merger brings.
+- **Can any category make a loss?** Yes, so an offertory with the wrong sign counts as zero if the
+  rest of the return outweighs it, and only the parish's statement shows that. But a real investment
+  loss that outweighs the rest has its return refused. The alternative is to list the categories
+  that may make a loss, of any size, and refuse one in the others.
 - **Are the bands' rates final, or only proportions?** Proportions. The bands are marginal, as in an
   income tax, and what they give is scaled up or down to meet the target.
 - **Who pays for hardship relief?** The other parishes, as far as their caps allow. A parish that has
@@ -58,6 +73,6 @@ SPEC.md leaves these open. Each has the answer that the program gives today.
 - A merged parish's increase is measured from the sum of its forerunners' contributions. It doesn't
   inherit their account rules.
 - Every parish that was open last year needs a row in contributions.csv. Rows for other years, there
-  and in relief.csv, are ignored.
+  and in relief.csv, are ignored, but need a valid year and the right number of cells.
 - Asking for the statement of a parish that has merged gives its successor's.
 - `publish` never replaces a folder that has anything in it.

@@ -28,7 +28,7 @@ input, which it lists, and with 2 for a wrong command or a file that it can't re
 
 ## The folder
 Start from a copy of [example/](example). The CSV files are UTF-8, and begin with their headings.
-Each needs all of the columns below, and may have others.
+Each needs all of the columns below, and may have others. An amount with a comma needs quotes.
 
 | File | Columns | What it holds |
 |-|-|-|
@@ -62,9 +62,10 @@ These are proved, for every input that the program accepts. The proofs start fro
 been read, and stop at the assessment from which the reports are written.
 
 **Income**
-- Each line that's read from a return is treated as accounts.csv says for that parish. If the rules
-  for all parishes say that an account is passed on, no parish's own rule makes it income. If they
-  take it out of a category, it's taken out of one in every parish.
+- Each line that's read from a return gets its category from the rule that was read for that parish
+  and account. If the rules for all parishes say that an account is passed on, no parish's own rule
+  makes it income. If they take it out of a category, it's taken out of one in every parish, though
+  not always the same one.
 - A return's assessable income is its own income, less what it passed on and what's exempt. So a
   collection that's mapped as passed on adds nothing, whether it has its own account or is booked as
   income and paid on from that category in the same return.
@@ -94,13 +95,14 @@ been read, and stop at the assessment from which the reports are written.
 These are only tested, mostly by comparing what's published for random dioceses with
 [a plain model](src/model_diocese.tests), and by examples:
 - Reading the files: the policy, the cells of each row (such as an amount, a sign or a category),
-  that no row or return is skipped, and that only the right years' rows are used.
+  that no row, return or file is skipped, and that only the right years' rows are used.
+- Turning the rows of accounts.csv into rules, reversing signs, and the policy's defaults.
+- That an amount which is split at its comma is refused.
 - That good input is accepted, and that bad input is refused with the right message.
 - Who gets an odd cent.
 - What the reports print, and that `publish` writes all of its files or none.
 
-The sizes of numbers are checked at run time. `stet prove` lists one assumption, that
-`Standing.payer` returns, which is safe since `assess` makes those same calls itself.
+The sizes of numbers are checked at run time.
 
-Nothing can check that accounts.csv tells the truth, so each statement shows how every line of the
-parish's returns was treated.
+Nothing can check that accounts.csv tells the truth, so each statement shows how every amount in the
+parish's returns for the averaged years was treated.
