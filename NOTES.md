@@ -3,36 +3,12 @@
 ## Open questions
 SPEC.md leaves these open. Each has the answer that the program gives today.
 
-- **Should relief give way before a shortfall is declared?** No. Rule 5 used to say that a shortfall
-  needs every charged parish to be at its cap, which can't hold together with rule 7: a parish that
-  has relief only reaches its cap if the relief is taken back. The program has always kept the
-  relief, as the council's report says, and rule 5 now says so too. To have it the other way, rule 7
-  would have to go.
-- **What of a collection that's booked as income in one year and paid on in the next?** It's taken
-  out in the year that it's paid. So one from the last averaged year is assessed, against rule 3,
-  until a later assessment. The alternative is to have each return state what's still to be paid on.
-- **May a parish take a diocesan collection out of another category?** Yes. If it names an exempt
-  one, and the receipt was really in its offertory, the collection is assessed. The alternative is
-  to refuse that, and map the payment for each parish.
-- **Is a merged parish averaged as a whole, or part by part?** As a whole, over the years in which
-  any part was open. So a young parish that averages 92,700 over two years adds only 61,800 once it
-  merges into one with three. Adding up the parts' own averages would keep the total the same.
-- **Does a merger with a parish that was asked for nothing lift the limit on increases?** No. The
-  whole is limited by what the others were asked for, however much income the merger brings.
 - **Can any category make a loss?** Yes, so an offertory with the wrong sign counts as zero if the
   rest of the return outweighs it, and only the parish's statement shows that. But a real investment
   loss that outweighs the rest has its return refused. The alternative is to list the categories
   that may make a loss, of any size, and refuse one in the others.
-- **Are the bands' rates final, or only proportions?** Proportions. The bands are marginal, as in an
-  income tax, and what they give is scaled up or down to meet the target.
 - **Who pays for hardship relief?** The other parishes, as far as their caps allow. A parish that has
   relief takes no part of what's redistributed, which would undo its relief.
-- **What is an increase measured from?** Last year's contribution before relief, or one year's relief
-  would last for ever. A parish that was asked for nothing has no limit on its increase, since any
-  percentage would hold it at nothing. Its other caps still apply.
-- **Can a parish be divided, or close with no successor?** No. It merges whole into one other, at the
-  end of a year. A return for part of a year isn't scaled up.
-- **What does the council compare?** Each parish with the others, and with its own last year.
 
 ## Rules that must always hold
 1. The contributions and any declared shortfall add up to the target, to the cent.
@@ -45,6 +21,9 @@ SPEC.md leaves these open. Each has the answer that the program gives today.
 7. Redistribution never takes back a parish's hardship relief.
 
 ## Other rules
+- The bands are marginal, as in an income tax, and their rates are only proportions: what they give
+  is scaled up or down to meet the target.
+- Relief stands even if it leaves a shortfall.
 - Averages, bands, caps and what's left after an exemption or relief are rounded down to the cent.
 - When a sum is shared, odd cents go to the largest remainders, and in a tie to the earlier id.
 - An amount, a return's lines together, and a total of incomes or of last year's contributions can
@@ -57,6 +36,8 @@ SPEC.md leaves these open. Each has the answer that the program gives today.
 - A parish can't map as income an account that's passed on in the rules for all parishes. If those
   take it out of a category, the parish's own row has to as well, though it may name another. So if
   some parishes keep that collection out of their income, map the payment for each parish instead.
+- A collection that's booked as income comes out in the year whose return shows it passed on, and
+  from the category that its rule names. Rule 3 relies on those being where the receipt is.
 - A category that made a loss counts as zero, and doesn't reduce the others.
 - A return is refused if it has no line of income, if its income is below zero, or if it passes on
   more from a category than it received. One that states an income of 0 is accepted.
@@ -70,8 +51,13 @@ SPEC.md leaves these open. Each has the answer that the program gives today.
   and a year before a merger is never estimated from one after it.
 - Years before a parish opened are left out of its average. One that opened after the averaged
   years, with no forerunner, pays nothing yet.
-- A merged parish's increase is measured from the sum of its forerunners' contributions. It doesn't
-  inherit their account rules.
+- A parish can't be divided, or close with no successor. It merges whole into one other, at the end
+  of a year. A return for part of a year isn't scaled up.
+- A merged parish is averaged as a whole, over the years in which any part of it was open.
+- A parish that was asked for nothing last year, before relief, has no limit on its increase. Its
+  other caps still apply.
+- A merged parish's increase is measured from the sum of its forerunners' contributions, even if one
+  of them was asked for nothing. It doesn't inherit their account rules.
 - Every parish that was open last year needs a row in contributions.csv. Rows for other years, there
   and in relief.csv, are ignored, but need a valid year and the right number of cells.
 - Asking for the statement of a parish that has merged gives its successor's.

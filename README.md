@@ -48,6 +48,15 @@ account is one of these:
   parish booked its receipt as income. It's taken back out of that category.
 - `not_income`: an expense, a loan, a transfer, a heading or a subtotal.
 
+A collection that's booked as income is still assessed if it's taken out in the wrong place:
+- **The year.** It comes out in the year whose return shows it passed on, which may be after the
+  averaged years. To take it out in the year that it was received, give that return a line for
+  what's still owed at the year's end, mapped `passed_on from` its category. Put the same amount in
+  the next return, under an account that's mapped the same way but with the sign `reversed`, so
+  that the payment doesn't come out a second time.
+- **The category.** A parish's own rule may take a collection out of another category than the rule
+  for all parishes does. It has to be the one that holds the receipt, and nothing can check that.
+
 | In policy.json | Meaning |
 |-|-|
 | `diocese`, `year`, `target` | Who is raising how much, for which year. |

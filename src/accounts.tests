@@ -73,6 +73,15 @@ test "a parish may take a diocesan collection out of another category" {
     == ([Entry { account: "Sent", amount: 5, treatment: :passed_on_from(:fees) }], "")
 }
 
+test "a collection that's still owed at the year's end can come out in the year it was received" {
+  rules = ",Sent,passed_on from offertory,\n,Still owed,passed_on from offertory,\n"
+    + ",Owed from last year,passed_on from offertory,reversed"
+  lines = each("Plate,620\nStill owed,120", "Plate,500\nSent,120\nOwed from last year,120")
+  (entries, problems) = read(rules, lines)
+  expect problems == ""
+  expect income.assess(entries, Map()).assessable == 500
+}
+
 test "nothing in a return is guessed" {
   expect read("bede,Bingo,fundraising,", "Bingo,5").1 == `r:2: "Bingo" isn't mapped in accounts.csv`
   expect read("", "Plate,").1 == `r:2: "" isn't an amount such as 1,234.50`
