@@ -17,6 +17,46 @@ fn with_example(scene: fn()) {
   })
 }
 
+// Before any relief they pay 11,000, 22,000, 33,000 and 34,000, which is St David's cap.
+fn with_four_parishes(scene: fn()) {
+  scenarios.run(main, autostart: false, () => {
+    write_file(
+      "d/policy.json",
+      `{"diocese": "Westhaven", "year": 2027, "target": 100000,`
+        + `"average": {"from": 2025, "to": 2025}, "bands": [{"above": 0, "percent": 10}],`
+        + `"caps": {"increase_percent": 25}}`,
+    )
+    write_file(
+      "d/parishes.csv",
+      "parish,name,first_year,last_year,merged_into\n"
+        + "anne,St Anne,,,\nbede,St Bede,,,\nclare,St Clare,,,\ndavid,St David,,,\n",
+    )
+    write_file(
+      "d/accounts.csv",
+      "parish,account,category,sign\n,Offertory,offertory,\n,Gifts,donations,\n"
+        + ",Endowment,investments,\n,Tuition,school,\n,Hall hire,rents,\n",
+    )
+    write_file(
+      "d/contributions.csv",
+      "parish,year,contribution,relief\n"
+        + "anne,2026,12000.00,\nbede,2026,24000.00,\nclare,2026,36000.00,\ndavid,2026,27200.00,\n",
+    )
+    for index, id in ["anne", "bede", "clare", "david"] {
+      write_return(id, "Offertory,{(index + 1) * 100_000}.00")
+    }
+
+    scene()
+  })
+}
+
+fn write_return(parish: Str, lines: Str) {
+  write_file("d/returns/2025/{parish}.csv", "account,amount\n{lines}\n")
+}
+
+fn write_relief(rows: Str) {
+  write_file("d/relief.csv", "parish,year,percent,reason\n{rows}\n")
+}
+
 fn change(file: Str, from: Str, to: Str) {
   text = read_file("d/{file}") else panic("the example has that file")
   expect text.contains(from)
@@ -74,6 +114,31 @@ test "a shortfall of one cent is declared and explained" with scenarios {
     report = run_command("council d").stdout
     expect has_line(report, "Declared shortfall 0.01")
       and report.contains("The target can't be met")
+  })
+}
+
+const least_relief: Str = embed "../test/expected/four-parishes/least-relief.txt"
+const relief_fills_a_cap: Str = embed "../test/expected/four-parishes/relief-fills-a-cap.txt"
+
+const relief_leaves_a_shortfall: Str =
+  embed "../test/expected/four-parishes/relief-leaves-a-shortfall.txt"
+
+test "the least relief doesn't excuse a parish from what the caps cut off" with scenarios {
+  with_four_parishes(() => {
+    write_relief("anne,2027,0.01,Flood")
+    expect run_command("council d") == CommandResult { stdout: least_relief }
+  })
+}
+
+test "relief is made up as far as the others' caps allow, and the rest is a shortfall"
+    with scenarios {
+  with_four_parishes(() => {
+    change("contributions.csv", "24000", "18400")
+    write_relief("anne,2027,40,Flood")
+    expect run_command("council d") == CommandResult { stdout: relief_fills_a_cap }
+
+    write_relief("anne,2027,40,Flood\ndavid,2027,50,Flood")
+    expect run_command("council d") == CommandResult { stdout: relief_leaves_a_shortfall }
   })
 }
 
