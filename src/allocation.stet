@@ -143,6 +143,22 @@ pub fn allocate(target: Amount, bands: Bands, caps: Caps, payers: [Payer]) -> Al
   Allocation { contributions, pool, level: shared.level, shortfall: shared.left_over }
 }
 
+// A parish pays what its relief leaves, rounded down, of what it would pay if nobody had any.
+pub proof fn relief_is_worth_what_it_says(
+  target: Amount,
+  bands: Bands,
+  caps: Caps,
+  payers: [Payer],
+  unrelieved: [Payer],
+) {
+  require unrelieved == payers.map(payer => Payer { ..payer, relief: 0 })
+  claim every i, payer in payers {
+    due = allocate(target, bands, caps, payers).contributions[i].due
+    in_full = allocate(target, bands, caps, unrelieved).contributions[i].due
+    if payer.relief > 0 { due.units == in_full.units * (whole - payer.relief.units) / whole }
+  }
+}
+
 // Compares any two parishes, with no mention of the level. While one could take more, no other has
 // been asked for a larger part of its banded amount, but for an odd cent each.
 pub proof fn nobody_takes_more_than_their_part(
