@@ -7,8 +7,6 @@ SPEC.md leaves these open. Each has the answer that the program gives today.
   rest of the return outweighs it, and only the parish's statement shows that. But a real investment
   loss that outweighs the rest has its return refused. The alternative is to list the categories
   that may make a loss, of any size, and refuse one in the others.
-- **Who pays for hardship relief?** The other parishes, as far as their caps allow. A parish that has
-  relief takes no part of what's redistributed, which would undo its relief.
 
 ## Rules that must always hold
 1. The contributions and any declared shortfall add up to the target, to the cent.
@@ -16,16 +14,18 @@ SPEC.md leaves these open. Each has the answer that the program gives today.
 3. Collections passed on to other charities never count as income.
 4. A missing return is estimated openly, and never taken as zero.
 5. A shortfall is declared only when every parish that the bands charge is at its cap, or has relief
-   and pays all of its capped first share that the relief leaves.
+   and pays all that it leaves of its contribution before relief.
 6. A merged parish's income counts once, for the parish that it's now part of.
-7. Redistribution never takes back a parish's hardship relief.
+7. A parish with relief of N% pays exactly what N% leaves, rounded down, of what it would pay if
+   nobody had relief. So redistribution never takes relief back.
 
 ## Other rules
 - The bands are marginal, as in an income tax, and their rates are only proportions: what they give
   is scaled up or down to meet the target.
 - Relief stands even if it leaves a shortfall.
 - Averages, bands, caps and what's left after an exemption or relief are rounded down to the cent.
-- When a sum is shared, odd cents go to the largest remainders, and in a tie to the earlier id.
+- When a sum is shared, odd cents go to the largest remainders, and in a tie to the earlier id. Each
+  round of redistribution has its own.
 - An amount, a return's lines together, and a total of incomes or of last year's contributions can
   each be at most a trillion. A percentage is 0 to 100, with up to two decimal places.
 - A row is refused if an amount may have been split at its comma, as in `st-anne,2026,24,000`, or

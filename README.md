@@ -22,9 +22,15 @@ input, which it lists, and with 2 for a wrong command or a file that it can't re
 3. Merged parishes are added together, and the years are **averaged**.
 4. The bands turn the average into a **banded amount**, and the target is shared in proportion to
    those. That's each parish's **first share**.
-5. A share is cut to the parish's lowest **cap**, and any **hardship relief** comes off what's left.
-6. What was taken off is **redistributed** by banded amount, as far as the others' caps allow. What
-   nobody can take is the **declared shortfall**.
+5. A share is cut to the parish's lowest **cap**. In a first round, what was cut off is
+   **redistributed** by banded amount, as far as the others' caps allow. That gives each parish's
+   **contribution before relief**.
+6. A parish with **hardship relief** pays what its percentage leaves of that, rounded down. Relief
+   of 0% is no relief.
+7. In a second round, the total relief is redistributed in the same way among the parishes without
+   relief. What nobody can take, in either round, is the **declared shortfall**.
+
+The comparison's "Redistributed" holds both rounds, and a parish's statement shows them apart.
 
 ## The folder
 Start from a copy of [example/](example). The CSV files are UTF-8, and begin with their headings.
@@ -95,10 +101,11 @@ been read, and stop at the assessment from which the reports are written.
 - No parish pays more than any of its caps, or than its average income, even after redistribution.
 - Each first share is within a cent of its exact proportion by the bands, and is cut only as far as
   the lowest cap.
-- A parish that has relief pays exactly what its percentage leaves of that, rounded down. So
-  redistribution takes none of it back.
-- The others take what's redistributed at one rate, to within a cent each, and none is brought to
-  its cap unless that rate would take it there.
+- A parish that has relief pays exactly what its percentage leaves, rounded down, of what it would
+  pay if nobody had relief.
+- The first round is shared among all the parishes, and the second, which is the total relief, among
+  those without any. Each round is taken at one rate, to within a cent for each parish, and none is
+  brought to its cap unless that rate would take it there.
 - There's a shortfall only if every parish that the bands charge is at its cap or has relief.
 
 These are only tested, mostly by comparing what's published for random dioceses with

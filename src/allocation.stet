@@ -1,7 +1,7 @@
 // Turns the target into a contribution for each parish.
 import ./bands { Bands, banded_amount }
 import ./caps { Cap, Caps, Payer }
-import ./money { Amount, Money, Rate, percent_of, whole }
+import ./money { Amount, Money, Percent, Rate, percent_of, whole }
 import ./sharing { Level, Stake, is_in_proportion }
 
 // Each step from a parish's first share to what's due from it.
@@ -10,18 +10,31 @@ pub type Contribution {
   pub readonly first_share: Money,
   pub readonly cap: Cap,
   pub readonly cut: Money,
+  pub readonly first_round: Money,  // its part of what the caps cut off
   pub readonly relief: Money,
-  pub readonly redistributed: Money,
+  pub readonly second_round: Money,  // its part of the others' relief
   pub readonly due: Amount,
 }
-  claim @due == @first_share - @cut - @relief + @redistributed
-  claim @cut >= 0 and @relief >= 0 and @redistributed >= 0
+  claim @due == @first_share - @cut + @first_round - @relief + @second_round
+  claim @cut >= 0 and @first_round >= 0 and @relief >= 0 and @second_round >= 0
   claim @due <= @cap.amount
+
+// What the parish would pay if nobody had relief.
+pub fn Contribution.before_relief(self) -> Money { @first_share - @cut + @first_round }
+
+pub fn Contribution.redistributed(self) -> Money { @first_round + @second_round }
+
+// One round of redistribution.
+pub data Round {
+  pool: Money,   // what there was to redistribute
+  level: Level,  // how the pool was shared among the parishes that it didn't bring to their caps
+  left_over: Money,
+}
 
 pub data Allocation {
   contributions: List<Contribution>,
-  pool: Money,   // what was left of the target after the caps and relief
-  level: Level,  // how the pool was shared among the parishes that it didn't bring to their caps
+  first_round: Round,
+  second_round: Round,
   shortfall: Money,
 }
 
@@ -34,57 +47,102 @@ pub spec fn Contribution.is_first_share_of(self, target: Amount, all_banded: Mon
   }
 }
 
-// The cap is the most that the policy allows, and the share is cut only as far as that. Relief
-// then takes off exactly its percentage, with any part of a cent in the parish's favor.
-pub spec fn Contribution.is_capped_and_relieved(self, caps: Caps, payer: Payer) -> Bool {
-  capped = min(@first_share, @cap.amount)
+// The cap is the most that the policy allows, and the share is cut only as far as that.
+pub spec fn Contribution.is_capped(self, caps: Caps, payer: Payer) -> Bool {
   caps.allow(payer, @cap.amount)
     and not caps.allow(payer, @cap.amount + 0.01)
-    and @first_share - @cut == capped
-    and (capped - @relief).units == capped.units * (whole - payer.relief.units) / whole
+    and @first_share - @cut == min(@first_share, @cap.amount)
 }
 
-// Everyone takes what's redistributed at the one rate that `level` gives, to within a cent, and is
-// brought to the cap only if that rate would reach it. A level with no weight has filled them all.
-pub spec fn Contribution.is_redistributed_at(self, level: Level, payer: Payer) -> Bool {
-  if @banded == 0 or payer.relief > 0 {
-    @redistributed == 0
-  } else if @due < @cap.amount {
-    is_in_proportion(@redistributed, level.rest, @banded, level.weight)
+// Relief takes off exactly its percentage, with any part of a cent in the parish's favor.
+pub spec fn Contribution.is_relieved(self, payer: Payer) -> Bool {
+  (@before_relief() - @relief).units
+    == @before_relief().units * (whole - payer.relief.units) / whole
+}
+
+// Every parish takes its part in the first round, and those without relief do in the second.
+pub spec fn Contribution.is_redistributed_at(
+  self,
+  first: Level,
+  second: Level,
+  payer: Payer,
+) -> Bool {
+  is_part_at(first, @first_round, @banded, @cap.amount - (@first_share - @cut))
+    and if payer.relief > 0 {
+      @second_round == 0
+    } else {
+      is_part_at(second, @second_round, @banded, @cap.amount - @before_relief())
+    }
+}
+
+// A part is taken at the one rate that `level` gives, to within a cent, and fills the room below
+// the cap only if that rate would. A level with no weight has filled them all.
+pub spec fn is_part_at(level: Level, part: Money, banded: Amount, room: Money) -> Bool {
+  if banded == 0 {
+    part == 0
+  } else if part < room {
+    is_in_proportion(part, level.rest, banded, level.weight)
   } else {
-    level.weight == 0
-      or (@redistributed.units - 1) * level.weight.units < level.rest.units * @banded.units
+    part == room
+      and (level.weight == 0
+        or (part.units - 1) * level.weight.units < level.rest.units * banded.units)
   }
 }
 
-// The contribution before any redistribution.
-fn Contribution.new(banded: Amount, first_share: Money, caps: Caps, payer: Payer) -> Contribution {
+// The contribution before any redistribution or relief.
+fn Contribution.new(banded: Amount, first_share: Money, cap: Cap) -> Contribution {
   require first_share >= 0
-  claim result.is_capped_and_relieved(caps, payer)
 
-  cap = caps.lowest(payer)
-  capped = min(first_share, cap.amount)
-  due = percent_of(capped, Rate(100) - payer.relief)
+  due = min(first_share, cap.amount)
   Contribution {
     banded,
     first_share,
     cap,
-    cut: first_share - capped,
-    relief: capped - due,
-    redistributed: 0,
+    cut: first_share - due,
+    first_round: 0,
+    relief: 0,
+    second_round: 0,
     due,
   }
 }
 
-// A parish that has relief takes no part in the redistribution.
-fn Contribution.stake(self, payer: Payer) -> Stake {
-  Stake { weight: if payer.relief > 0 { 0 } else { @banded }, room: @cap.amount - @due }
+fn Contribution.room(self) -> Amount { @cap.amount - @due }
+
+fn Contribution.plus_first_round(self, part: Money) -> Contribution {
+  require 0 <= part <= @room()
+
+  Contribution { ..self, first_round: @first_round + part, due: @due + part }
 }
 
-fn Contribution.plus(self, share: Money) -> Contribution {
-  require 0 <= share <= @cap.amount - @due
+fn Contribution.less_relief(self, percent: Percent) -> Contribution {
+  due = percent_of(@due, Rate(100) - percent)
+  Contribution { ..self, relief: @relief + @due - due, due }
+}
 
-  Contribution { ..self, redistributed: @redistributed + share, due: @due + share }
+fn Contribution.plus_second_round(self, part: Money) -> Contribution {
+  require 0 <= part <= @room()
+
+  Contribution { ..self, second_round: @second_round + part, due: @due + part }
+}
+
+// Everything up to the end of the first round. It isn't told who has relief.
+fn share_within_caps(target: Amount, banded: [Amount], caps: [Cap]) -> (List<Contribution>, Round) {
+  require caps.size == banded.size
+  claim result.0.map(each => each.banded) == banded
+  claim result.0.sum(each => each.due) + result.1.left_over == target
+  claim result.0.sum(each => each.first_round) + result.1.left_over == result.1.pool
+  claim every each in result.0 { each.relief == 0 and each.second_round == 0 }
+  claim every each in result.0 {
+    if result.1.left_over > 0 and each.banded > 0 { each.due == each.cap.amount }
+  }
+
+  first_shares = sharing.split(target, banded)
+  capped = List.filled_by(banded.size, i => Contribution(banded[i], first_shares[i], caps[i]))
+
+  pool = target - capped.sum(each => each.due)
+  shared = sharing.fill(pool, capped.map(each => Stake { weight: each.banded, room: each.room() }))
+  contributions = List.filled_by(banded.size, i => capped[i].plus_first_round(shared.shares[i]))
+  (contributions, Round { pool, level: shared.level, left_over: shared.left_over })
 }
 
 // The contributions are in the same order as the payers.
@@ -105,22 +163,43 @@ pub fn allocate(target: Amount, bands: Bands, caps: Caps, payers: [Payer]) -> Al
   }
 
   // Caps and relief take off no more and no less than the policy says.
-  claim every i, each in result.contributions { each.is_capped_and_relieved(caps, payers[i]) }
+  claim every i, each in result.contributions { each.is_capped(caps, payers[i]) }
+  claim every i, each in result.contributions { each.is_relieved(payers[i]) }
+
+  // The second round shares all of the relief, and what neither round can place is the shortfall.
+  claim result.second_round.pool == result.contributions.sum(each => each.relief)
+  claim result.first_round.pool
+    == result.contributions.sum(each => each.first_round) + result.first_round.left_over
+  claim result.second_round.pool
+    == result.contributions.sum(each => each.second_round) + result.second_round.left_over
+  claim result.shortfall == result.first_round.left_over + result.second_round.left_over
 
   // Redistribution follows the bands too, so nobody is filled to the cap ahead of the others.
-  claim result.pool == result.contributions.sum(each => each.redistributed) + result.shortfall
-  claim result.level.weight >= 0
-  claim every i, each in result.contributions { each.is_redistributed_at(result.level, payers[i]) }
+  claim result.first_round.level.weight >= 0 and result.second_round.level.weight >= 0
+  claim every i, each in result.contributions {
+    each.is_redistributed_at(result.first_round.level, result.second_round.level, payers[i])
+  }
 
   // No parish exceeds a cap, or is asked for more than its income.
   claim every i, payer in payers { caps.allow(payer, result.contributions[i].due) }
   claim every i, payer in payers { result.contributions[i].due <= payer.income }
 
+  // What a parish owes before relief doesn't depend on who has any, and it pays that if nobody has.
+  spec amounts = payers.map(payer => banded_amount(bands, payer.income))
+  spec limits = payers.map(payer => caps.lowest(payer))
+  claim share_within_caps(target, amounts, limits) returns _
+  claim if share_within_caps(target, amounts, limits) returns (unrelieved, _) {
+    every i, each in result.contributions { each.before_relief() == unrelieved[i].due }
+  }
+
+  claim if every payer in payers { payer.relief == 0 } {
+    every each in result.contributions { each.due == each.before_relief() }
+  }
+
   // A parish that has relief pays just what its relief leaves, so redistribution takes none back.
   claim every i, each in result.contributions {
     if payers[i].relief > 0 {
-      each.due.units
-        == min(each.first_share, each.cap.amount).units * (whole - payers[i].relief.units) / whole
+      each.due.units == each.before_relief().units * (whole - payers[i].relief.units) / whole
     }
   }
 
@@ -133,14 +212,30 @@ pub fn allocate(target: Amount, bands: Bands, caps: Caps, payers: [Payer]) -> Al
   }
 
   banded: List<Amount> = payers.map(payer => banded_amount(bands, payer.income))
-  first_shares = sharing.split(target, banded)
-  held = List.filled_by(payers.size, i => Contribution(banded[i], first_shares[i], caps, payers[i]))
+  (in_full, first_round) =
+    share_within_caps(target, banded, payers.map(payer => caps.lowest(payer)))
+  relieved = List.filled_by(payers.size, i => in_full[i].less_relief(payers[i].relief))
 
-  pool = target - held.sum(each => each.due)
-  shared = sharing.fill(pool, List.filled_by(payers.size, i => held[i].stake(payers[i])))
-  contributions = List.filled_by(payers.size, i => held[i].plus(shared.shares[i]))
+  pool = relieved.sum(each => each.relief)
+  prove if every payer in payers { payer.relief == 0 } { pool == 0 } by {
+    prove every each in relieved { each.relief == 0 }
+  }
 
-  Allocation { contributions, pool, level: shared.level, shortfall: shared.left_over }
+  stakes = List.filled_by(payers.size, i => Stake {
+    weight: if payers[i].relief > 0 { 0 } else { banded[i] },
+    room: relieved[i].room(),
+  })
+
+  shared = sharing.fill(pool, stakes)
+  prove every part in shared.shares { part >= 0 }
+  prove every part in shared.shares { part <= pool }
+  contributions = List.filled_by(payers.size, i => relieved[i].plus_second_round(shared.shares[i]))
+  Allocation {
+    contributions,
+    first_round,
+    second_round: Round { pool, level: shared.level, left_over: shared.left_over },
+    shortfall: first_round.left_over + shared.left_over,
+  }
 }
 
 // A parish pays what its relief leaves, rounded down, of what it would pay if nobody had any.
@@ -152,25 +247,41 @@ pub proof fn relief_is_worth_what_it_says(
   unrelieved: [Payer],
 ) {
   require unrelieved == payers.map(payer => Payer { ..payer, relief: 0 })
-  claim every i, payer in payers {
-    due = allocate(target, bands, caps, payers).contributions[i].due
-    in_full = allocate(target, bands, caps, unrelieved).contributions[i].due
-    if payer.relief > 0 { due.units == in_full.units * (whole - payer.relief.units) / whole }
+  claim if allocate(target, bands, caps, payers) returns granted
+      and allocate(target, bands, caps, unrelieved) returns in_full {
+    every i, payer in payers {
+      if payer.relief > 0 {
+        granted.contributions[i].due.units
+          == in_full.contributions[i].due.units * (whole - payer.relief.units) / whole
+      }
+    }
   }
+
+  prove unrelieved.map(payer => banded_amount(bands, payer.income))
+    == payers.map(payer => banded_amount(bands, payer.income))
+  prove unrelieved.map(payer => caps.lowest(payer)) == payers.map(payer => caps.lowest(payer))
 }
 
-// Compares any two parishes, with no mention of the level. While one could take more, no other has
-// been asked for a larger part of its banded amount, but for an odd cent each.
+// Compares any two parishes, with no mention of the levels. While one could take more in a round,
+// no other has been asked for a larger part of its banded amount, but for an odd cent each.
 pub proof fn nobody_takes_more_than_their_part(
-  level: Level,
+  first: Level,
+  second: Level,
   one: Contribution,
   one_payer: Payer,
   other: Contribution,
   other_payer: Payer,
 ) {
-  require one.is_redistributed_at(level, one_payer)
-    and other.is_redistributed_at(level, other_payer)
-  require one.banded > 0 and one_payer.relief == 0 and one.due < one.cap.amount
-  claim (other.redistributed.units - 1) * one.banded.units
-    < (one.redistributed.units + 1) * other.banded.units
+  require one.is_redistributed_at(first, second, one_payer)
+    and other.is_redistributed_at(first, second, other_payer)
+  require one.banded > 0 and one.is_relieved(one_payer)
+  claim if one.first_share - one.cut + one.first_round < one.cap.amount {
+    (other.first_round.units - 1) * one.banded.units
+      < (one.first_round.units + 1) * other.banded.units
+  }
+
+  claim if one_payer.relief == 0 and one.due < one.cap.amount {
+    (other.second_round.units - 1) * one.banded.units
+      < (one.second_round.units + 1) * other.banded.units
+  }
 }

@@ -26,6 +26,26 @@ test "relief comes off the capped share, and the others make it up" {
   expect allocate(20_000, flat, tenth_more, payers).dues() == [2_750, 17_250]
 }
 
+test "relief comes off what the first round adds too" {
+  payers = [
+    Payer { income: 100_000, last_year: 5_000 },
+    Payer { income: 100_000, last_year: 0, relief: 50 },
+    Payer { income: 100_000, last_year: 0 },
+  ]
+  expect allocate(30_000, flat, tenth_more, payers).dues() == [5_500, 6_125, 18_375]
+}
+
+test "each round gives its own odd cent to the earlier of two that tie" {
+  payers = [
+    Payer { income: 100_000, last_year: 0 },
+    Payer { income: 100_000, last_year: 0 },
+    Payer { income: 100_000, last_year: 0, relief: 0.01 },
+    Payer { income: 100_000, last_year: 99.99 },
+  ]
+  expect allocate(400, flat, Caps { increase_percent: 0 }, payers).dues()
+    == [100.02, 100, 99.99, 99.99]
+}
+
 test "relief stands even if it leaves a shortfall" {
   alone = allocate(1_000, flat, Caps {}, [Payer { income: 100_000, last_year: 0, relief: 25 }])
   expect alone.dues() == [750]
@@ -82,20 +102,14 @@ fn model_first_shares(target: Int, incomes: [Int]) -> List<Int> {
   shares
 }
 
-// The model works in cents. It redistributes by charging one further rate on all income, as far as
-// each cap allows, and finds the rate that meets the target by bisection.
-fn model(target: Int, samples: [Sample]) -> List<F64> {
-  first = model_first_shares(target, samples.map(sample => Int(sample.income)))
+// The model works in cents. A round charges one further rate on each weight, as far as each cap
+// allows, and finds the rate that meets the target by bisection.
+fn model_round(target: Int, before: [Int], weights: [Int], limits: [Int]) -> List<F64> {
   var low = 0.0, high = 1.0, dues = List<F64>()
   for _ in 0..60 {
     rate = (low + high) / 2
-    dues = List.filled_by(samples.size, i => {
-      income = samples[i].income * 100_000
-      cap = min(income / 5, samples[i].last_year * 11_000)
-      if samples[i].has_half_relief { return F64(min(cap, first[i]) / 2) }
-      min(F64(cap), F64(first[i]) + F64(income) * rate)
-    })
-
+    dues =
+      List.filled_by(before.size, i => min(F64(limits[i]), F64(before[i]) + F64(weights[i]) * rate))
     if dues.sum() < F64(target) { low = rate } else { high = rate }
   }
 
@@ -113,8 +127,22 @@ test "each contribution is within a cent of the model's" (
   })
 
   caps = Caps { percent_of_income: 20, increase_percent: 10 }
-  dues = allocate(Money(target * 1_000), flat, caps, payers).dues()
-  for i, expected in model(target * 100_000, samples) {
-    expect (F64(dues[i].units) - expected).abs() < 1
+  found = allocate(Money(target * 1_000), flat, caps, payers).contributions
+
+  incomes = samples.map(sample => sample.income * 100_000)
+  limits = samples.map(sample => min(sample.income * 20_000, sample.last_year * 11_000))
+  first = model_first_shares(target * 100_000, incomes)
+  in_full = found.map(each => each.before_relief().units)
+  for i, expected in model_round(target * 100_000, first, incomes, limits) {
+    expect (F64(in_full[i]) - expected).abs() < 1
+  }
+
+  var relieved = copy in_full, weights = copy incomes
+  for i, sample in samples {
+    if sample.has_half_relief { (relieved[i], weights[i]) = (in_full[i] / 2, 0) }
+  }
+
+  for i, expected in model_round(target * 100_000, relieved, weights, limits) {
+    expect (F64(found[i].due.units) - expected).abs() < 1
   }
 }

@@ -1,5 +1,5 @@
 // The whole calculation, from what the diocese has on file to what's due from each parish.
-import ./allocation { Contribution, allocate }
+import ./allocation { Contribution, Round, allocate }
 import ./bands { banded_amount }
 import ./caps { Payer }
 import ./estimates { Books }
@@ -7,7 +7,6 @@ import ./history { Gaps, History, times_owed }
 import ./money { Amount, Money, Percent, TooLarge }
 import ./policy { Policy }
 import ./register { Family, Parish, ParishId, is_in_one_family }
-import ./sharing { Level }
 
 pub data LastYear { contribution: Amount, relief: Amount = 0 }
 pub data Hardship { percent: Percent, reason: Text }
@@ -44,13 +43,17 @@ pub fn Standing.payer(self) -> Payer {
 pub type Assessment {
   pub readonly policy: Policy,
   pub readonly parishes: List<Assessed>,
-  pub readonly pool: Money,
-  pub readonly level: Level,
+  pub readonly first_round: Round,
+  pub readonly second_round: Round,
   pub readonly shortfall: Money,
 }
   claim @shortfall >= 0
     and @parishes.sum(each => each.contribution.due) + @shortfall == @policy.target
-  claim @pool == @parishes.sum(each => each.contribution.redistributed) + @shortfall
+  claim @first_round.pool + @second_round.pool
+    == @parishes.sum(each => each.contribution.first_round)
+      + @parishes.sum(each => each.contribution.second_round)
+      + @shortfall
+  claim @second_round.pool == @parishes.sum(each => each.contribution.relief)
 
 // The parishes that are open in the year that's assessed. No two have the same id.
 spec fn Diocese.open_parishes(self) -> [Parish] {
@@ -116,8 +119,11 @@ pub fn assess(diocese: Diocese) -> Assessment {
     every each in result.parishes {
       payer = each.standing.payer()
       each.contribution.banded == banded_amount(diocese.policy.bands, payer.income)
-        and each.contribution.is_capped_and_relieved(diocese.policy.caps, payer)
-        and each.contribution.is_redistributed_at(result.level, payer)
+        and each.contribution.is_capped(diocese.policy.caps, payer)
+        and each.contribution.is_relieved(payer)
+        and each.contribution.is_redistributed_at(
+          result.first_round.level, result.second_round.level, payer,
+        )
     }
   }
 
@@ -156,8 +162,8 @@ pub fn assess(diocese: Diocese) -> Assessment {
   Assessment {
     policy,
     parishes,
-    pool: allocation.pool,
-    level: allocation.level,
+    first_round: allocation.first_round,
+    second_round: allocation.second_round,
     shortfall: allocation.shortfall,
   }
 }

@@ -82,7 +82,7 @@ fn steps_row(title: Str, parishes: [Assessed]) -> List<Text> {
     show(parishes.sum(each => each.contribution.first_share)),
     show(parishes.sum(each => each.contribution.cut)),
     show(parishes.sum(each => each.contribution.relief)),
-    show(parishes.sum(each => each.contribution.redistributed)),
+    show(parishes.sum(each => each.contribution.redistributed())),
     show(parishes.sum(each => each.contribution.due)),
   ]
 }
@@ -151,7 +151,7 @@ pub fn spreadsheet(assessment: Assessment) -> Text {
       first_share: contribution.first_share,
       cap: contribution.cap.amount,
       cut_by_cap: contribution.cut,
-      redistributed: contribution.redistributed,
+      redistributed: contribution.redistributed(),
       last_contribution: standing.last_year.contribution,
       notes: notes(each),
     }

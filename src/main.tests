@@ -5,7 +5,7 @@ import server/scenarios {
   CommandResult, check_all_or_nothing, check_concurrent, main_host, read_file, run_command,
   write_file,
 }
-import ./model_diocese { ModelDiocese, dollars, dues }
+import ./model_diocese { ModelDiocese, dollars, expected_steps }
 import ./money { Money }
 
 const example: [(Str, [u8])] = embed "../example/"
@@ -139,6 +139,16 @@ test "relief is made up as far as the others' caps allow, and the rest is a shor
 
     write_relief("anne,2027,40,Flood\ndavid,2027,50,Flood")
     expect run_command("council d") == CommandResult { stdout: relief_leaves_a_shortfall }
+  })
+}
+
+test "a parish with relief of 0% helps to make up the others' relief" with scenarios {
+  with_four_parishes(() => {
+    write_relief("anne,2027,0.01,Flood\nbede,2027,0,Declined")
+    expect has_line(
+      run_command("council d").stdout,
+      "St Bede (bede) 20,000.00 0.00 0.00 2,000.44 22,000.44",
+    )
   })
 }
 
@@ -394,7 +404,9 @@ test "a statement shows relief, losses, mergers and what was passed on" with sce
     relieved = run_command("parish d san-jose").stdout
     expect has_line(relieved, "Enviado a Cáritas 6,200.00 passed on, so taken out of offertory")
     expect has_line(relieved, "offertory 161,800.00 0.00 161,800.00")
-    expect has_line(relieved, "Hardship relief of 40% -6,030.28 Flood damage to the church")
+    expect has_line(relieved, "Hardship relief of 40% -6,109.40 Flood damage to the church")
+    expect relieved.replace("\n", " ").contains("2,118.74 x 15,020.00 / 160,884.86")
+    expect relieved.replace("\n", " ").contains("rounded down: 15,273.48 x 60%.")
     expect relieved.replace("\n", " ").contains("A parish that has relief takes none of it.")
     expect has_line(run_command("parish d cathedral").stdout, "investments -12,300.00 a loss 0.00")
 
@@ -403,9 +415,24 @@ test "a statement shows relief, losses, mergers and what was passed on" with sce
     expect has_line(merged, "The 2023 return of st-clare")
     expect has_line(merged, "2023 st-clare 181,300.00 return")
     expect has_line(merged, "Average 423,100.00 3 years")
-    expect has_line(merged, "Redistributed from others 2,259.31")
-    expect merged.replace("\n", " ").contains("8,149.02 x 40,441.00 / 145,864.86")
+    expect has_line(merged, "Redistributed in the first round 532.58")
+    expect merged.replace("\n", " ").contains("2,118.74 x 40,441.00 / 160,884.86")
+    expect has_line(merged, "Redistributed in the second round 1,693.83")
+    expect merged.replace("\n", " ").contains("6,109.40 x 40,441.00 / 145,864.86")
     expect run_command("parish d st-bede").stdout == merged
+  })
+}
+
+test "a statement shows in which round a parish reached its cap" with scenarios {
+  with_four_parishes(() => {
+    change("contributions.csv", "24000", "18400")
+    write_relief("anne,2027,40,Flood\ndavid,2027,50,Flood")
+    bede = run_command("parish d bede").stdout.replace("\n", " ")
+    expect bede.contains("6,000.00 x 20,000.00 / 60,000.00.  In the second round")
+    expect bede.contains("only what brings it to its increase limit: 23,000.00 - 22,000.00.")
+
+    david = run_command("parish d david").stdout.replace("\n", " ")
+    expect david.contains("is at its increase limit, and can take no more.  Relief of 50%")
   })
 }
 
@@ -456,7 +483,7 @@ test "the published spreadsheet serves as next year's contributions" with scenar
     change("policy.json", "2027", "2028")
     expect has_line(
       run_command("parish d san-jose").stdout,
-      "increase limit 16,583.24 10% more than last year's 15,075.68, before any relief",
+      "increase limit 16,800.82 10% more than last year's 15,273.48, before any relief",
     )
   })
 }
@@ -539,7 +566,7 @@ fn check_against_model(diocese: ModelDiocese) {
   expect outcome.stdout.ends_with("with a shortfall of {shown(shortfall)}.\n")
 
   all_banded = max(expected.sum(each => each.banded), 1)
-  exact = dues(diocese.target, expected, rows.map(row => cents(row, "first_share")))
+  all_steps = expected_steps(diocese.target, expected)
   for i, row in rows {
     parish = expected[i]
     expect ["average_income", "banded_amount", "cap", "last_contribution"].map(name => row[name])
@@ -547,16 +574,22 @@ fn check_against_model(diocese: ModelDiocese) {
 
     (first, due) = (cents(row, "first_share"), cents(row, "contribution"))
     expect (first * all_banded - diocese.target * parish.banded).abs() < all_banded
-    expect (F64(due) - exact[i]).abs() < 1 and due <= parish.cap
-    expect cents(row, "cut_by_cap") == max(first - parish.cap, 0)
-    expect cents(row, "relief") == (min(first, parish.cap) * parish.relief_percent).ceil_div(100)
+    exact = all_steps[i]
+    expect due == exact.due() and due <= parish.cap
 
     steps = ["first_share", "cut_by_cap", "relief", "redistributed"].map(name => cents(row, name))
-    expect steps[0] - steps[1] - steps[2] + steps[3] == due
+    expect steps
+      == [exact.first_share, exact.cut, exact.relief, exact.first_round + exact.second_round]
     expect has_line(council, "Parish ({parish.id}) {steps.map(shown).join(" ")} {shown(due)}")
 
     statement = read_file("out/parishes/{parish.id}.txt") else panic("each parish gets one")
     expect has_line(statement, "Contribution to D: {shown(due)}")
+    expect has_line(statement, "Redistributed in the first round {shown(exact.first_round)}")
+    expect has_line(
+      statement,
+      "Contribution before relief {shown(first - exact.cut + exact.first_round)}",
+    )
+    expect has_line(statement, "Redistributed in the second round {shown(exact.second_round)}")
     expect has_line(statement, "Contribution {shown(due)}")
     expect statement.count(" is missing. Its ") == parish.estimated.size
     expect statement.contains("rests partly on ESTIMATED") == not parish.estimated.is_empty()

@@ -169,22 +169,59 @@ pub fn ModelDiocese.expected(self) -> List<Expected> {
     .sorted_by(each => each.id[..])
 }
 
-// What each pays after these first shares. The rate of redistribution is found by bisection.
-pub fn dues(target: Int, parishes: [Expected], first_shares: [Int]) -> List<F64> {
-  var low = 0.0, high = F64(target), found = List<F64>()
-  for _ in 0..100 {
-    rate = (low + high) / 2
-    found = List.filled_by(parishes.size, i => {
-      Expected { cap, banded, relief_percent, .. } = parishes[i]
-      if relief_percent > 0 {
-        return F64(min(cap, first_shares[i]) * (100 - relief_percent) / 100)
-      }
+// Shares a sum by weight, and starts again without any whose part is more than their room. Each odd
+// cent goes to whoever is furthest behind.
+fn share(sum: Int, weights: [Int], rooms: [Int]) -> List<Int> {
+  all = weights.sum()
+  if all == 0 { return List.filled(weights.size, 0) }
 
-      min(F64(cap), F64(first_shares[i]) + F64(banded) * rate)
-    })
-
-    if found.sum() < F64(target) { low = rate } else { high = rate }
+  is_full = List.filled_by(weights.size, i => sum * weights[i] > rooms[i] * all)
+  if is_full.has(true) {
+    taken = List.filled_by(weights.size, i => if is_full[i] { rooms[i] } else { 0 })
+    others = List.filled_by(weights.size, i => if is_full[i] { 0 } else { weights[i] })
+    rest = share(sum - taken.sum(), others, rooms)
+    return List.filled_by(weights.size, i => taken[i] + rest[i])
   }
 
-  found
+  var parts = weights.map(weight => sum * weight / all)
+  while parts.sum() < sum {
+    ahead = List.filled_by(parts.size, i => parts[i] * all - sum * weights[i])
+    parts[ahead.find_min_by(amount => amount) else panic("somebody has weight")] += 1
+  }
+
+  parts
+}
+
+pub data Steps {
+  first_share: Int,
+  cut: Int,
+  first_round: Int = 0,
+  relief: Int = 0,
+  second_round: Int = 0,
+}
+
+pub fn Steps.due(self) -> Int { @first_share - @cut + @first_round - @relief + @second_round }
+
+fn rooms_left(parishes: [Expected], steps: [Steps]) -> List<Int> {
+  List.filled_by(parishes.size, i => parishes[i].cap - steps[i].due())
+}
+
+pub fn expected_steps(target: Int, parishes: [Expected]) -> List<Steps> {
+  banded = parishes.map(each => each.banded)
+  var steps = List<Steps>()
+  for i, first_share in share(target, banded, List.filled(parishes.size, target)) {
+    steps.push(Steps { first_share, cut: max(first_share - parishes[i].cap, 0) })
+  }
+
+  for i, part in share(steps.sum(each => each.cut), banded, rooms_left(parishes, steps)) {
+    steps[i].first_round = part
+    steps[i].relief = (steps[i].due() * parishes[i].relief_percent).ceil_div(100)
+  }
+
+  unrelieved = parishes.map(each => if each.relief_percent == 0 { each.banded } else { 0 })
+  for i, part in share(steps.sum(each => each.relief), unrelieved, rooms_left(parishes, steps)) {
+    steps[i].second_round = part
+  }
+
+  steps
 }

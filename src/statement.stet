@@ -1,12 +1,14 @@
 // One parish's calculation, from the lines of its returns to its contribution.
+import ./allocation { Contribution }
 import ./assessment { Assessed, Assessment, Standing }
 import ./bands { Bands, charge_within, income_within }
 import ./caps { Caps, Kind, Payer }
 import ./estimates { Books, Figure, Return }
 import ./income { Treatment }
-import ./money { Money, show, show_percent }
+import ./money { Money, Rate, show, show_percent }
 import ./page { Page }
 import ./policy { Policy }
+import ./sharing { Level }
 import ./wording
 
 pub fn report(assessment: Assessment, books: Books, parish: Assessed) -> Text {
@@ -27,7 +29,8 @@ pub fn report(assessment: Assessment, books: Books, parish: Assessed) -> Text {
   add_average(edit page, standing, policy)
   add_bands(edit page, parish, policy.bands)
   add_caps(edit page, standing.payer(), policy.caps)
-  add_contribution(edit page, parish, assessment)
+  add_contribution(edit page, parish)
+  if contribution.banded > 0 { add_working(edit page, parish, assessment) }
   page.text
 }
 
@@ -112,7 +115,7 @@ fn cap_row(kind: Kind, payer: Payer, caps: Caps) -> List<Text>? {
   [wording.cap_name(kind), show(try caps.limit(kind, payer)), working]
 }
 
-fn add_contribution(edit page: Page, parish: Assessed, assessment: Assessment) {
+fn add_contribution(edit page: Page, parish: Assessed) {
   page.heading("Contribution")
   contribution = parish.contribution
   var rows: List<List<Text>> = [["First share", show(contribution.first_share)]]
@@ -120,6 +123,8 @@ fn add_contribution(edit page: Page, parish: Assessed, assessment: Assessment) {
     rows.push(["Cut by the {wording.cap_name(contribution.cap.kind)}", show(-contribution.cut)])
   }
 
+  rows.push(["Redistributed in the first round", show(contribution.first_round)])
+  rows.push(["Contribution before relief", show(contribution.before_relief())])
   if parish.standing.hardship is some(granted) {
     rows.push([
       "Hardship relief of {show_percent(granted.percent)}",
@@ -128,33 +133,65 @@ fn add_contribution(edit page: Page, parish: Assessed, assessment: Assessment) {
     ])
   }
 
-  rows.push(["Redistributed from others", show(contribution.redistributed)])
+  rows.push(["Redistributed in the second round", show(contribution.second_round)])
   rows.push(["Contribution", show(contribution.due)])
   page.columns(rows, [:left, :right])
-  if contribution.banded == 0 { return }
+}
 
+fn add_working(edit page: Page, parish: Assessed, assessment: Assessment) {
+  contribution = parish.contribution
   all_banded = assessment.parishes.sum(each => each.contribution.banded)
   page.paragraph(
     "The first share is the target, shared by banded amount among all the parishes: "
       + "{fraction(assessment.policy.target, contribution.banded, all_banded)}."
   )
-  if assessment.pool > 0 {
+
+  first = assessment.first_round
+  if first.pool > 0 {
     page.paragraph(
-      "Caps and relief across the diocese left {show(assessment.pool)} to redistribute. "
-        + redistribution(parish, assessment)
+      "In the first round, caps across the diocese left {show(first.pool)} to redistribute. "
+        + redistribution(
+          contribution,
+          first.level,
+          contribution.first_round,
+          contribution.before_relief(),
+        )
+    )
+  }
+
+  relief = parish.standing.payer().relief
+  if relief > 0 {
+    left = show_percent(Rate(100) - relief)
+    page.paragraph(
+      "Relief of {show_percent(relief)} leaves {left} of the contribution before relief, rounded down: "
+        + "{show(contribution.before_relief())} x {left}."
+    )
+  }
+
+  second = assessment.second_round
+  if second.pool > 0 {
+    working: Text = if relief > 0 {
+      "A parish that has relief takes none of it."
+    } else {
+      "It goes to the parishes without relief. "
+        + redistribution(contribution, second.level, contribution.second_round, contribution.due)
+    }
+
+    page.paragraph(
+      "In the second round, relief across the diocese left {show(second.pool)} to redistribute. "
+        + working
     )
   }
 }
 
-fn redistribution(parish: Assessed, assessment: Assessment) -> Text {
-  if parish.standing.payer().relief > 0 { return "A parish that has relief takes none of it." }
-
-  contribution = parish.contribution
-  if contribution.due == contribution.cap.amount {
-    return "This parish is at its {wording.cap_name(contribution.cap.kind)}, and can take no more."
+// The round added `part`, which brought the contribution to `reached`.
+fn redistribution(contribution: Contribution, level: Level, part: Money, reached: Money) -> Text {
+  if reached == contribution.cap.amount {
+    cap = wording.cap_name(contribution.cap.kind)
+    if part == 0 { return "This parish is at its {cap}, and can take no more." }
+    return "This parish takes only what brings it to its {cap}: {show(reached)} - {show(reached - part)}."
   }
 
-  level = assessment.level
   "Parishes that stayed within their caps shared {show(level.rest)} of it by banded amount: "
     + "{fraction(level.rest, contribution.banded, level.weight)}."
 }

@@ -14,10 +14,11 @@ cat > big/policy.json <<POLICY
 POLICY
 
 # Every tenth parish merges into the one before it after 2025, and every seventh misses a return.
-# A parish's income is the same each year, so that's also its average.
+# A parish's income is the same each year, so that's also its average. Every eleventh has relief.
 awk -v parishes="$parishes" 'BEGIN {
   print "parish,name,first_year,last_year,merged_into" > "big/parishes.csv"
   print "parish,year,contribution,relief" > "big/contributions.csv"
+  print "parish,year,percent,reason" > "relief.csv"
   print "parish,account,category,sign\n,Missions,passed_on," > "big/accounts.csv"
   for (line = 1; line <= 50; line++) print ",Week " line ",offertory," > "big/accounts.csv"
 
@@ -27,6 +28,7 @@ awk -v parishes="$parishes" 'BEGIN {
     last = head == p ? 2000 + p * 104729 % 20000 : 0
     print "p" p ",Parish " p ",," (head == p ? "," : "2025,p" head) > "big/parishes.csv"
     if (head == p) print "p" p ",2026," last "," > "big/contributions.csv"
+    if (head == p && p % 11 == 0) print "p" p ",2027," (1 + p % 100) ",Flood" > "relief.csv"
     print "p" head "," weekly * 50 "," last > "facts.csv"
 
     for (year = 2023; year <= 2025; year++) {
@@ -39,16 +41,23 @@ awk -v parishes="$parishes" 'BEGIN {
   }
 }'
 
+"$PROGRAM" publish big unrelieved | grep -q 'shortfall of 0.00'
+cp relief.csv big/
 "$PROGRAM" publish big reports | grep -q 'shortfall of 0.00'
 
 awk -F, -v target="$target" '
   function cents(amount) { sub(/\./, "", amount); return amount + 0 }
   function wrong(message) { print message; failed = 1 }
   FILENAME == "facts.csv" { income[$1] += $2; last[$1] += $3; next }
+  FILENAME == "relief.csv" { relief[$1] = $3; next }
+  FILENAME == "unrelieved/comparison.csv" { in_full[$1] = cents($3); next }
   FNR > 1 {
     total += cents($3)
     if (cents($6) != income[$1] * 100) wrong($1 " has the wrong average")
     if (cents($3) > income[$1] * 12 || cents($3) > last[$1] * 110) wrong($1 " is over a cap")
+    if ($1 in relief && cents($3) != int(in_full[$1] * (100 - relief[$1]) / 100)) {
+      wrong($1 " has the wrong relief")
+    }
     delete income[$1]
   }
   END {
@@ -56,4 +65,4 @@ awk -F, -v target="$target" '
     if (total != target * 100) wrong("the contributions miss the target")
     exit failed
   }
-' facts.csv reports/comparison.csv
+' facts.csv relief.csv unrelieved/comparison.csv reports/comparison.csv

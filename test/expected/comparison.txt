@@ -9,23 +9,23 @@ Compared with last year
 -----------------------
 
 Parish                     Average income        2026        2027  Change  Of income  Notes
-Cathedral (cathedral)          890,060.53   99,000.00  105,541.90   +6.6%      11.9%
-Holy Family (holy-family)      423,100.00   44,500.00   42,850.22   -3.7%      10.1%
-San José (san-jose)            192,000.00   15,800.00    9,045.40  -42.8%       4.7%  relief
+Cathedral (cathedral)          890,060.53   99,000.00  105,460.85   +6.5%      11.8%
+Holy Family (holy-family)      423,100.00   44,500.00   42,817.32   -3.8%      10.1%
+San José (san-jose)            192,000.00   15,800.00    9,164.08  -42.0%       4.8%  relief
 St Anne (st-anne)              313,758.33   24,000.00   26,400.00  +10.0%       8.4%  increase limit, ESTIMATED
-St Luke (st-luke)               92,700.00    5,400.00    6,162.48  +14.1%       6.6%  relief last year, ESTIMATED
+St Luke (st-luke)               92,700.00    5,400.00    6,157.75  +14.0%       6.6%  relief last year, ESTIMATED
 Total                        1,911,618.86  188,700.00  190,000.00   +0.7%       9.9%
 
 How the target was shared
 -------------------------
 
 Parish                     First share  Cut by cap    Relief  Redistributed  Contribution
-Cathedral (cathedral)        99,977.11        0.00      0.00       5,564.79    105,541.90
-Holy Family (holy-family)    40,590.91        0.00      0.00       2,259.31     42,850.22
-San José (san-jose)          15,075.68        0.00  6,030.28           0.00      9,045.40
+Cathedral (cathedral)        99,977.11        0.00      0.00       5,483.74    105,460.85
+Holy Family (holy-family)    40,590.91        0.00      0.00       2,226.41     42,817.32
+San José (san-jose)          15,075.68        0.00  6,109.40         197.80      9,164.08
 St Anne (st-anne)            28,518.74    2,118.74      0.00           0.00     26,400.00
-St Luke (st-luke)             5,837.56        0.00      0.00         324.92      6,162.48
-Total                       190,000.00    2,118.74  6,030.28       8,149.02    190,000.00
+St Luke (st-luke)             5,837.56        0.00      0.00         320.19      6,157.75
+Total                       190,000.00    2,118.74  6,109.40       8,228.14    190,000.00
 
 Estimated returns
 -----------------

@@ -64,13 +64,18 @@ maximum         120,000.00  for any parish
 Contribution
 ------------
 
-First share                28,518.74
-Cut by the increase limit  -2,118.74
-Redistributed from others       0.00
-Contribution               26,400.00
+First share                        28,518.74
+Cut by the increase limit          -2,118.74
+Redistributed in the first round        0.00
+Contribution before relief         26,400.00
+Redistributed in the second round       0.00
+Contribution                       26,400.00
 
 The first share is the target, shared by banded amount among all the parishes:
 190,000.00 x 28,413.41 / 189,298.27.
 
-Caps and relief across the diocese left 8,149.02 to redistribute. This parish is at its
-increase limit, and can take no more.
+In the first round, caps across the diocese left 2,118.74 to redistribute. This parish
+is at its increase limit, and can take no more.
+
+In the second round, relief across the diocese left 6,109.40 to redistribute. It goes to
+the parishes without relief. This parish is at its increase limit, and can take no more.
