@@ -183,6 +183,9 @@ test "every problem is reported at once, and nothing is assessed" with scenarios
   })
 }
 
+const sign_advice =
+  "to reverse an account's sign, put reversed under sign in the parish's own row for it in accounts.csv, or take that out if it's there"
+
 test "a return that's misnamed or has the wrong signs isn't taken as missing, or as zero"
     with scenarios {
   with_example(() => {
@@ -196,6 +199,14 @@ test "a return that's misnamed or has the wrong signs isn't taken as missing, or
       "returns/2025/san-jose.csv: its income is below zero; if its books show credits, reverse their sign in accounts.csv",
       `returns/2025/st-luke.csv:2: "" isn't an amount such as 1,234.50`,
     ])
+  })
+}
+
+test "an offertory with the wrong sign is refused, though the tuition outweighs it" with scenarios {
+  with_four_parishes(() => {
+    write_return("anne", "Offertory,-100000.00\nTuition,250000.00")
+    expect run_command("council d")
+      == refusal(["returns/2025/anne.csv: the total for offertory is below zero; {sign_advice}"])
   })
 }
 
