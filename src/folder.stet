@@ -18,6 +18,11 @@ pub fn load(folder: Path) -> Diocese {
     }
   }
 
+  // No return whose offertory or donations are below zero is assessed, or used for an estimate.
+  claim if succeeds {
+    every _, filed in result.books.returns { not income.has_negative_giving(filed.entries) }
+  }
+
   rules = policy.parse(io.read_text("{folder}/policy.json")) catch json.Error(e) {
     fail Problems.of("policy.json", e.public_message())
   }
@@ -85,6 +90,10 @@ fn read_returns(
     every key, filed in result {
       filed.income.is_from(filed.entries, rules.exemptions) and chart.maps(key.0, filed.entries)
     }
+  }
+
+  claim if succeeds {
+    every _, filed in result { not income.has_negative_giving(filed.entries) }
   }
 
   var returns = Map<(ParishId, Year), Return>()

@@ -115,8 +115,14 @@ pub spec fn Income.is_from(self, entries: [Entry], exemptions: Exemptions) -> Bo
   @assessable.units == Category.all.sum(category => assessable_cents(entries, exemptions, category))
 }
 
+// Nobody gives less than nothing, so such a return has a wrong sign.
+pub spec fn has_negative_giving(entries: [Entry]) -> Bool {
+  booked(entries, :income(:offertory)) < 0 or booked(entries, :income(:donations)) < 0
+}
+
 pub fn assess(entries: [Entry], exemptions: Exemptions) -> Income {
   claim if succeeds { result.is_from(entries, exemptions) }
+  claim if has_negative_giving(entries) { fails }
   claim if succeeds {
     result.subtotals.map(each => each.category) == Category.all
       and result.assessable == result.subtotals.sum(each => each.assessable)
