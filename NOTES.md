@@ -3,10 +3,7 @@
 ## Open questions
 SPEC.md leaves these open. Each has the answer that the program gives today.
 
-- **Can any category make a loss?** Yes, so an offertory with the wrong sign counts as zero if the
-  rest of the return outweighs it, and only the parish's statement shows that. But a real investment
-  loss that outweighs the rest has its return refused. The alternative is to list the categories
-  that may make a loss, of any size, and refuse one in the others.
+- **Can a loss be of any size?** No. One that outweighs the rest has its return refused.
 
 ## Rules that must always hold
 1. The contributions and any declared shortfall add up to the target, to the cent.
@@ -18,6 +15,7 @@ SPEC.md leaves these open. Each has the answer that the program gives today.
 6. A merged parish's income counts once, for the parish that it's now part of.
 7. A parish with relief of N% pays exactly what N% leaves, rounded down, of what it would pay if
    nobody had relief. So redistribution never takes relief back.
+8. No return whose offertory or donations are below zero is ever assessed.
 
 ## Other rules
 - The bands are marginal, as in an income tax, and their rates are only proportions: what they give

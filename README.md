@@ -84,6 +84,8 @@ been read, and stop at the assessment from which the reports are written.
 - A return's assessable income is its own income, less what it passed on and what's exempt. So a
   collection that's mapped as passed on adds nothing, whether it has its own account or is booked as
   income and paid on from that category in the same return.
+- No return is used, even for an estimate, if its offertory or its donations add up to less than
+  zero.
 - A missing return is marked as an estimate, is above zero, and is exactly what step 2 gives. The
   figures that it cites are the ones on file.
 

@@ -40,12 +40,21 @@ pub data Subtotal { category: Category, own: Money, assessable: Amount }
 
 pub data Income { subtotals: List<Subtotal>, assessable: Amount }
 
-pub type Unusable = no_income | too_large | negative_total | passed_on_out_of_range(Category)
+pub type Unusable =
+  | no_income
+  | too_large
+  | wrong_sign(Category)
+  | negative_total
+  | passed_on_out_of_range(Category)
+
+const sign_advice = "to reverse an account's sign, put reversed under sign in the parish's own row "
+  + "for it in accounts.csv, or take that out if it's there"
 
 pub fn Unusable.message(self) -> Text {
   match self {
     :no_income => "there's no line of income; enter a 0, or remove the file to have it estimated"
     :too_large => "its lines add up to more than a trillion"
+    :wrong_sign(category) => "the total for {category} is below zero; {sign_advice}"
     :negative_total =>
       "its income is below zero; if its books show credits, reverse their sign in accounts.csv"
     :passed_on_out_of_range(category) =>
@@ -96,6 +105,10 @@ fn check_usable(entries: [Entry]) {
   if not entries.any(entry => entry.treatment is :income(_)) { fail Unusable.no_income }
   if money.total(entries.map(entry => Money(entry.amount).abs())) is none {
     fail Unusable.too_large
+  }
+
+  for category in [Category.offertory, Category.donations] {
+    if total(entries, :income(category)) < 0 { fail Unusable.wrong_sign(category) }
   }
 
   if Category.all.sum(category => total(entries, :income(category))) < 0 {

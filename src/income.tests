@@ -31,7 +31,15 @@ test "a loss in one category doesn't reduce another" {
 test "a return that would wrongly pass for zero is refused" {
   expect assessable([]) fails :no_income
   expect assessable([entry(300, :passed_on)]) fails :no_income
-  expect assessable([entry(-500, :income(:offertory))]) fails :negative_total
+  expect assessable([entry(-500, :income(:offertory))]) fails :wrong_sign(:offertory)
+}
+
+test "offertory and donations may each have refunds, but can't be below zero" {
+  (category, other) = each((Category.offertory, Category.donations), (:donations, :offertory))
+  lines: List<Entry> = [entry(20, :income(category)), entry(500, :income(other))]
+  expect assessable(lines + [entry(-20, :income(category))]) == 500
+  expect assessable(lines + [entry(-20.01, :income(category))]) fails :wrong_sign(named)
+    and named == category
 }
 
 test "what's passed on from a category has to have been in it" {

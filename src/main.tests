@@ -183,8 +183,7 @@ test "every problem is reported at once, and nothing is assessed" with scenarios
   })
 }
 
-const sign_advice =
-  "to reverse an account's sign, put reversed under sign in the parish's own row for it in accounts.csv, or take that out if it's there"
+const sign_advice = "to reverse an account's sign, put reversed under sign in the parish's own row for it in accounts.csv, or take that out if it's there"
 
 test "a return that's misnamed or has the wrong signs isn't taken as missing, or as zero"
     with scenarios {
@@ -196,7 +195,7 @@ test "a return that's misnamed or has the wrong signs isn't taken as missing, or
     expect run_command("council d") == refusal([
       "returns/02025: expected a folder that's named for a year",
       "returns/2025/St-Anne.csv: St-Anne isn't in parishes.csv",
-      "returns/2025/san-jose.csv: its income is below zero; if its books show credits, reverse their sign in accounts.csv",
+      "returns/2025/san-jose.csv: the total for offertory is below zero; {sign_advice}",
       `returns/2025/st-luke.csv:2: "" isn't an amount such as 1,234.50`,
     ])
   })
