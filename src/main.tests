@@ -209,6 +209,16 @@ test "an offertory with the wrong sign is refused, though the tuition outweighs 
   })
 }
 
+test "a loss that outweighs the offertory counts as zero" with scenarios {
+  with_four_parishes(() => {
+    write_return("anne", "Offertory,100000.00\nEndowment,-250000.00")
+    outcome = run_command("parish d anne")
+    expect (outcome.exit_code, outcome.stderr) == (0, "")
+    expect has_line(outcome.stdout, "investments -250,000.00 a loss 0.00")
+    expect has_line(outcome.stdout, "Average 100,000.00 1 year")
+  })
+}
+
 test "an amount that's split at its comma is refused" with scenarios {
   with_example(() => {
     write_file("d/returns/2025/san-jose.csv", "account,amount,notes\nColectas,150,000\n")
