@@ -133,9 +133,27 @@ pub spec fn has_negative_giving(entries: [Entry]) -> Bool {
   booked(entries, :income(:offertory)) < 0 or booked(entries, :income(:donations)) < 0
 }
 
+// Reversed signs look like this.
+spec fn has_only_losses(entries: [Entry]) -> Bool {
+  (any category in Category.all { booked(entries, :income(category)) < 0 })
+    and every category in Category.all { booked(entries, :income(category)) <= 0 }
+}
+
+// The returns that have to be accepted. How a loss compares with the other income is no part of it.
+spec fn is_usable(entries: [Entry]) -> Bool {
+  (any entry in entries { entry.treatment is :income(_) })
+    and entries.sum(entry => Money(entry.amount).abs()) <= 1_000_000_000_000
+    and not has_negative_giving(entries)
+    and not has_only_losses(entries)
+    and every category in Category.all {
+      0 <= booked(entries, :passed_on_from(category)) <= max(booked(entries, :income(category)), 0)
+    }
+}
+
 pub fn assess(entries: [Entry], exemptions: Exemptions) -> Income {
   claim if succeeds { result.is_from(entries, exemptions) }
   claim if has_negative_giving(entries) { fails }
+  claim succeeds == is_usable(entries)
   claim if succeeds {
     result.subtotals.map(each => each.category) == Category.all
       and result.assessable == result.subtotals.sum(each => each.assessable)
