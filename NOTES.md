@@ -1,9 +1,9 @@
 # Notes
 
 ## Open questions
-SPEC.md leaves these open. Each has the answer that the program gives today.
-
-- **Can a loss be of any size?** No. One that outweighs the rest has its return refused.
+- **May a collection be passed on from a category that made a loss?** Today, no. What a category
+  received is the total of its lines, so the return is refused for passing on more than that. Giving
+  the collection its own account gets round it. The alternative is to count only lines above zero.
 
 ## Rules that must always hold
 1. The contributions and any declared shortfall add up to the target, to the cent.
@@ -36,9 +36,13 @@ SPEC.md leaves these open. Each has the answer that the program gives today.
   some parishes keep that collection out of their income, map the payment for each parish instead.
 - A collection that's booked as income comes out in the year whose return shows it passed on, and
   from the category that its rule names. Rule 3 relies on those being where the receipt is.
-- A category that made a loss counts as zero, and doesn't reduce the others.
-- A return is refused if it has no line of income, if its income is below zero, or if it passes on
-  more from a category than it received. One that states an income of 0 is accepted.
+- Any category but offertory and donations may make a loss, of any size. It counts as zero, and
+  doesn't reduce the others.
+- A return is refused if it has no line of income, if its offertory or its donations add up to less
+  than zero, or if it passes on more from a category than it received. One that states an income of
+  0 is accepted.
+- A return that has a loss is refused unless some category's lines add up to more than zero, before
+  collections and exemptions come out.
 - A file in returns/ that isn't the return of a parish open in that year is refused. Hidden files,
   Excel's lock files, and returns and estimates for years after the averaged ones are ignored.
 - If relief.csv or estimates.csv is absent, a file whose name differs only in case or ending, such

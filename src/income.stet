@@ -44,7 +44,7 @@ pub type Unusable =
   | no_income
   | too_large
   | wrong_sign(Category)
-  | negative_total
+  | only_losses
   | passed_on_out_of_range(Category)
 
 const sign_advice = "to reverse an account's sign, put reversed under sign in the parish's own row "
@@ -55,7 +55,7 @@ pub fn Unusable.message(self) -> Text {
     :no_income => "there's no line of income; enter a 0, or remove the file to have it estimated"
     :too_large => "its lines add up to more than a trillion"
     :wrong_sign(category) => "the total for {category} is below zero; {sign_advice}"
-    :negative_total =>
+    :only_losses =>
       "its income is below zero; if its books show credits, reverse their sign in accounts.csv"
     :passed_on_out_of_range(category) =>
       "what's passed on from {category} has to be between zero and what was received"
@@ -98,10 +98,10 @@ fn subtotal(entries: [Entry], exemptions: Exemptions, category: Category) -> Sub
 
 // A blank form, or one whose signs are reversed, would otherwise pass for an income of zero.
 fn check_usable(entries: [Entry]) {
-  claim if succeeds {
-    every category in Category.all { booked(entries, :passed_on_from(category)) >= 0 }
-  }
+  claim succeeds == is_usable(entries)
 
+  prove entries.map(entry => Money(entry.amount).abs())
+    == entries.map(entry => max(Money(entry.amount), -Money(entry.amount)))
   if not entries.any(entry => entry.treatment is :income(_)) { fail Unusable.no_income }
   if money.total(entries.map(entry => Money(entry.amount).abs())) is none {
     fail Unusable.too_large
@@ -111,8 +111,9 @@ fn check_usable(entries: [Entry]) {
     if total(entries, :income(category)) < 0 { fail Unusable.wrong_sign(category) }
   }
 
-  if Category.all.sum(category => total(entries, :income(category))) < 0 {
-    fail Unusable.negative_total
+  if Category.all.any(category => total(entries, :income(category)) < 0)
+      and not Category.all.any(category => total(entries, :income(category)) > 0) {
+    fail Unusable.only_losses
   }
 
   for category in Category.all {
@@ -142,7 +143,7 @@ spec fn has_only_losses(entries: [Entry]) -> Bool {
 // The returns that have to be accepted. How a loss compares with the other income is no part of it.
 spec fn is_usable(entries: [Entry]) -> Bool {
   (any entry in entries { entry.treatment is :income(_) })
-    and entries.sum(entry => Money(entry.amount).abs()) <= 1_000_000_000_000
+    and entries.sum(entry => max(Money(entry.amount), -Money(entry.amount))) <= 1_000_000_000_000
     and not has_negative_giving(entries)
     and not has_only_losses(entries)
     and every category in Category.all {

@@ -28,6 +28,21 @@ test "a loss in one category doesn't reduce another" {
   expect assessable([offertory, entry(-200, :income(:investments))]) == 500
 }
 
+test "any category but offertory and donations may make a loss of any size" {
+  category = each(Category.all.filter(each => each is not :offertory | :donations))
+  expect assessable([offertory, entry(each(-500.01, -999_999_999_500), :income(category))]) == 500
+}
+
+test "a loss needs receipts beside it, even if they're all exempt or passed on" {
+  loss = entry(-900, :income(:rents))
+  expect assessable([loss, entry(0.01, :income(:grants))]) == 0
+  expect assessable([loss, offertory, entry(500, :passed_on_from(:offertory))]) == 0
+  expect assessable([
+    loss,
+    entry(500, each(Treatment.passed_on, :not_income, :income(:rents))),
+  ]) fails :only_losses
+}
+
 test "a return that would wrongly pass for zero is refused" {
   expect assessable([]) fails :no_income
   expect assessable([entry(300, :passed_on)]) fails :no_income

@@ -219,6 +219,15 @@ test "a loss that outweighs the offertory counts as zero" with scenarios {
   })
 }
 
+test "a return with a loss and no receipts is refused" with scenarios {
+  with_four_parishes(() => {
+    write_return("anne", "Offertory,0.00\nHall hire,-25000.00")
+    expect run_command("council d") == refusal([
+      "returns/2025/anne.csv: its income is below zero; if its books show credits, reverse their sign in accounts.csv",
+    ])
+  })
+}
+
 test "an amount that's split at its comma is refused" with scenarios {
   with_example(() => {
     write_file("d/returns/2025/san-jose.csv", "account,amount,notes\nColectas,150,000\n")
