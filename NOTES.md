@@ -43,6 +43,9 @@
   0 is accepted.
 - A return that has a loss is refused unless some category's lines add up to more than zero, before
   collections and exemptions come out.
+- A parish has the note `loss` if any category made one in its returns for the averaged years, or in
+  its forerunners'. An earlier return doesn't count, even if an estimate rests on it. The note comes
+  after the others, but before `ESTIMATED`.
 - A file in returns/ that isn't the return of a parish open in that year is refused. Hidden files,
   Excel's lock files, and returns and estimates for years after the averaged ones are ignored.
 - If relief.csv or estimates.csv is absent, a file whose name differs only in case or ending, such

@@ -15,7 +15,8 @@ input, which it lists, and with 2 for a wrong command or a file that it can't re
 
 ## The calculation
 1. Each line of a return is mapped to a common category. Collections passed on and exempt income
-   come out, which leaves the year's **assessable income**.
+   come out, which leaves the year's **assessable income**. A category's **loss** counts as zero,
+   but offertory or donations below zero are refused as a wrong sign.
 2. A missing return is **estimated**, from the first of these that exists: the finance office's
    figure; the latest earlier year, plus the uplift for each year since; or the next later year. If
    that gives no figure above zero, the program stops and asks for one.
@@ -120,7 +121,8 @@ These are only tested, mostly by comparing what's published for random dioceses 
 - That an amount which is split at its comma is refused.
 - That good input is accepted, and that bad input is refused with the right message.
 - Who gets an odd cent.
-- What the reports print, and that `publish` writes all of its files or none.
+- What the reports print, including who gets the note `loss`, and that `publish` writes all of its
+  files or none.
 
 The sizes of numbers are checked at run time.
 

@@ -102,6 +102,7 @@ fn notes(parish: Assessed) -> Text {
 
   if contribution.relief > 0 { found.push("relief") }
   if standing.last_year.relief > 0 { found.push("relief last year") }
+  if standing.history.has_loss { found.push("loss") }
   if standing.history.figures.any(figure => figure.is_estimate()) { found.push("ESTIMATED") }
   found.join(", ")
 }

@@ -7,8 +7,8 @@ import ./register { Parish, ParishId, Year }
 pub data Period is Json { from: Year, to: Year } where from <= to, "can't end before it starts"
 
 // `years` counts those in which any of the parishes was open. It's 0 for a parish that's too new
-// to owe a return.
-pub data History { figures: List<Figure>, years: Size, average: Amount }
+// to owe a return. `has_loss` looks only at the period's returns, whatever its estimates rest on.
+pub data History { figures: List<Figure>, years: Size, average: Amount, has_loss: Bool }
 
 // The returns that are missing, and can't be estimated.
 pub data Gaps { returns: List<(ParishId, Year)> }
@@ -132,5 +132,10 @@ pub fn History.new(books: Books, members: [Parish], period: Period, uplift: Perc
     prove period.from <= owed[0].1 <= period.to and members.any(member => member.is_open(owed[0].1))
   }
 
-  History { figures, years, average: if years == 0 { 0 } else { Money(total).div(years, :down) } }
+  History {
+    figures,
+    years,
+    average: if years == 0 { 0 } else { Money(total).div(years, :down) },
+    has_loss: owed.any(key => books.returns.get(key) is some(filed) and filed.income.has_loss()),
+  }
 }

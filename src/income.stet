@@ -40,6 +40,8 @@ pub data Subtotal { category: Category, own: Money, assessable: Amount }
 
 pub data Income { subtotals: List<Subtotal>, assessable: Amount }
 
+pub fn Income.has_loss(self) -> Bool { @subtotals.any(each => each.own < 0) }
+
 pub type Unusable =
   | no_income
   | too_large

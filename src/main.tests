@@ -209,6 +209,8 @@ test "an offertory with the wrong sign is refused, though the tuition outweighs 
   })
 }
 
+const large_loss: Str = embed "../test/expected/four-parishes/large-loss.txt"
+
 test "a loss that outweighs the offertory counts as zero" with scenarios {
   with_four_parishes(() => {
     write_return("anne", "Offertory,100000.00\nEndowment,-250000.00")
@@ -216,6 +218,20 @@ test "a loss that outweighs the offertory counts as zero" with scenarios {
     expect (outcome.exit_code, outcome.stderr) == (0, "")
     expect has_line(outcome.stdout, "investments -250,000.00 a loss 0.00")
     expect has_line(outcome.stdout, "Average 100,000.00 1 year")
+    expect run_command("council d") == CommandResult { stdout: large_loss }
+  })
+}
+
+test "the council sees a loss in the averaged years, even an exempt one or a forerunner's"
+    with scenarios {
+  with_example(() => {
+    write_file("d/returns/2022/st-anne.csv", "account,amount\nOffertory,1\nHall hire,-1\n")
+    change("returns/2023/st-clare.csv", "amount\n", "amount\nBequests,-0.01\n")
+    change("returns/2025/st-luke.csv", "amount\n", "amount\nRoof appeal,-99000\n")
+    expect run_command("council d").stdout
+      == council_report
+        .replace("10.1%", "10.1%  loss")
+        .replace("relief last year, ESTIMATED", "relief last year, loss, ESTIMATED")
   })
 }
 
@@ -570,7 +586,9 @@ fn spreadsheet_rows(text: Str) -> List<Map<Text, Text>> {
   headings = lines[0].split(',').list()
   lines[1..].map(line => {
     cells = line.split(',').list()
-    Map.of_pairs(List.filled_by(headings.size, i => (Text(headings[i]), Text(cells[i]))))
+    var row = Map.of_pairs(List.filled_by(headings.size, i => (Text(headings[i]), Text(cells[i]))))
+    row["notes"] = cells[headings.size - 1..].join(",")
+    row
   })
 }
 
@@ -600,6 +618,7 @@ fn check_against_model(diocese: ModelDiocese) {
     parish = expected[i]
     expect ["average_income", "banded_amount", "cap", "last_contribution"].map(name => row[name])
       == [parish.average, parish.banded, parish.cap, parish.asked].map(dollars)
+    expect row["notes"].contains("loss") == parish.has_loss
 
     (first, due) = (cents(row, "first_share"), cents(row, "contribution"))
     expect (first * all_banded - diocese.target * parish.banded).abs() < all_banded

@@ -3,7 +3,7 @@
 import random
 
 // `plate` includes `paid_on`, which went to a charity. So did `mission`, which has its own account.
-data Filed { plate: Int, paid_on: Int, mission: Int, bequest: Int }
+data Filed { plate: Int, paid_on: Int, mission: Int, bequest: Int, loss: Int }
 
 pub data ModelParish {
   id: Text,
@@ -43,6 +43,7 @@ pub fn ModelDiocese.new(seed: u64) -> ModelDiocese {
         paid_on,
         mission: rng.below(900_000),
         bequest: rng.below(3_000_000),
+        loss: if rng.below(6) == 0 { rng.below(60_000_000) } else { 0 },
       }
     }
 
@@ -69,7 +70,7 @@ pub fn ModelDiocese.files(self) -> Map<Text, Text> {
     + `"exemptions": {"bequests": {"first": 10000, "percent": 75}}}`
   files["returns/.keep"] = ""
   var chart = "parish,account,category,sign\n,Plate,offertory,\n,Bequest,bequests,\n"
-    + ",Mission,passed_on,\n,Paid on,passed_on from offertory,\n"
+    + ",Mission,passed_on,\n,Paid on,passed_on from offertory,\n,Shares,investments,\n"
   var register = "parish,name,first_year,last_year,merged_into\n"
   var asked = "parish,year,contribution,relief\n"
   var relief = "parish,year,percent,reason\n"
@@ -93,7 +94,7 @@ pub fn ModelDiocese.files(self) -> Map<Text, Text> {
     for year, filed in parish.filed {
       files["returns/{year}/{id}.csv"] = "account,amount\nPlate,{minus}{dollars(filed.plate)}\n"
         + "Paid on,{dollars(filed.paid_on)}\nMission,{dollars(filed.mission)}\n"
-        + "Bequest,{dollars(filed.bequest)}\n"
+        + "Bequest,{dollars(filed.bequest)}\nShares,-{dollars(filed.loss)}\n"
     }
   }
 
@@ -131,6 +132,7 @@ pub data Expected {
   asked: Int,
   relief_percent: Int,
   estimated: List<(Text, Int)>,
+  has_loss: Bool,
 }
 
 fn ModelDiocese.expected_of(self, head: ModelParish) -> Expected {
@@ -159,6 +161,7 @@ fn ModelDiocese.expected_of(self, head: ModelParish) -> Expected {
     asked: family.sum(each => each.asked),
     relief_percent: head.relief_percent,
     estimated,
+    has_loss: family.any(each => each.filed.any((year, filed) => year >= 2023 and filed.loss > 0)),
   }
 }
 

@@ -9,7 +9,7 @@ Compared with last year
 -----------------------
 
 Parish                     Average income        2026        2027  Change  Of income  Notes
-Cathedral (cathedral)          890,060.53   99,000.00  105,460.85   +6.5%      11.8%
+Cathedral (cathedral)          890,060.53   99,000.00  105,460.85   +6.5%      11.8%  loss
 Holy Family (holy-family)      423,100.00   44,500.00   42,817.32   -3.8%      10.1%
 San José (san-jose)            192,000.00   15,800.00    9,164.08  -42.0%       4.8%  relief
 St Anne (st-anne)              313,758.33   24,000.00   26,400.00  +10.0%       8.4%  increase limit, ESTIMATED
