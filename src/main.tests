@@ -259,6 +259,18 @@ test "an amount that's split at its comma is refused" with scenarios {
   })
 }
 
+test "what follows a decimal comma isn't taken for a reason" with scenarios {
+  with_four_parishes(() => {
+    why = "reason can't be only digits; if they're decimals, write them after a point, as in 12.5"
+    write_relief("anne,2027,12,5")
+    expect run_command("council d") == refusal(["relief.csv:2: {why}"])
+
+    for file in ["relief.csv", "returns/2025/anne.csv"] { remove(file) }
+    write_file("d/estimates.csv", "parish,year,assessable_income,reason\nanne,2025,88000,50\n")
+    expect run_command("council d") == refusal(["estimates.csv:2: {why}"])
+  })
+}
+
 // Has from one to seven digits, and may have a currency sign or cents.
 fn written_amount(edit rng: random.Rng) -> Text {
   number = 1 + rng.below(Int(10).pow(1 + rng.below(7)) - 1)
