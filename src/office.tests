@@ -111,3 +111,15 @@ test "an estimate has to be above zero, and the only one" {
   )
   expect complaints(problems => { _ = estimates(rows, edit problems) }) == expected
 }
+
+test "a row is accepted only if it gives a reason, however its number is written" {
+  number = each("7", "12", "99") + each(".", ",", ", ") + each("0", "5", "05", "50")
+  reason = each("", " ", ",", ",roof", ",2026 flood", ",minute 14", ",14/2026")
+  var of_relief = Problems(), of_estimate = Problems()
+  _ = hardships("a,2027,{number}{reason}", edit of_relief)
+  _ = estimates("a,2025,{number}{reason}", edit of_estimate)
+
+  is_complete = number.contains(".") and reason.size > 1
+  expect of_relief.messages.is_empty() == is_complete
+  expect of_estimate.messages.is_empty() == is_complete
+}
