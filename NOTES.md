@@ -28,7 +28,8 @@
   each be at most a trillion. A percentage is 0 to 100, with up to two decimal places.
 - A row is refused if an amount may have been split at its comma, as in `st-anne,2026,24,000`, or
   moved by such a split in a spare column. So two real cells such as `540,600` need quotes or cents.
-  A decimal comma isn't looked for: `150,50` without quotes is two cells.
+- A reason in relief.csv or estimates.csv can't be blank or only digits, so `anne,2027,12,5` is
+  refused. No other decimal comma is looked for: `150,50` without quotes is two cells.
 - Accounts match whatever their case. One that's on several lines of a return is added up.
 - An unmapped account stops the assessment, and so does a blank amount that could affect income.
 - A parish can't map as income an account that's passed on in the rules for all parishes. If those

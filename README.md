@@ -36,6 +36,7 @@ The comparison's "Redistributed" holds both rounds, and a parish's statement sho
 ## The folder
 Start from a copy of [example/](example). The CSV files are UTF-8, and begin with their headings.
 Each needs all of the columns below, and may have others. An amount with a comma needs quotes.
+Decimals need a point, as in `12.5`, and never a comma.
 
 | File | Columns | What it holds |
 |-|-|-|
@@ -118,7 +119,7 @@ These are only tested, mostly by comparing what's published for random dioceses 
 - Reading the files: the policy, the cells of each row (such as an amount, a sign or a category),
   that no row, return or file is skipped, and that only the right years' rows are used.
 - Turning the rows of accounts.csv into rules, reversing signs, and the policy's defaults.
-- That an amount which is split at its comma is refused.
+- That an amount which is split at its comma is refused, and so is a reason that's only digits.
 - That good input is accepted, and that bad input is refused with the right message.
 - Who gets an odd cent.
 - What the reports print, including who gets the note `loss`, and that `publish` writes all of its

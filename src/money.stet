@@ -52,7 +52,7 @@ fn without_currency(text: Str) -> Str {
   text.strip_prefix("$") else text.strip_prefix("£") else text.strip_prefix("€") else text
 }
 
-fn is_digits(text: Str) -> Bool {
+pub fn is_digits(text: Str) -> Bool {
   not text.is_empty() and text.bytes.all(byte => byte.is_digit())
 }
 

@@ -124,4 +124,14 @@ fn read_amount(cells: Cells, heading: Str) -> Amount {
 
 fn read_percent(text: Str) -> Percent? { Percent.of(try Rate.read(text.trim_suffix("%"))) }
 
-fn read_reason(text: Str) -> Words { Words.of(text) else fail BadRow("reason can't be blank") }
+// Digits alone may be the end of a number with a decimal comma, as in 12,5.
+fn read_reason(text: Str) -> Words {
+  reason = Words.of(text) else fail BadRow("reason can't be blank")
+  if money.is_digits(reason) {
+    fail BadRow(
+      "reason can't be only digits; if they're decimals, write them after a point, as in 12.5"
+    )
+  }
+
+  reason
+}
