@@ -11,7 +11,7 @@
 3. Collections passed on to other charities never count as income.
 4. A missing return is estimated openly, and never taken as zero.
 5. A shortfall is declared only when every parish that the bands charge is at its cap, or has relief
-   and pays all that it leaves of its contribution before relief.
+   and pays all that its percentage leaves of its contribution before relief.
 6. A merged parish's income counts once, for the parish that it's now part of.
 7. A parish with relief of N% pays exactly what N% leaves, rounded down, of what it would pay if
    nobody had relief. So redistribution never takes relief back.

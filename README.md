@@ -89,7 +89,8 @@ been read, and stop at the assessment from which the reports are written.
 - No return is used, even for an estimate, if its offertory or its donations add up to less than
   zero.
 - A loss in any other category counts as zero and reduces no other. It may outweigh the rest of the
-  return, so long as some category's receipts are above zero.
+  return, so long as some category's receipts are above zero and nothing is passed on from the one
+  that made the loss.
 - A missing return is marked as an estimate, is above zero, and is exactly what step 2 gives. The
   figures that it cites are the ones on file.
 

@@ -26,9 +26,9 @@ pub fn Contribution.redistributed(self) -> Money { @first_round + @second_round 
 
 // One round of redistribution.
 pub data Round {
-  pool: Money,   // what there was to redistribute
+  pool: Money,  // what there was to redistribute
   level: Level,  // how the pool was shared among the parishes that it didn't bring to their caps
-  left_over: Money,
+  left_over: Money,  // what nobody could take
 }
 
 pub data Allocation {

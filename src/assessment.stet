@@ -136,6 +136,18 @@ pub fn assess(diocese: Diocese) -> Assessment {
     }
   }
 
+  // The contributions are the allocation's to the cent, so what's proved of relief holds here too.
+  claim if succeeds {
+    if allocate(
+      diocese.policy.target,
+      diocese.policy.bands,
+      diocese.policy.caps,
+      result.parishes.map(each => each.standing.payer()),
+    ) returns allocated {
+      result.parishes.map(each => each.contribution) == allocated.contributions
+    }
+  }
+
   // There's a shortfall only if each charged parish is at its cap, or pays what its relief leaves.
   claim if succeeds and result.shortfall > 0 {
     every each in result.parishes {
