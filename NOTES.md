@@ -1,21 +1,27 @@
 # Notes
 
 ## Open questions
-- **May a collection be passed on from a category that made a loss?** Today, no. What a category
-  received is the total of its lines, so the return is refused for passing on more than that. Giving
-  the collection its own account gets round it. The alternative is to count only lines above zero.
+None.
 
 ## Rules that must always hold
 1. The contributions and any declared shortfall add up to the target, to the cent.
-2. No parish pays more than its cap, even after redistribution.
+2. No parish's contribution is more than its cap, even after redistribution.
 3. Collections passed on to other charities never count as income.
 4. A missing return is estimated openly, and never taken as zero.
 5. A shortfall is declared only when every parish that the bands charge is at its cap, or has relief
-   and pays all that its percentage leaves of its contribution before relief.
+   and contributes all that its percentage leaves of its contribution before relief.
 6. A merged parish's income counts once, for the parish that it's now part of.
-7. A parish with relief of N% pays exactly what N% leaves, rounded down, of what it would pay if
-   nobody had relief. So redistribution never takes relief back.
+7. The contribution of a parish with relief of N% is exactly what N% leaves, rounded down, of what it
+   would be if nobody had relief. So redistribution never takes relief back.
 8. No return whose offertory or donations are below zero is ever assessed.
+9. The balance carried forward is the balance brought forward, plus the contribution, less the bill.
+   No cent of a balance is lost or counted twice, through any revisions, mergers and years.
+10. With `--issued`, every bill is the one that was issued, even against a lower cap or new relief.
+    Revising an unchanged folder changes no figure.
+11. Without `--issued`, the bills and the shortfall add up to the target, and no bill is below zero
+    or above its cap.
+12. Settling up moves a balance only towards zero, never past it, and never raises the bill of a
+    parish with relief.
 
 ## Other rules
 - The bands are marginal, as in an income tax, and their rates are only proportions: what they give
@@ -41,7 +47,8 @@
   doesn't reduce the others.
 - A return is refused if it has no line of income, if its offertory or its donations add up to less
   than zero, or if it passes on more from a category than it received. One that states an income of
-  0 is accepted.
+  0 is accepted. What a category received is the total of its lines, so a collection that's passed on
+  from one that made a loss is refused.
 - A return that has a loss is refused unless some category's lines add up to more than zero, before
   collections and exemptions come out.
 - A parish has the note `loss` if any category made one in its returns for the averaged years, or in
@@ -60,11 +67,18 @@
 - A parish can't be divided, or close with no successor. It merges whole into one other, at the end
   of a year. A return for part of a year isn't scaled up.
 - A merged parish is averaged as a whole, over the years in which any part of it was open.
-- A parish that was asked for nothing last year, before relief, has no limit on its increase. Its
+- A parish whose contribution was zero last year, before relief, has no limit on its increase. Its
   other caps still apply.
 - A merged parish's increase is measured from the sum of its forerunners' contributions, even if one
-  of them was asked for nothing. It doesn't inherit their account rules.
-- Every parish that was open last year needs a row in contributions.csv. Rows for other years, there
-  and in relief.csv, are ignored, but need a valid year and the right number of cells.
+  of them was zero. It doesn't inherit their account rules.
+- Every parish that was open last year needs a row in contributions.csv. Rows for other years, there,
+  in relief.csv and in the issued file, are ignored, but need a valid year and the right number of
+  cells.
+- A balance is an amount, so one that a merger or a revision takes past a trillion, either way, is
+  refused.
+- Balances come only from last year's rows in contributions.csv, even in a revision. The issued file
+  gives only the bills, and needs only `parish`, `year`, and `billed` or else `contribution`.
+- A merged parish whose balances cancel out brings nothing forward, so it doesn't by itself give the
+  reports a section "Settling up".
 - Asking for the statement of a parish that has merged gives its successor's.
 - `publish` never replaces a folder that has anything in it.
