@@ -4,11 +4,11 @@ import ./bands { banded_amount }
 import ./caps { Payer }
 import ./estimates { Books }
 import ./history { Gaps, History, times_owed }
-import ./money { Amount, Money, Percent, TooLarge }
+import ./money { Amount, Money, Percent, SignedAmount, TooLarge }
 import ./policy { Policy }
 import ./register { Family, Parish, ParishId, is_in_one_family }
 
-pub data LastYear { contribution: Amount, relief: Amount = 0 }
+pub data LastYear { contribution: Amount, relief: Amount = 0, carried_forward: SignedAmount = 0 }
 pub data Hardship { percent: Percent, reason: Text }
 
 pub data Diocese {
@@ -55,16 +55,22 @@ pub type Assessment {
       + @shortfall
   claim @second_round.pool == @parishes.sum(each => each.contribution.relief)
 
+// What the parish itself carried forward from last year. It has no row unless it was open then.
+pub fn Diocese.balance(self, id: ParishId) -> SignedAmount {
+  @last_year.get(id)?.carried_forward else 0
+}
+
 // The parishes that are open in the year that's assessed. No two have the same id.
 spec fn Diocese.open_parishes(self) -> [Parish] {
   @books.register.parishes.values().filter(parish => parish.is_open(@policy.year))
 }
 
-// Whether `total` is what these parishes were asked for last year, all together.
+// Whether `total` is these parishes' figures for last year, all together.
 spec fn Diocese.were_asked(self, members: [Parish], total: LastYear) -> Bool {
   total.contribution.units
       == members.sum(member => @last_year.get(member.id)?.contribution.units else 0)
     and total.relief.units == members.sum(member => @last_year.get(member.id)?.relief.units else 0)
+    and total.carried_forward.units == members.sum(member => @balance(member.id).units)
 }
 
 // The standing has its own family's history and last year, its own relief, and nobody else's.
@@ -222,9 +228,11 @@ fn Diocese.standings(self) -> List<Standing> {
 }
 
 fn Diocese.last_year_of(self, members: [Parish]) -> LastYear {
-  claim @were_asked(members, result)
+  claim if succeeds { @were_asked(members, result) }
 
-  var total = LastYear { contribution: 0 }
+  carried_forward = money.signed_total(members.map(member => @balance(member.id)))
+    else fail TooLarge {}
+  var total = LastYear { contribution: 0, carried_forward }
   for member in members {
     asked = @last_year.get(member.id) else continue
     total.contribution += asked.contribution

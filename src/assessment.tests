@@ -48,6 +48,28 @@ test "a merged parish's relief doesn't pass to its successor" {
   expect sample.dues() == "alone 100.00, union 200.00, young 0.00"
 }
 
+fn with_balances(balances: [(ParishId, SignedAmount)]) -> Diocese {
+  Diocese {
+    ..diocese(),
+    last_year: Map.of(
+      balances,
+      ((id, carried_forward)) => (id, LastYear { contribution: 0, carried_forward }),
+    ),
+  }
+}
+
+test "a merged parish brings forward its own balance and its forerunners'" {
+  sample = with_balances([("alone", 1), ("vale", 20), ("port", -300), ("union", 4_000)])
+  expect assess(sample).parishes.map(each => each.standing.last_year.carried_forward)
+    == [1, 3_720, 0]
+}
+
+test "a merger that takes a balance past a trillion is refused" {
+  most: SignedAmount = 1_000_000_000_000
+  expect with_balances([("union", most), ("hill", 1)]).dues() fails TooLarge {}
+  expect with_balances([("union", most), ("hill", 1), ("port", -1)]).dues() == diocese().dues()
+}
+
 test "the gaps of every parish are reported together" {
   expect Diocese { ..diocese(), books: books([("hill", 2024, 1)]) }.dues() fails Gaps {
     returns: [("alone", 2024), ("port", 2024)],

@@ -5,7 +5,7 @@ pub type Money = Decimal(2)
 // A sum that's owed or received. The limit leaves room to add many of them without overflow.
 pub type Amount = Money where 0 <= it <= 1_000_000_000_000
 
-// A line in a parish's books, where a refund or a loss is negative.
+// A balance, or a line in a parish's books, where a refund or a loss is negative.
 pub type SignedAmount = Money where -1_000_000_000_000 <= it <= 1_000_000_000_000
 
 // The failure for a total that isn't an Amount.
@@ -31,6 +31,13 @@ pub fn total(amounts: [Money]) -> Amount? {
   claim (result is none) == not (0 <= amounts.sum() <= 1_000_000_000_000)
 
   Amount.of(Money.units(try Int.of(amounts.sum(amount => i128(amount.units)))))
+}
+
+// The same, for a sum that may be below zero.
+pub fn signed_total(amounts: [SignedAmount]) -> SignedAmount? {
+  claim if result is some(sum) { sum.units == amounts.sum(amount => amount.units) }
+
+  SignedAmount.of(Money.units(try Int.of(amounts.sum(amount => i128(amount.units)))))
 }
 
 // Reads an amount as bookkeepers write it, such as 1234.5, $1,234.50, -20 or (20.00).

@@ -47,13 +47,17 @@ pub fn read_contributions(
   edit problems: Problems,
 ) -> Map<ParishId, LastYear> {
   var found = Map<ParishId, LastYear>()
-  sheet.each_row<ContributionRow>(edit problems, (row, cells) => {
+  has_balances = sheet.has_column("carried_forward")
+  more_columns: List<Text> = if has_balances { ["carried_forward"] } else { [] }
+  sheet.each_row<ContributionRow>(edit problems, more_columns, (row, cells) => {
     if row.year != year { return }
     id = open_parish(register, row.parish, row.year)
     if found.has(id) { fail repeated(id, row.year) }
+    has_balance = has_balances and not cells.is_blank("carried_forward")
     found[id] = LastYear {
       contribution: read_amount(cells, "contribution"),
       relief: if row.relief is none { 0 } else { read_amount(cells, "relief") },
+      carried_forward: if has_balance { cells.amount("carried_forward") } else { 0 },
     }
   })
 

@@ -89,6 +89,27 @@ test "last year's contributions have to be complete" {
   expect complaints(problems => { _ = contributions(rows, edit problems) }) == expected
 }
 
+// The balance in a sheet of one row, or else its first problem.
+fn balance(headings: Str, cells: Str) -> Text {
+  var problems = Problems()
+  text = "parish,year,contribution,relief,{headings}\na,2026,1.00,,{cells}"
+  found = read_contributions(sheet(text), register(), 2026, edit problems)
+  problems.messages.first() else "{found["a"].carried_forward}"
+}
+
+test "a balance has either sign, and is zero if it's blank or has no column" {
+  expect balance("carried_forward", `"1,500.25"`) == "1500.25"
+  expect balance("Carried forward", each("-20", "(20.00)")) == "-20.00"
+  expect balance("carried_forward", each("", " ")) == "0.00"
+  expect balance("brought_forward", "20") == "0.00"
+  expect balance("carried_forward", "n/a") == `f:2: "n/a" isn't an amount such as 1,234.50`
+}
+
+test "a balance that's split at its comma, or moved by such a split, is refused" {
+  headings = each("carried_forward,notes", "billed,carried_forward")
+  expect balance(headings, "-1,500").starts_with("f:2: -1,500 may be one amount or two cells")
+}
+
 test "relief that couldn't be applied is refused" {
   (rows, expected) = each(
     ("b,2027,10,roof", "f:2: parishes.csv says that b isn't open in 2027"),

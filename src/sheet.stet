@@ -26,17 +26,30 @@ pub fn BadRow.new(message: Str) -> BadRow { BadRow { message } }
 
 pub data Sheet { name: Text, text: Text }
 
+fn Sheet.reader(self) -> csv.Reader {
+  var reader = csv.named_reader(@text, csv.guess_separator(@text))
+  reader.rename_columns(name => name.trim().lower_ascii().replace(" ", "_"))
+  reader
+}
+
+// It's false if the headings can't be read, which `each_row` reports.
+pub fn Sheet.has_column(self, heading: Str) -> Bool {
+  reader = @reader() catch _ { return false }
+  reader.names.any(name => name == heading)
+}
+
 // Passes each row to `handle`, and records a problem for each that can't be read or is refused.
 // Every field needs its column, even an optional one, so that a misspelled heading is noticed.
+// `more_columns` are any others that `handle` reads from the cells.
 pub fn Sheet.each_row<T: csv.Csv + Owned>(
   self,
   edit problems: Problems,
+  more_columns: [Text] = [],
   handle: fn(T, Cells) fails BadRow,
 ) {
   {
-    var reader = csv.named_reader(@text, csv.guess_separator(@text))
-    reader.rename_columns(name => name.trim().lower_ascii().replace(" ", "_"))
-    needed = csv.column_names<T>()
+    var reader = @reader()
+    needed = csv.column_names<T>() + more_columns
     missing = needed.filter(column => not reader.names.has(column))
     if not missing.is_empty() {
       return problems.add(@name, "the first row has no heading for {missing.join(", ")}")
@@ -66,8 +79,14 @@ fn decode<T: csv.Csv + Owned>(reader: csv.Reader) -> T {
 // enough to tell 99 from 99,000. A column that isn't `needed` is spare.
 pub type Cells { row: [Text], headings: [Text], needed: [Text], source: [Str] }
 
+fn Cells.column(self, heading: Str) -> Size {
+  @headings.find_where(each => each == heading) else panic("it's one of the needed columns")
+}
+
+pub fn Cells.is_blank(self, heading: Str) -> Bool { @row[@column(heading)].is_blank() }
+
 pub fn Cells.amount(self, heading: Str) -> SignedAmount {
-  column = @headings.find_where(each => each == heading) else panic("the row's type has that field")
+  column = @column(heading)
   for at in 0..@row.size - 1 {
     if (at == column or @may_shift(at, column)) and @split_amount(at) is some(joined) {
       fail BadRow(
