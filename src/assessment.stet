@@ -7,6 +7,7 @@ import ./history { Gaps, History, times_owed }
 import ./money { Amount, Money, Percent, SignedAmount, TooLarge }
 import ./policy { Policy }
 import ./register { Family, Parish, ParishId, is_in_one_family }
+import ./settlement { Position, Sides, settle }
 
 pub data LastYear { contribution: Amount, relief: Amount = 0, carried_forward: SignedAmount = 0 }
 pub data Hardship { percent: Percent, reason: Text }
@@ -21,7 +22,17 @@ pub data Diocese {
 // What's known of a parish before the target is shared out.
 pub data Standing { family: Family, history: History, last_year: LastYear, hardship: Hardship? }
 
-pub data Assessed { standing: Standing, contribution: Contribution }
+pub data Assessed { standing: Standing, contribution: Contribution, bill: Amount }
+
+// A balance is above zero if the parish owes it.
+pub fn Assessed.brought_forward(self) -> Money { @standing.last_year.carried_forward }
+
+pub fn Assessed.carried_forward(self) -> Money { @brought_forward() + @contribution.due - @bill }
+
+// Where the bills come from.
+pub type Billing =
+  | no_balances  // each is just the contribution
+  | settled(Sides)
 
 pub fn Standing.payer(self) -> Payer {
   claim result.income == @history.average
@@ -39,6 +50,15 @@ pub fn Standing.payer(self) -> Payer {
   }
 }
 
+pub fn Standing.position(self, contribution: Contribution) -> Position {
+  Position {
+    balance: @last_year.carried_forward,
+    contribution: contribution.due,
+    cap: contribution.cap.amount,
+    has_relief: @payer().relief > 0,
+  }
+}
+
 // Every report is written from one of these.
 pub type Assessment {
   pub readonly policy: Policy,
@@ -46,6 +66,7 @@ pub type Assessment {
   pub readonly first_round: Round,
   pub readonly second_round: Round,
   pub readonly shortfall: Money,
+  pub readonly billing: Billing,
 }
   claim @shortfall >= 0
     and @parishes.sum(each => each.contribution.due) + @shortfall == @policy.target
@@ -172,10 +193,14 @@ pub fn assess(diocese: Diocese) -> Assessment {
 
   allocation =
     allocate(policy.target, policy.bands, policy.caps, standings.map(standing => standing.payer()))
+  (bills, billing) = bill(standings, allocation.contributions)
   parishes = List.filled_by(standings.size, i => Assessed {
     standing: standings[i],
     contribution: allocation.contributions[i],
+    bill: bills[i],
   })
+
+  check_balances(parishes)
 
   Assessment {
     policy,
@@ -183,7 +208,23 @@ pub fn assess(diocese: Diocese) -> Assessment {
     first_round: allocation.first_round,
     second_round: allocation.second_round,
     shortfall: allocation.shortfall,
+    billing,
   }
+}
+
+fn bill(standings: [Standing], contributions: [Contribution]) -> (List<Amount>, Billing) {
+  require contributions.size == standings.size
+
+  positions = List.filled_by(standings.size, i => standings[i].position(contributions[i]))
+  settled = settle(positions)
+  has_balances = positions.any(each => each.balance != 0)
+  (settled.bills, if has_balances { :settled(settled.sides) } else { :no_balances })
+}
+
+// The balances have no limit in total, but the council's comparison has to be able to add them up.
+fn check_balances(parishes: [Assessed]) {
+  gross = parishes.sum(each => i128(each.brought_forward().units.abs()))
+  _ = Int.of(gross) else fail TooLarge {}
 }
 
 // The diocese's totals are checked here, so that no later sum can be too large.

@@ -4,6 +4,7 @@ import printf
 import ./assessment { Assessed, Assessment }
 import ./money { Money, show, show_percent }
 import ./page { Page }
+import ./sheet { may_be_one_amount }
 import ./wording
 
 pub fn report(assessment: Assessment) -> Text {
@@ -37,6 +38,8 @@ pub fn report(assessment: Assessment) -> Text {
   for each in assessment.parishes { steps.push(steps_row(name(each), [each])) }
   steps.push(steps_row("Total", assessment.parishes))
   page.columns(steps, [:left, :right, :right, :right, :right, :right])
+
+  if assessment.billing is not :no_balances { add_settling(edit page, assessment.parishes) }
 
   figures = assessment.parishes.flat_map(each => each.standing.history.figures)
   add_section(
@@ -87,10 +90,31 @@ fn steps_row(title: Str, parishes: [Assessed]) -> List<Text> {
   ]
 }
 
+fn add_settling(edit page: Page, parishes: [Assessed]) {
+  page.heading("Settling up")
+  var rows: List<List<Text>> = [
+    ["Parish", "Brought forward", "Contribution", "Billed", "Carried forward"],
+  ]
+  for each in parishes { rows.push(settling_row(name(each), [each])) }
+  rows.push(settling_row("Total", parishes))
+  page.columns(rows, [:left, :right, :right, :right, :right])
+  page.paragraph(wording.sign_of_a_balance)
+}
+
+fn settling_row(title: Str, parishes: [Assessed]) -> List<Text> {
+  [
+    title,
+    show(parishes.sum(each => each.brought_forward())),
+    show(parishes.sum(each => each.contribution.due)),
+    show(parishes.sum(each => each.bill)),
+    show(parishes.sum(each => each.carried_forward())),
+  ]
+}
+
 fn name(parish: Assessed) -> Text { wording.label(parish.standing.family.head) }
 
 fn notes(parish: Assessed) -> Text {
-  Assessed { standing, contribution } = parish
+  Assessed { standing, contribution, bill: _ } = parish
   var found = List<Str>()
   if standing.history.years == 0 {
     found.push("no return due yet")
@@ -118,7 +142,8 @@ fn add_section(edit page: Page, title: Str, paragraphs: [Text]) {
   for paragraph in paragraphs { page.paragraph(paragraph) }
 }
 
-// The first four columns are those of contributions.csv, so this can be next year's input.
+// The first four columns and the last are those of contributions.csv, so this can be next year's
+// input.
 data Row is csv.Csv {
   parish: Text,
   year: Int,
@@ -133,14 +158,20 @@ data Row is csv.Csv {
   redistributed: Money,
   last_contribution: Money,
   notes: Text,
+  brought_forward: Money,
+  billed: Money,
+  carried_forward: Money,
 }
 
 pub fn spreadsheet(assessment: Assessment) -> Text {
   // The ids are :general, so that one such as 007 is written as it is, and reads back.
   var sheet = csv.Writer.for_people(',', [:general])
   sheet.write_header<Row>()
+
+  // Without a byte-order mark, Excel garbles accented names.
+  var text = "\u{feff}{sheet.take_text()}"
   for each in assessment.parishes {
-    Assessed { standing, contribution } = each
+    Assessed { standing, contribution, bill } = each
     row = Row {
       parish: standing.family.head.id,
       year: assessment.policy.year,
@@ -155,11 +186,22 @@ pub fn spreadsheet(assessment: Assessment) -> Text {
       redistributed: contribution.redistributed(),
       last_contribution: standing.last_year.contribution,
       notes: notes(each),
+      brought_forward: each.brought_forward(),
+      billed: bill,
+      carried_forward: each.carried_forward(),
     }
 
     sheet.write_record(row) catch _ { panic("the header was written from the same type") }
+    text.add(with_name_apart(sheet.take_text(), row))
   }
 
-  // Without a byte-order mark, Excel garbles accented names.
-  "\u{feff}{sheet.take_text()}"
+  text
+}
+
+// A name such as 12 needs quotes before an income such as 500.00, or the row would be refused as a
+// split amount when it's read back.
+fn with_name_apart(line: Str, row: Row) -> Text {
+  joined = "{row.name},{row.average_income}"
+  if not may_be_one_amount(joined) { return line }
+  line.replace(",{joined},", ",\"{row.name}\",{row.average_income},")
 }

@@ -1,11 +1,12 @@
 // These tests run the real main on a simulated machine, which has the example in the folder d.
+import csv
 import file_details
 import random
 import server/scenarios {
   CommandResult, check_all_or_nothing, check_concurrent, main_host, read_file, run_command,
   write_file,
 }
-import ./model_diocese { ModelDiocese, dollars, expected_steps }
+import ./model_diocese { ModelDiocese, dollars, expected_bills, expected_steps }
 import ./money { Money }
 
 const example: [(Str, [u8])] = embed "../example/"
@@ -62,6 +63,8 @@ fn change(file: Str, from: Str, to: Str) {
   expect text.contains(from)
   write_file("d/{file}", text.replace(from, to))
 }
+
+fn published(file: Str) -> Text { read_file(file) else panic("it was published") }
 
 fn remove(file: Str) {
   main_host().edit_disk(disk => { _ = disk.files.swap_remove("d/{file}") })
@@ -531,17 +534,132 @@ test "the published spreadsheet serves as next year's contributions" with scenar
   with_example(() => {
     change("parishes.csv", "st-luke,", "007,=1+1,2027,,\nst-luke,")
     expect run_command("publish d out").exit_code == 0
-    published = read_file("out/comparison.csv") else panic("it was published")
-    expect published.contains("'=1+1")
-    expect published.starts_with("\u{feff}parish,")
-      and published.contains("increase limit, ESTIMATED")
+    sheet = published("out/comparison.csv")
+    expect sheet.contains("'=1+1")
+    expect sheet.starts_with("\u{feff}parish,") and sheet.contains("increase limit, ESTIMATED")
+    expect sheet.lines()[0].ends_with(",notes,brought_forward,billed,carried_forward")
 
-    write_file("d/contributions.csv", published)
+    write_file("d/contributions.csv", sheet)
     change("policy.json", "2027", "2028")
     expect has_line(
       run_command("parish d san-jose").stdout,
       "increase limit 16,800.82 10% more than last year's 15,273.48, before any relief",
     )
+  })
+}
+
+// The four parishes a year later, with the same incomes, and these rows in contributions.csv.
+fn with_balances(rows: Str, scene: fn()) {
+  with_four_parishes(() => {
+    change("policy.json", "2027", "2028")
+    change("policy.json", "2025", "2026")
+    write_file("d/contributions.csv", "parish,year,contribution,relief,carried_forward\n{rows}\n")
+    for index, id in ["anne", "bede", "clare", "david"] {
+      write_2026_return(id, (index + 1) * 100_000)
+    }
+
+    scene()
+  })
+}
+
+fn write_2026_return(parish: Str, offertory: Int) {
+  write_file("d/returns/2026/{parish}.csv", "account,amount\nOffertory,{offertory}.00\n")
+}
+
+const matching_balances = """
+  anne,2027,11764.71,0.00,1764.71
+  bede,2027,19607.84,0.00,-392.16
+  clare,2027,29411.76,0.00,-588.24
+  david,2027,39215.69,0.00,-784.31
+  """
+
+const settled_in_full: Str = embed "../test/expected/four-parishes/settled-in-full.txt"
+
+test "balances are settled in the next year's bills" with scenarios {
+  with_balances(matching_balances, () => {
+    write_2026_return("anne", 120_000)
+    write_2026_return("clare", 280_000)
+    expect run_command("council d") == CommandResult { stdout: settled_in_full }
+  })
+}
+
+// St Anne is owed more than its contribution, and St Edmund has merged into St David.
+fn with_merged_balances(scene: fn()) {
+  rows = """
+    anne,2027,9000.00,0.00,-3000.00
+    bede,2027,23000.00,0.00,2000.00
+    clare,2027,30000.00,0.00,
+    david,2027,30000.00,0.00,-500.00
+    edmund,2027,8000.00,0.00,2000.00
+    """
+  with_balances(rows, () => {
+    change("parishes.csv", "David,,,\n", "David,,,\nedmund,St Edmund,,2027,david\n")
+    for (id, offertory) in [
+      ("anne", 20_000),
+      ("bede", 280_000),
+      ("david", 300_000),
+      ("edmund", 100_000),
+    ] {
+      write_2026_return(id, offertory)
+    }
+
+    write_relief("anne,2028,50.00,Hardship")
+    scene()
+  })
+}
+
+const settled_after_a_merger: Str =
+  embed "../test/expected/four-parishes/settled-after-a-merger.txt"
+
+test "those that owe pay only what the others can take" with scenarios {
+  with_merged_balances(() => {
+    expect run_command("council d") == CommandResult { stdout: settled_after_a_merger }
+  })
+}
+
+// Of the two that owe, St Anne is near its cap, and St Bede has relief.
+fn with_waiting_balances(scene: fn()) {
+  rows = """
+    anne,2027,8600.00,0.00,2000.00
+    bede,2027,20000.00,0.00,1000.00
+    clare,2027,30000.00,0.00,-1000.00
+    david,2027,40000.00,0.00,-2000.00
+    """
+  with_balances(rows, () => {
+    write_relief("bede,2028,10.00,Hardship")
+    scene()
+  })
+}
+
+const settled_in_part: Str = embed "../test/expected/four-parishes/settled-in-part.txt"
+
+test "those that are owed take only what the others can pay" with scenarios {
+  with_waiting_balances(() => {
+    expect run_command("council d") == CommandResult { stdout: settled_in_part }
+  })
+}
+
+test "every parish may bring forward the largest balance" with scenarios {
+  most = "2027,0,0,1000000000000"
+  with_balances("anne,{most}\nbede,{most}\nclare,{most}\ndavid,2027,0,0,-1000000000000", () => {
+    expect has_line(
+      run_command("council d").stdout,
+      "Total 2,000,000,000,000.00 100,000.00 100,000.00 2,000,000,000,000.00",
+    )
+  })
+}
+
+test "a name that's a number doesn't make the spreadsheet look as if an amount was split"
+    with scenarios {
+  name = each("12", "(12", "$1", "-1", " 7", `"1,200"`)
+  with_four_parishes(() => {
+    change("parishes.csv", "St Anne", name)
+    write_return("anne", "Offertory,500.00")
+    expect run_command("publish d out").exit_code == 0
+
+    write_file("d/contributions.csv", published("out/comparison.csv"))
+    change("policy.json", "2027", "2028")
+    expect run_command("council d").stderr == ""
   })
 }
 
@@ -592,16 +710,10 @@ test "the largest amounts are shared exactly, and larger ones are refused" with 
   })
 }
 
-// A row of comparison.csv, by its headings. The model's dioceses have no comma before the notes.
-fn spreadsheet_rows(text: Str) -> List<Map<Text, Text>> {
-  lines = text.trim_prefix("\u{feff}").lines()
-  headings = lines[0].split(',').list()
-  lines[1..].map(line => {
-    cells = line.split(',').list()
-    var row = Map.of_pairs(List.filled_by(headings.size, i => (Text(headings[i]), Text(cells[i]))))
-    row["notes"] = cells[headings.size - 1..].join(",")
-    row
-  })
+// The rows of a folder's comparison.csv, by their headings.
+fn spreadsheet_rows(out: Str) -> List<Map<Text, Text>> {
+  rows = csv.rows(published("{out}/comparison.csv"), ',') catch _ { panic("it's well formed") }
+  rows[1..].map(cells => Map.of_pairs(List.filled_by(cells.size, i => (rows[0][i], cells[i]))))
 }
 
 fn cents(row: Map<Text, Text>, heading: Str) -> Int {
@@ -616,7 +728,7 @@ fn check_against_model(diocese: ModelDiocese) {
   expect (outcome.exit_code, outcome.stderr) == (0, "")
 
   expected = diocese.expected()
-  rows = spreadsheet_rows(read_file("out/comparison.csv") else panic("it was published"))
+  rows = spreadsheet_rows("out")
   expect rows.map(row => row["parish"]) == expected.map(each => each.id)
 
   council = read_file("out/comparison.txt") else panic("it was published")
@@ -626,6 +738,9 @@ fn check_against_model(diocese: ModelDiocese) {
 
   all_banded = max(expected.sum(each => each.banded), 1)
   all_steps = expected_steps(diocese.target, expected)
+  bills = expected_bills(expected, all_steps)
+  has_balances = expected.any(each => each.balance != 0)
+  expect has_line(council, "Settling up") == has_balances
   for i, row in rows {
     parish = expected[i]
     expect ["average_income", "banded_amount", "cap", "last_contribution"].map(name => row[name])
@@ -641,6 +756,12 @@ fn check_against_model(diocese: ModelDiocese) {
     expect steps
       == [exact.first_share, exact.cut, exact.relief, exact.first_round + exact.second_round]
     expect has_line(council, "Parish ({parish.id}) {steps.map(shown).join(" ")} {shown(due)}")
+
+    carried = parish.balance + due - bills[i]
+    expect ["brought_forward", "billed", "carried_forward"].map(name => cents(row, name))
+      == [parish.balance, bills[i], carried]
+    settling = [parish.balance, due, bills[i], carried].map(shown).join(" ")
+    expect has_line(council, "Parish ({parish.id}) {settling}") == has_balances
 
     statement = read_file("out/parishes/{parish.id}.txt") else panic("each parish gets one")
     expect has_line(statement, "Contribution to D: {shown(due)}")

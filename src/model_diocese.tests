@@ -15,6 +15,7 @@ pub data ModelParish {
   asked: Int = 0,
   relief_then: Int = 0,
   relief_percent: Int = 0,
+  balance: Int = 0,
 }
 
 pub data ModelDiocese { target: Int, parishes: List<ModelParish> }
@@ -55,10 +56,20 @@ pub fn ModelDiocese.new(seed: u64) -> ModelDiocese {
     parishes.push(parish)
   }
 
-  ModelDiocese { target: rng.below(1_500_000 * parishes.size), parishes }
+  target = rng.below(1_500_000 * parishes.size)
+  largest = [0, 3, 200_000, 3_000_000][rng.below(4)]
+  for edit parish in parishes {
+    if parish.is_open(2026) and rng.below(5) > 0 {
+      parish.balance = rng.below(2 * largest + 1) - largest
+    }
+  }
+
+  ModelDiocese { target, parishes }
 }
 
-pub fn dollars(cents: Int) -> Text { "{cents / 100}.{(cents % 100).zero_pad(2)}" }
+pub fn dollars(cents: Int) -> Text {
+  if cents < 0 { "-{dollars(-cents)}" } else { "{cents / 100}.{(cents % 100).zero_pad(2)}" }
+}
 
 pub fn ModelDiocese.files(self) -> Map<Text, Text> {
   var files = Map<Text, Text>()
@@ -72,16 +83,18 @@ pub fn ModelDiocese.files(self) -> Map<Text, Text> {
   var chart = "parish,account,category,sign\n,Plate,offertory,\n,Bequest,bequests,\n"
     + ",Mission,passed_on,\n,Paid on,passed_on from offertory,\n,Shares,investments,\n"
   var register = "parish,name,first_year,last_year,merged_into\n"
-  var asked = "parish,year,contribution,relief\n"
+  var asked = "parish,year,contribution,relief,carried_forward\n"
   var relief = "parish,year,percent,reason\n"
   var estimates = "parish,year,assessable_income,reason\n"
   for index, parish in @parishes {
     id = parish.id
     merger = if parish.into == "" { "," } else { "{parish.last_year},{parish.into}" }
     register.add("{id},Parish,{parish.first_year},{merger}\n")
-    asked.add("{id},2025,1,1\n")
+    asked.add("{id},2025,1,1,1\n")
     if parish.is_open(2026) {
-      asked.add("{id},2026,{dollars(parish.asked)},{dollars(parish.relief_then)}\n")
+      asked.add(
+        "{id},2026,{dollars(parish.asked)},{dollars(parish.relief_then)},{dollars(parish.balance)}\n"
+      )
     }
 
     relief.add("{id},2026,99,Last year's\n")
@@ -133,6 +146,7 @@ pub data Expected {
   relief_percent: Int,
   estimated: List<(Text, Int)>,
   has_loss: Bool,
+  balance: Int,
 }
 
 fn ModelDiocese.expected_of(self, head: ModelParish) -> Expected {
@@ -162,6 +176,7 @@ fn ModelDiocese.expected_of(self, head: ModelParish) -> Expected {
     relief_percent: head.relief_percent,
     estimated,
     has_loss: family.any(each => each.filed.any((year, filed) => year >= 2023 and filed.loss > 0)),
+    balance: family.sum(each => each.balance),
   }
 }
 
@@ -227,4 +242,23 @@ pub fn expected_steps(target: Int, parishes: [Expected]) -> List<Steps> {
   }
 
   steps
+}
+
+pub fn expected_bills(parishes: [Expected], steps: [Steps]) -> List<Int> {
+  var paid = List.filled(parishes.size, 0), taken = List.filled(parishes.size, 0)
+  for i, parish in parishes {
+    if parish.balance < 0 {
+      taken[i] = min(-parish.balance, steps[i].due())
+    } else if parish.relief_percent == 0 {
+      paid[i] = min(parish.balance, parish.cap - steps[i].due())
+    }
+  }
+
+  if paid.sum() < taken.sum() {
+    taken = share(paid.sum(), taken, taken)
+  } else {
+    paid = share(taken.sum(), paid, paid)
+  }
+
+  List.filled_by(parishes.size, i => steps[i].due() + paid[i] - taken[i])
 }

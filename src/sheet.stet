@@ -109,10 +109,14 @@ fn Cells.may_shift(self, at: Size, amount_column: Size) -> Bool {
 
 const around_amount = ascii_set("() \t")
 
+pub fn may_be_one_amount(joined: Str) -> Bool {
+  money.parse(joined.trim_chars(around_amount)) is not none
+}
+
 // Returns this cell and the next, if all that's between them could be a comma between thousands.
 fn Cells.split_amount(self, at: Size) -> Text? {
   joined = "{@row[at]},{@row[at + 1]}"
-  if money.parse(joined.trim_chars(around_amount)) is none { return none }
+  if not may_be_one_amount(joined) { return none }
 
   // With quotes or another separator, the two aren't written like this.
   if @source.any(line => line.contains(joined)) { joined.trim() } else { none }

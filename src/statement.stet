@@ -12,7 +12,7 @@ import ./sharing { Level }
 import ./wording
 
 pub fn report(assessment: Assessment, books: Books, parish: Assessed) -> Text {
-  Assessed { standing, contribution } = parish
+  Assessed { standing, contribution, bill: _ } = parish
   policy = assessment.policy
   var page = Page("{wording.label(standing.family.head)}: assessment for {policy.year}")
   page.paragraph("Contribution to {policy.diocese}: {show(contribution.due)}")

@@ -13,6 +13,8 @@ pub table cap_name(kind: caps.Kind) -> Str {
   :maximum  => "maximum"
 }
 
+pub const sign_of_a_balance = "A balance below zero is owed to the parish."
+
 // Says how a figure was estimated, or returns none if it comes from a return.
 pub fn estimate(figure: Figure, uplift: Percent) -> Text? {
   how: Text = match figure.source {
