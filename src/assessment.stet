@@ -29,6 +29,8 @@ pub fn Assessed.brought_forward(self) -> Money { @standing.last_year.carried_for
 
 pub fn Assessed.carried_forward(self) -> Money { @brought_forward() + @contribution.due - @bill }
 
+pub fn Assessed.position(self) -> Position { @standing.position(@contribution) }
+
 // Where the bills come from.
 pub type Billing =
   | no_balances  // each is just the contribution
@@ -50,7 +52,7 @@ pub fn Standing.payer(self) -> Payer {
   }
 }
 
-pub fn Standing.position(self, contribution: Contribution) -> Position {
+fn Standing.position(self, contribution: Contribution) -> Position {
   Position {
     balance: @last_year.carried_forward,
     contribution: contribution.due,

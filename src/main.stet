@@ -38,7 +38,7 @@ fn print_statement(diocese: Diocese, id: Str) {
   parish = assessment.parishes.first_where(
     each => each.standing.family.members.any(member => member.id == id)
   ) else fail Problems.of("parishes.csv", "there's no parish {id} in {diocese.policy.year}")
-  print(statement.report(assessment, diocese.books, parish))
+  print(statement.report(assessment, diocese, parish))
 }
 
 // The folder appears whole or not at all, so it never mixes the reports of two calculations.
@@ -54,7 +54,7 @@ fn publish(diocese: Diocese, out: Path) {
     tree.add_file("comparison.txt", add => add(comparison.report(assessment)))
     tree.add_file("comparison.csv", add => add(comparison.spreadsheet(assessment)))
     for parish in assessment.parishes {
-      text = statement.report(assessment, diocese.books, parish)
+      text = statement.report(assessment, diocese, parish)
       tree.add_file("parishes/{parish.standing.family.head.id}.txt", add => add(text))
     }
   }) catch e {

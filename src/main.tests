@@ -639,6 +639,64 @@ test "those that are owed take only what the others can pay" with scenarios {
   })
 }
 
+// The last paragraph of a statement, on one line.
+fn last_paragraph(command: Str) -> Text {
+  statement = run_command(command).stdout
+  last = statement.split_text("\n\n").last() else panic("a split has at least one part")
+  last.trim().replace("\n", " ")
+}
+
+test "a statement gives the bill first, and each balance that went into a merger" with scenarios {
+  with_merged_balances(() => {
+    david = run_command("parish d david").stdout
+    expect david.lines()[0] == "St David (david): assessment for 2028"
+    expect david.lines()[3] == "Bill from Westhaven: 41,171.80"
+    expect david.contains("""
+      Balance of david         -500.00
+      Balance of edmund       2,000.00
+      Brought forward         1,500.00
+      Plus the contribution  40,408.16
+      Less the bill          41,171.80
+      Carried forward           736.36
+      """)
+    expect last_paragraph("parish d clare")
+      == "The parish has no balance to settle. Nothing is carried forward."
+  })
+}
+
+test "a statement says when a balance waits because no bill can be below zero" with scenarios {
+  with_merged_balances(() => {
+    expect last_paragraph("parish d anne")
+      == "The parish is owed 3,000.00. "
+        + "A bill can't be below zero, so it can take no more than its contribution. "
+        + "So 1,000.00 is taken off its bill. "
+        + "The 2,000.00 that the parish is owed is carried forward to 2029."
+    expect last_paragraph("parish d david")
+      == "The parish owes 1,500.00. "
+        + "Parishes that owe pay only what others can take, which is 1,000.00, "
+        + "shared by what each could pay: 1,000.00 x 1,500.00 / 1,964.28. "
+        + "So 763.64 is added to its bill. The 736.36 that the parish owes is carried forward to 2029."
+  })
+}
+
+test "a statement says when a balance waits because of a cap or relief" with scenarios {
+  with_waiting_balances(() => {
+    expect last_paragraph("parish d anne")
+      == "The parish owes 2,000.00. "
+        + "Its increase limit leaves room for 500.00 of that: 10,750.00 - 10,250.00. "
+        + "So 500.00 is added to its bill. The 1,500.00 that the parish owes is carried forward to 2029."
+    expect last_paragraph("parish d bede")
+      == "The parish owes 1,000.00. "
+        + "It has relief, so it pays none of that this year. "
+        + "The 1,000.00 that the parish owes is carried forward to 2029."
+    expect last_paragraph("parish d clare")
+      == "The parish is owed 1,000.00. "
+        + "Parishes that are owed take only what others can pay, which is 500.00, "
+        + "shared by what each could take: 500.00 x 1,000.00 / 3,000.00. "
+        + "So 166.67 is taken off its bill. The 833.33 that the parish is owed is carried forward to 2029."
+  })
+}
+
 test "every parish may bring forward the largest balance" with scenarios {
   most = "2027,0,0,1000000000000"
   with_balances("anne,{most}\nbede,{most}\nclare,{most}\ndavid,2027,0,0,-1000000000000", () => {
@@ -722,6 +780,13 @@ fn cents(row: Map<Text, Text>, heading: Str) -> Int {
 
 fn shown(amount: Int) -> Text { Money.units(amount).text().with_commas() }
 
+const reasons_to_wait: List<Text> = [
+  "It has relief",
+  "leaves room for",
+  "can't be below zero",
+  "only what others can",
+]
+
 fn check_against_model(diocese: ModelDiocese) {
   for name, text in diocese.files() { write_file("d/{name}", text) }
   outcome = run_command("publish d out")
@@ -764,7 +829,16 @@ fn check_against_model(diocese: ModelDiocese) {
     expect has_line(council, "Parish ({parish.id}) {settling}") == has_balances
 
     statement = read_file("out/parishes/{parish.id}.txt") else panic("each parish gets one")
-    expect has_line(statement, "Contribution to D: {shown(due)}")
+    expect statement.lines()[3]
+      == if has_balances {
+        "Bill from D: {shown(bills[i])}"
+      } else {
+        "Contribution to D: {shown(due)}"
+      }
+
+    expect has_line(statement, "Carried forward {shown(carried)}") == has_balances
+    expect reasons_to_wait.any(reason => statement.replace("\n", " ").contains(reason))
+      or carried == 0
     expect has_line(statement, "Redistributed in the first round {shown(exact.first_round)}")
     expect has_line(
       statement,

@@ -1,28 +1,37 @@
-// One parish's calculation, from the lines of its returns to its contribution.
+// One parish's calculation, from the lines of its returns to its bill.
 import ./allocation { Contribution }
-import ./assessment { Assessed, Assessment, Standing }
+import ./assessment { Assessed, Assessment, Diocese, Standing }
+import ./balance_working
 import ./bands { Bands, charge_within, income_within }
 import ./caps { Caps, Kind, Payer }
-import ./estimates { Books, Figure, Return }
+import ./estimates { Figure, Return }
 import ./income { Treatment }
 import ./money { Money, Rate, show, show_percent }
 import ./page { Page }
 import ./policy { Policy }
 import ./sharing { Level }
-import ./wording
+import ./wording { fraction }
 
-pub fn report(assessment: Assessment, books: Books, parish: Assessed) -> Text {
-  Assessed { standing, contribution, bill: _ } = parish
+pub fn report(assessment: Assessment, diocese: Diocese, parish: Assessed) -> Text {
+  Assessed { standing, contribution, bill } = parish
   policy = assessment.policy
   var page = Page("{wording.label(standing.family.head)}: assessment for {policy.year}")
-  page.paragraph("Contribution to {policy.diocese}: {show(contribution.due)}")
+  if assessment.billing is :no_balances {
+    page.paragraph("Contribution to {policy.diocese}: {show(contribution.due)}")
+  } else {
+    page.paragraph("Bill from {policy.diocese}: {show(bill)}")
+    page.paragraph(
+      `The bill is the amount to pay. "Settling up", below, sets it against the contribution.`
+    )
+  }
+
   if standing.history.figures.any(figure => figure.is_estimate()) {
     page.paragraph("This rests partly on ESTIMATED income, because a return is missing.")
   }
 
   if wording.mergers(standing.family) is some(mergers) { page.paragraph(mergers) }
   for figure in standing.history.figures {
-    filed = books.returns.get((figure.parish, figure.year)) else continue
+    filed = diocese.books.returns.get((figure.parish, figure.year)) else continue
     add_return(edit page, figure, filed)
   }
 
@@ -31,6 +40,7 @@ pub fn report(assessment: Assessment, books: Books, parish: Assessed) -> Text {
   add_caps(edit page, standing.payer(), policy.caps)
   add_contribution(edit page, parish)
   if contribution.banded > 0 { add_working(edit page, parish, assessment) }
+  balance_working.add(edit page, diocese, parish, assessment.billing)
   page.text
 }
 
@@ -194,8 +204,4 @@ fn redistribution(contribution: Contribution, level: Level, part: Money, reached
 
   "Parishes that stayed within their caps shared {show(level.rest)} of it by banded amount: "
     + "{fraction(level.rest, contribution.banded, level.weight)}."
-}
-
-fn fraction(sum: Money, part: Money, all: Money) -> Text {
-  "{show(sum)} x {show(part)} / {show(all)}"
 }

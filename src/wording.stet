@@ -45,6 +45,10 @@ pub fn mergers(family: Family) -> Text? {
   "{label(family.head)} carries the history of {merged.join(" and ")}."
 }
 
+pub fn fraction(sum: Money, part: Money, all: Money) -> Text {
+  "{show(sum)} x {show(part)} / {show(all)}"
+}
+
 type Tenths = Decimal(1)
 
 // Returns none if there's nothing to compare with.
