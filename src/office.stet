@@ -1,4 +1,5 @@
-// Reads the finance office's own lists: parishes, past contributions, relief and estimates.
+// Reads the finance office's own lists: parishes, past contributions, issued bills, relief and
+// estimates.
 import csv
 import ./assessment { Hardship, LastYear }
 import ./estimates { OfficeEstimate }
@@ -18,6 +19,7 @@ data ParishRow is csv.Csv {
 
 // Only `year` is checked as these are decoded, since a row for another year is ignored.
 data ContributionRow is csv.Csv { parish: Text, year: Year, contribution: Text, relief: Text? }
+data IssuedRow is csv.Csv { parish: Text, year: Year }
 data HardshipRow is csv.Csv { parish: Text, year: Year, percent: Text, reason: Text }
 data EstimateRow is csv.Csv { parish: Text, year: Year, assessable_income: Text, reason: Text }
 
@@ -68,6 +70,31 @@ pub fn read_contributions(
   }
 
   found
+}
+
+// The bills in a published comparison.csv. One from before there were balances has no `billed`,
+// since its bills were its contributions. Fails with every problem that it finds.
+pub fn read_issued(sheet: Sheet, register: Register, year: Year) -> Map<ParishId, Amount> {
+  var problems = Problems(), bills = Map<ParishId, Amount>(), listed = Set<ParishId>()
+  heading: Text = if sheet.has_column("billed") { "billed" } else { "contribution" }
+  sheet.each_row<IssuedRow>(edit problems, [heading], (row, cells) => {
+    if row.year != year { return }
+    id = open_parish(register, row.parish, row.year)
+    if listed.has(id) { fail repeated(id, row.year) }
+    listed.add(id)
+    if cells.is_blank(heading) { fail BadRow("for {id}, {heading} can't be blank") }
+    bills[id] = read_amount(cells, heading) catch bad { fail BadRow("for {id}, {bad.message}") }
+  })
+
+  for id, parish in register.parishes {
+    if parish.is_open(year) and not listed.has(id) {
+      problems.add(sheet.name, "{id} needs a bill for {year}, even if it was 0")
+    }
+  }
+
+  problems.stop_if_any()
+
+  bills
 }
 
 pub fn read_hardships(

@@ -110,6 +110,34 @@ test "a balance that's split at its comma, or moved by such a split, is refused"
   expect balance(headings, "-1,500").starts_with("f:2: -1,500 may be one amount or two cells")
 }
 
+fn issued(text: Str) -> List<Amount> { read_issued(sheet(text), register(), 2027).values() }
+
+test "an issued bill is what was billed, or the contribution if there's no such column" {
+  expect issued("parish,year,contribution,Billed\na,2027,1,0") == [0]
+  expect issued("parish,year,billed\na,2027,2") == [2]
+  expect issued("parish,year,contribution\na,2026,1\nx,2028,n/a\na,2027,3") == [3]
+}
+
+test "each assessed parish needs one issued bill, and no other may have any" {
+  (rows, expected) = each(
+    ("a,2026,1,1,", "f: a needs a bill for 2027, even if it was 0"),
+    ("a,2027,1,1,\na,2027,1,1,", "f:3: a already has a row for 2027"),
+    ("a,2027,1,1,\nx,2027,1,1,", "f:3: x isn't in parishes.csv"),
+    ("a,2027,1,1,\nb,2027,1,0,", "f:3: parishes.csv says that b isn't open in 2027"),
+    ("a,2027,1,,", "f:2: for a, billed can't be blank"),
+    ("a,2027,1,-0.01,", "f:2: for a, billed can't be negative"),
+    ("a,2027,1,n/a,", `f:2: for a, "n/a" isn't an amount such as 1,234.50`),
+  )
+  expect complaints(_ => { _ = issued("parish,year,contribution,billed,notes\n{rows}") })
+    == expected
+}
+
+test "an issued bill that's split at its comma, or moved by such a split, is refused" {
+  text = "parish,year,contribution,billed,notes\na,2027,{each("5.00,1,500", "1,500,5.00")}"
+  expect complaints(_ => { _ = issued(text) })
+    .starts_with("f:2: for a, 1,500 may be one amount or two cells")
+}
+
 test "relief that couldn't be applied is refused" {
   (rows, expected) = each(
     ("b,2027,10,roof", "f:2: parishes.csv says that b isn't open in 2027"),
