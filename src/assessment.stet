@@ -35,6 +35,10 @@ pub fn Assessed.position(self) -> Position { @standing.position(@contribution) }
 pub type Billing =
   | no_balances  // each is just the contribution
   | settled(Sides)
+  | issued  // the year is being revised, and the bills stand
+
+// The bills that have gone out, one for each parish that's assessed.
+pub type Issued = Map<ParishId, Amount>
 
 pub fn Standing.payer(self) -> Payer {
   claim result.income == @history.average
@@ -121,7 +125,7 @@ spec fn Diocese.counts_once(self, standing: Standing) -> Bool {
   }
 }
 
-pub fn assess(diocese: Diocese) -> Assessment {
+pub fn assess(diocese: Diocese, issued: Issued? = none) -> Assessment {
   // Each open parish is assessed exactly once, on what's on file for it.
   claim if succeeds {
     result.parishes.map(each => each.standing.family.head) == diocese.open_parishes()
@@ -195,7 +199,7 @@ pub fn assess(diocese: Diocese) -> Assessment {
 
   allocation =
     allocate(policy.target, policy.bands, policy.caps, standings.map(standing => standing.payer()))
-  (bills, billing) = bill(standings, allocation.contributions)
+  (bills, billing) = bill(standings, allocation.contributions, issued)
   parishes = List.filled_by(standings.size, i => Assessed {
     standing: standings[i],
     contribution: allocation.contributions[i],
@@ -214,8 +218,19 @@ pub fn assess(diocese: Diocese) -> Assessment {
   }
 }
 
-fn bill(standings: [Standing], contributions: [Contribution]) -> (List<Amount>, Billing) {
+fn bill(
+  standings: [Standing],
+  contributions: [Contribution],
+  issued: Issued?,
+) -> (List<Amount>, Billing) {
   require contributions.size == standings.size
+
+  if issued is some(bills) {
+    return (
+      standings.map(each => bills.get(each.family.head.id) else panic("each parish has a bill")),
+      :issued,
+    )
+  }
 
   positions = List.filled_by(standings.size, i => standings[i].position(contributions[i]))
   settled = settle(positions)
@@ -223,9 +238,15 @@ fn bill(standings: [Standing], contributions: [Contribution]) -> (List<Amount>, 
   (settled.bills, if has_balances { :settled(settled.sides) } else { :no_balances })
 }
 
-// The balances have no limit in total, but the council's comparison has to be able to add them up.
+// Each balance has to be one that next year can read. The balances and bills have no limit in
+// total, but the council's comparison has to be able to add them up.
 fn check_balances(parishes: [Assessed]) {
-  gross = parishes.sum(each => i128(each.brought_forward().units.abs()))
+  var gross: i128 = 0
+  for each in parishes {
+    carried = SignedAmount.of(each.carried_forward()) else fail TooLarge {}
+    gross += each.brought_forward().units.abs() + each.bill.units + carried.units.abs()
+  }
+
   _ = Int.of(gross) else fail TooLarge {}
 }
 

@@ -9,6 +9,7 @@ pub fn add(edit page: Page, diocese: Diocese, parish: Assessed, billing: Billing
   working: Text = match billing {
     :no_balances => return
     :settled(sides) => settling(parish, sides)
+    :issued => revising(parish)
   }
 
   page.heading("Settling up")
@@ -74,6 +75,17 @@ fn taking(parish: Assessed, sides: Sides) -> Text {
   }
 
   "{text}So {show(position.contribution - parish.bill)} is taken off its bill."
+}
+
+fn revising(parish: Assessed) -> Text {
+  cap = parish.contribution.cap
+  though: Text = if parish.bill > cap.amount {
+    ", though the {wording.cap_name(cap.kind)} is now {show(cap.amount)}"
+  } else {
+    ""
+  }
+
+  "The bill stands as it was issued{though}, so any difference waits for the next one."
 }
 
 fn outcome(parish: Assessed, next_year: Int) -> Text {

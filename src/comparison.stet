@@ -9,7 +9,9 @@ import ./wording
 
 pub fn report(assessment: Assessment) -> Text {
   policy = assessment.policy
-  var page = Page("{policy.diocese}: parish assessments for {policy.year}")
+  var page = Page(
+    "{policy.diocese}: {wording.revised(assessment.billing)}parish assessments for {policy.year}"
+  )
   add_summary(edit page, assessment)
 
   page.heading("Compared with last year")

@@ -3,38 +3,54 @@ import cli
 import file_trees
 import io
 import system
-import ./assessment { Diocese, assess }
+import ./assessment { Assessment, Diocese, assess }
 import ./comparison
 import ./folder
 import ./history { Gaps }
 import ./money { TooLarge, show }
-import ./sheet { Problems }
+import ./office
+import ./sheet { Problems, Sheet }
 import ./statement
 
 // Shares a diocese's budget among its parishes, from their annual returns.
+data Options {
+  issued: cli.File?,  // revise the year, and let the bills in its published comparison.csv stand
+  command: Command,
+}
+
 type Command =
   | council(folder: cli.File)                 // print the finance council's comparison
   | parish(folder: cli.File, id: Text)        // print one parish's calculation
   | publish(folder: cli.File, out: cli.File)  // write every report to a new folder
 
-Command is cli.Cli
+Options is cli.Cli { issued as "--issued FILE", command as "COMMAND" }
 
 const exit_bad_input: u8 = 1
 const exit_file_error: u8 = 2
 
 data NotPublished { message: Text }
 
-fn run(command: Command) {
-  match command {
-    :council(input) => print(comparison.report(assess(folder.load(input.path()))))
-    :parish(input, id) => print_statement(folder.load(input.path()), id)
-    :publish(input, out) => publish(folder.load(input.path()), out.path())
+fn run(options: Options) {
+  var issued: Sheet? = none
+  if options.issued is some(file) {
+    issued = Sheet { name: file.text(), text: io.read_text(file.path()) }
+  }
+
+  match options.command {
+    :council(input) => print(comparison.report(assess_with(folder.load(input.path()), issued)))
+    :parish(input, id) => print_statement(folder.load(input.path()), issued, id)
+    :publish(input, out) => publish(folder.load(input.path()), issued, out.path())
   }
 }
 
+fn assess_with(diocese: Diocese, issued: Sheet?) -> Assessment {
+  sheet = issued else return assess(diocese)
+  assess(diocese, office.read_issued(sheet, diocese.books.register, diocese.policy.year))
+}
+
 // A parish that has merged gets the statement of the one that it's now part of.
-fn print_statement(diocese: Diocese, id: Str) {
-  assessment = assess(diocese)
+fn print_statement(diocese: Diocese, issued: Sheet?, id: Str) {
+  assessment = assess_with(diocese, issued)
   parish = assessment.parishes.first_where(
     each => each.standing.family.members.any(member => member.id == id)
   ) else fail Problems.of("parishes.csv", "there's no parish {id} in {diocese.policy.year}")
@@ -42,8 +58,8 @@ fn print_statement(diocese: Diocese, id: Str) {
 }
 
 // The folder appears whole or not at all, so it never mixes the reports of two calculations.
-fn publish(diocese: Diocese, out: Path) {
-  assessment = assess(diocese)
+fn publish(diocese: Diocese, issued: Sheet?, out: Path) {
+  assessment = assess_with(diocese, issued)
   options = system.TreeOptions {
     max_total_bytes: Size.largest(),
     mode: 0o666,
@@ -77,8 +93,8 @@ fn complain(exit_code: u8, messages: [Text]) -> u8 {
 }
 
 fn main() -> u8 {
-  command = cli.read<Command>("assess") catch e { return cli.report(e) }
-  run(command) catch failure {
+  options = cli.read<Options>("assess") catch e { return cli.report(e) }
+  run(options) catch failure {
     return match failure {
       Problems(problems) => complain(exit_bad_input, problems.messages)
       Gaps(gaps) => complain(exit_bad_input, gaps.messages())

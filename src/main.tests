@@ -548,16 +548,19 @@ test "the published spreadsheet serves as next year's contributions" with scenar
   })
 }
 
-// The four parishes a year later, with the same incomes, and these rows in contributions.csv.
+// Moves the four parishes on a year, with the same incomes.
+fn start_2028() {
+  change("policy.json", "2027", "2028")
+  change("policy.json", "2025", "2026")
+  for index, id in ["anne", "bede", "clare", "david"] {
+    write_2026_return(id, (index + 1) * 100_000)
+  }
+}
+
 fn with_balances(rows: Str, scene: fn()) {
   with_four_parishes(() => {
-    change("policy.json", "2027", "2028")
-    change("policy.json", "2025", "2026")
+    start_2028()
     write_file("d/contributions.csv", "parish,year,contribution,relief,carried_forward\n{rows}\n")
-    for index, id in ["anne", "bede", "clare", "david"] {
-      write_2026_return(id, (index + 1) * 100_000)
-    }
-
     scene()
   })
 }
@@ -714,10 +717,120 @@ test "a name that's a number doesn't make the spreadsheet look as if an amount w
     change("parishes.csv", "St Anne", name)
     write_return("anne", "Offertory,500.00")
     expect run_command("publish d out").exit_code == 0
+    expect run_command("council d --issued out/comparison.csv").stderr == ""
 
     write_file("d/contributions.csv", published("out/comparison.csv"))
     change("policy.json", "2027", "2028")
     expect run_command("council d").stderr == ""
+  })
+}
+
+// As it was published before there were balances, while St Anne's return was missing.
+const old_spreadsheet = "\u{feff}parish,year,contribution,relief,name,average_income,banded_amount,"
+  + "first_share,cap,cut_by_cap,redistributed,last_contribution,notes\r\n"
+  + "anne,2027,10000.00,0.00,St Anne,100000.00,10000.00,10000.00,12500.00,0.00,0.00,10000.00,ESTIMATED\r\n"
+  + "bede,2027,20000.00,0.00,St Bede,200000.00,20000.00,20000.00,25000.00,0.00,0.00,20000.00,\r\n"
+  + "clare,2027,30000.00,0.00,St Clare,300000.00,30000.00,30000.00,37500.00,0.00,0.00,30000.00,\r\n"
+  + "david,2027,40000.00,0.00,St David,400000.00,40000.00,40000.00,50000.00,0.00,0.00,40000.00,\r\n"
+
+fn with_late_return(scene: fn()) {
+  with_four_parishes(() => {
+    write_file(
+      "d/contributions.csv",
+      "parish,year,contribution,relief\nanne,2026,10000.00,0.00\nbede,2026,20000.00,0.00\n"
+        + "clare,2026,30000.00,0.00\ndavid,2026,40000.00,0.00\n",
+    )
+    write_file("issued.csv", old_spreadsheet)
+    write_return("anne", "Offertory,120000.00")
+    scene()
+  })
+}
+
+const revised_after_a_late_return: Str =
+  embed "../test/expected/four-parishes/revised-after-a-late-return.txt"
+
+test "the bills stand after a late return, and the differences are settled next year"
+    with scenarios {
+  with_late_return(() => {
+    expect run_command("council d --issued issued.csv")
+      == CommandResult { stdout: revised_after_a_late_return }
+    expect run_command("publish d out --issued issued.csv") == assessed_four
+    expect published("out/comparison.txt") == revised_after_a_late_return
+
+    anne = run_command("parish d anne --issued issued.csv").stdout
+    expect anne == published("out/parishes/anne.txt")
+    expect anne.lines()[0] == "St Anne (anne): revised assessment for 2027"
+    expect anne.lines()[3] == "Bill from Westhaven: 10,000.00"
+    expect anne.contains("This isn't a new bill.")
+
+    write_file("d/contributions.csv", published("out/comparison.csv"))
+    start_2028()
+    write_2026_return("anne", 120_000)
+    write_2026_return("clare", 280_000)
+    expect run_command("council d") == CommandResult { stdout: settled_in_full }
+  })
+}
+
+const assessed_four = CommandResult { stdout: "Assessed 4 parishes, with a shortfall of 0.00.\n" }
+const revised_with_balances: Str = embed "../test/expected/four-parishes/revised-with-balances.txt"
+
+test "a year that settled balances can be revised, and revised again" with scenarios {
+  with_waiting_balances(() => {
+    expect run_command("publish d out") == assessed_four
+    expect run_command("council d --issued out/comparison.csv") == CommandResult {
+      stdout: settled_in_part.replace(
+        "parish assessments for 2028\n",
+        "revised parish assessments for 2028\n========",
+      ),
+    }
+
+    write_2026_return("clare", 340_000)
+    expect run_command("council d --issued out/comparison.csv")
+      == CommandResult { stdout: revised_with_balances }
+
+    expect run_command("publish d again --issued out/comparison.csv") == assessed_four
+    expect run_command("council d --issued again/comparison.csv")
+      == CommandResult { stdout: revised_with_balances }
+  })
+}
+
+test "an issued bill stands against a lower cap or new relief" with scenarios {
+  with_late_return(() => {
+    change("policy.json", `"increase_percent": 25`, `"maximum": 15000`)
+    write_relief("anne,2027,100,Flood")
+    expect last_paragraph("parish d bede --issued issued.csv")
+      == "The bill stands as it was issued, though the maximum is now 15,000.00, "
+        + "so any difference waits for the next one. "
+        + "The 5,000.00 that the parish is owed is carried forward to 2028."
+
+    council = run_command("council d --issued issued.csv").stdout
+    expect has_line(council, "Declared shortfall 55,000.00")
+    expect has_line(council, "St Anne (anne) 0.00 0.00 10,000.00 -10,000.00")
+    expect has_line(council, "Total 0.00 45,000.00 100,000.00 -55,000.00")
+  })
+}
+
+test "nothing is revised without a bill for each parish" with scenarios {
+  command = each("council d", "parish d anne", "publish d out")
+  with_late_return(() => {
+    write_file("issued.csv", old_spreadsheet.replace("david,2027", "david,2026"))
+    expect run_command("{command} --issued issued.csv")
+      == refusal(["issued.csv: david needs a bill for 2027, even if it was 0"])
+    expect run_command("{command} --issued gone.csv")
+      == CommandResult { exit_code: 2, stderr: "assess: gone.csv: no such file or folder\n" }
+    expect read_file("out/comparison.csv") is none
+  })
+}
+
+test "a revision never carries forward a balance that next year couldn't read" with scenarios {
+  with_waiting_balances(() => {
+    change("contributions.csv", "20000.00,0.00,1000.00", "20000.00,0.00,1000000000000")
+    expect run_command("publish d out") == assessed_four
+    expect run_command("council d --issued out/comparison.csv").exit_code == 0
+
+    write_2026_return("bede", 200_001)
+    expect run_command("council d --issued out/comparison.csv")
+      == refusal(["the amounts add up to more than a trillion"])
   })
 }
 

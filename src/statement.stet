@@ -15,7 +15,8 @@ import ./wording { fraction }
 pub fn report(assessment: Assessment, diocese: Diocese, parish: Assessed) -> Text {
   Assessed { standing, contribution, bill } = parish
   policy = assessment.policy
-  var page = Page("{wording.label(standing.family.head)}: assessment for {policy.year}")
+  revised = wording.revised(assessment.billing)
+  var page = Page("{wording.label(standing.family.head)}: {revised}assessment for {policy.year}")
   if assessment.billing is :no_balances {
     page.paragraph("Contribution to {policy.diocese}: {show(contribution.due)}")
   } else {
@@ -23,6 +24,10 @@ pub fn report(assessment: Assessment, diocese: Diocese, parish: Assessed) -> Tex
     page.paragraph(
       `The bill is the amount to pay. "Settling up", below, sets it against the contribution.`
     )
+  }
+
+  if assessment.billing is :issued {
+    page.paragraph("This isn't a new bill. The one that was issued stands.")
   }
 
   if standing.history.figures.any(figure => figure.is_estimate()) {

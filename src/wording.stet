@@ -1,4 +1,5 @@
 // Phrases that the council's comparison and the parishes' statements share.
+import ./assessment { Billing }
 import ./caps
 import ./estimates { Basis, Figure }
 import ./money { Money, Percent, show, show_percent }
@@ -11,6 +12,11 @@ pub table cap_name(kind: caps.Kind) -> Str {
   :income   => "income cap"
   :increase => "increase limit"
   :maximum  => "maximum"
+}
+
+// Goes before "assessment" in a title.
+pub fn revised(billing: Billing) -> Text {
+  if billing is :issued { "revised " } else { "" }
 }
 
 pub const sign_of_a_balance = "A balance below zero is owed to the parish."

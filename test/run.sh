@@ -11,6 +11,11 @@ example=$tests/../example
 diff "$tests/expected/comparison.txt" reports/comparison.txt
 diff "$tests/expected/st-anne.txt" reports/parishes/st-anne.txt
 
+# The issued file may be outside the diocese's folder, and named before it or after.
+"$PROGRAM" publish "$example" revised --issued reports/comparison.csv
+diff reports/comparison.csv revised/comparison.csv
+"$PROGRAM" council --issued revised/comparison.csv "$example" | diff revised/comparison.txt -
+
 code=0
 "$PROGRAM" council missing 2> err || code=$?
 test "$code" = 2
