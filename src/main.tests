@@ -973,3 +973,67 @@ test "what's published for a random diocese agrees with a plain model" (seed: u6
   set_time_limit(120s)
   scenarios.run(main, autostart: false, () => check_against_model(ModelDiocese(seed)))
 }
+
+fn publish_to(out: Str, issued: Str? = none) -> List<Map<Text, Text>> {
+  option: Text = if issued is some(earlier) { " --issued {earlier}/comparison.csv" } else { "" }
+  outcome = run_command("publish d {out}{option}")
+  expect (outcome.exit_code, outcome.stderr) == (0, "")
+  spreadsheet_rows(out)
+}
+
+fn column(rows: [Map<Text, Text>], heading: Str) -> List<Int> {
+  rows.map(row => cents(row, heading))
+}
+
+// One parish files or corrects its 2025 return, and wins an appeal for relief.
+fn change_the_facts(diocese: ModelDiocese, year: Int, edit rng: random.Rng) {
+  parish = diocese.parishes[rng.below(diocese.parishes.size)]
+  if parish.is_open(2025) {
+    write_return(parish.id, "Bequest,{20_000 + rng.below(900_000)}")
+  }
+
+  if parish.is_open(year) {
+    write_relief("{parish.id},{year},{rng.below(5) * 25},Appeal")
+  }
+}
+
+// Publishes the year and revises it twice. Returns its final rows, which are in YEAR-final.
+fn publish_and_revise(
+  diocese: ModelDiocese,
+  year: Int,
+  edit rng: random.Rng,
+) -> List<Map<Text, Text>> {
+  first = publish_to("{year}")
+  expect publish_to("{year}-unchanged", issued: "{year}") == first
+
+  change_the_facts(diocese, year, edit rng)
+  _ = publish_to("{year}-revised", issued: "{year}")
+  change_the_facts(diocese, year, edit rng)
+  last = publish_to("{year}-final", issued: "{year}-revised")
+  expect column(last, "billed") == column(first, "billed")
+  expect column(last, "contribution") == column(publish_to("{year}-afresh"), "contribution")
+  last
+}
+
+test "through revisions, mergers and years, a balance is all that was due less all that was billed" (
+  seed: u64,
+) with scenarios {
+  set_time_limit(120s)
+  diocese = ModelDiocese(seed)
+  scenarios.run(main, autostart: false, () => {
+    for name, text in diocese.files() { write_file("d/{name}", text) }
+    var rng = random.new(seed), ledger = diocese.parishes.map(each => (each.id, each.balance))
+    for year in 2027..=2029 {
+      rows = publish_and_revise(diocese, year, edit rng)
+      for row in rows {
+        ledger.push((row["parish"], cents(row, "contribution") - cents(row, "billed")))
+        own = ledger.filter(entry => diocese.heir(entry.0, year) == row["parish"])
+        expect cents(row, "carried_forward") == own.sum(entry => entry.1)
+      }
+
+      expect column(rows, "carried_forward").sum() == ledger.sum(entry => entry.1)
+      write_file("d/contributions.csv", published("{year}-final/comparison.csv"))
+      change("policy.json", "\"year\": {year}", "\"year\": {year + 1}")
+    }
+  })
+}

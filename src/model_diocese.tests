@@ -20,7 +20,7 @@ pub data ModelParish {
 
 pub data ModelDiocese { target: Int, parishes: List<ModelParish> }
 
-fn ModelParish.is_open(self, year: Int) -> Bool { @first_year <= year <= @last_year }
+pub fn ModelParish.is_open(self, year: Int) -> Bool { @first_year <= year <= @last_year }
 
 // A parish may merge into any that's made before it. Each has something on file for its first year,
 // so that no return is beyond estimating.
@@ -135,6 +135,12 @@ fn ModelDiocese.income(self, parish: ModelParish, then: Int, year: Int) -> Int {
 fn ModelDiocese.family(self, head: ModelParish) -> List<ModelParish> {
   joined = @parishes.filter(each => each.into == head.id and each.last_year < 2027)
   [head] + joined.flat_map(each => @family(each))
+}
+
+// The parish that this one is part of in `year`.
+pub fn ModelDiocese.heir(self, id: Str, year: Int) -> Text {
+  merged = @parishes.first_where(each => each.id == id and each.last_year < year) else return id
+  @heir(merged.into, year)
 }
 
 pub data Expected {

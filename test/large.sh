@@ -66,3 +66,42 @@ awk -F, -v target="$target" '
     exit failed
   }
 ' facts.csv relief.csv unrelieved/comparison.csv reports/comparison.csv
+
+# Every fifth parish corrects a return. The year is revised, and the next one settles up.
+awk -v parishes="$parishes" 'BEGIN {
+  for (p = 1; p <= parishes; p += 5) {
+    file = "big/returns/2025/p" p ".csv"
+    print "account,amount\nWeek 1," (1000 + p * 7919 % 400000) > file
+    close(file)
+  }
+}'
+"$PROGRAM" publish big revised --issued reports/comparison.csv | grep -q 'shortfall of 0.00'
+cp revised/comparison.csv big/contributions.csv
+sed 's/"year": 2027/"year": 2028/' big/policy.json > policy.json
+mv policy.json big/
+"$PROGRAM" publish big next | grep -q 'shortfall of 0.00'
+
+awk -F, -v target="$target" '
+  function cents(amount) { sub(/\./, "", amount); return amount + 0 }
+  function wrong(message) { print message; failed = 1 }
+  FNR == 1 { next }
+  { gsub(/["\r]/, ""); bill = cents($(NF - 1)); carried = cents($NF) }
+  FILENAME == "reports/comparison.csv" { issued[$1] = bill; next }
+  FILENAME == "revised/comparison.csv" {
+    if (bill != issued[$1]) wrong($1 " has a new bill")
+    owed[$1] = cents($3) - bill
+    next
+  }
+  {
+    total += bill
+    if (carried != owed[$1]) settled++
+    if (carried != owed[$1] + cents($3) - bill) wrong($1 " has the wrong balance")
+    if (carried * (owed[$1] - carried) < 0) wrong($1 " has moved away from zero, or past it")
+    if (bill < 0 || bill > cents($9)) wrong($1 " is billed below zero or over its cap")
+  }
+  END {
+    if (!settled) wrong("nothing was settled")
+    if (total != target * 100) wrong("the bills miss the target")
+    exit failed
+  }
+' reports/comparison.csv revised/comparison.csv next/comparison.csv
