@@ -1,12 +1,12 @@
 // The whole calculation, from what the diocese has on file to what's due from each parish.
 import ./allocation { Contribution, Round, allocate }
 import ./bands { banded_amount }
-import ./caps { Payer }
+import ./caps { Caps, Payer }
 import ./estimates { Books }
 import ./history { Gaps, History, times_owed }
 import ./money { Amount, Money, Percent, SignedAmount, TooLarge }
 import ./policy { Policy }
-import ./register { Family, Parish, ParishId, is_in_one_family }
+import ./register { Family, Parish, ParishId, family_adds_up, is_in_one_family, only_one_has_an_id }
 import ./settlement { Position, Sides, settle }
 
 pub data LastYear { contribution: Amount, relief: Amount = 0, carried_forward: SignedAmount = 0 }
@@ -125,6 +125,18 @@ spec fn Diocese.counts_once(self, standing: Standing) -> Bool {
   }
 }
 
+// The bill is within every cap, and the balance has moved only towards zero, and not past it.
+// A parish with relief is billed no more than its contribution.
+spec fn Assessed.is_billed_fairly(self, caps: Caps) -> Bool {
+  caps.allow(@standing.payer(), @bill)
+    and (0 <= @carried_forward() <= @brought_forward()
+      or @brought_forward() <= @carried_forward() <= 0)
+    and if @standing.hardship is some(granted) and granted.percent > 0 {
+      @bill <= @contribution.due
+    }
+}
+
+// With `issued`, the year is being revised.
 pub fn assess(diocese: Diocese, issued: Issued? = none) -> Assessment {
   // Each open parish is assessed exactly once, on what's on file for it.
   claim if succeeds {
@@ -190,6 +202,32 @@ pub fn assess(diocese: Diocese, issued: Issued? = none) -> Assessment {
     }
   }
 
+  // Settling up leaves the diocese with the same sum, and is fair to each parish.
+  claim if succeeds and issued is none {
+    result.parishes.sum(each => each.bill) + result.shortfall == diocese.policy.target
+  }
+
+  claim if succeeds and issued is none {
+    every each in result.parishes { each.is_billed_fairly(diocese.policy.caps) }
+  }
+
+  // The bills are the settlement's to the cent, so all that can be settled is.
+  claim if succeeds and issued is none {
+    if settle(result.parishes.map(each => each.position())) returns settled {
+      result.parishes.map(each => each.bill) == settled.bills
+    }
+  }
+
+  claim if succeeds and issued is some(sent) {
+    every each in result.parishes { sent.get(each.standing.family.head.id) == each.bill }
+  }
+
+  // Nothing but the bills depends on what was issued.
+  claim if succeeds {
+    diocese.standings() returns found
+      and identical(result.parishes.map(each => each.standing), found)
+  }
+
   policy = diocese.policy
   standings = diocese.standings()
   prove every i, standing in standings { diocese.counts_once(standing) } by {
@@ -199,13 +237,18 @@ pub fn assess(diocese: Diocese, issued: Issued? = none) -> Assessment {
 
   allocation =
     allocate(policy.target, policy.bands, policy.caps, standings.map(standing => standing.payer()))
-  (bills, billing) = bill(standings, allocation.contributions, issued)
-  parishes = List.filled_by(standings.size, i => Assessed {
-    standing: standings[i],
-    contribution: allocation.contributions[i],
-    bill: bills[i],
-  })
-
+  (parishes, billing) = with_bills(standings, allocation.contributions, issued)
+  prove parishes.map(each => each.standing.payer()) == standings.map(standing => standing.payer())
+  prove parishes.sum(each => each.contribution.due)
+    == allocation.contributions.sum(each => each.due)
+  prove parishes.sum(each => each.contribution.first_round)
+    == allocation.contributions.sum(each => each.first_round)
+  prove parishes.sum(each => each.contribution.second_round)
+    == allocation.contributions.sum(each => each.second_round)
+  prove parishes.sum(each => each.contribution.relief)
+    == allocation.contributions.sum(each => each.relief)
+  prove parishes.sum(each => each.contribution.banded)
+    == allocation.contributions.sum(each => each.banded)
   check_balances(parishes)
 
   Assessment {
@@ -218,13 +261,63 @@ pub fn assess(diocese: Diocese, issued: Issued? = none) -> Assessment {
   }
 }
 
-fn bill(
+fn with_bills(
   standings: [Standing],
   contributions: [Contribution],
   issued: Issued?,
-) -> (List<Amount>, Billing) {
+) -> (List<Assessed>, Billing) {
   require contributions.size == standings.size
+  claim identical(result.0.map(each => each.standing), standings)
+  claim result.0.map(each => each.contribution) == contributions
+  claim every i, each in result.0 {
+    identical(each.standing, standings[i]) and each.contribution == contributions[i]
+  }
 
+  claim if issued is none {
+    result.0.sum(each => each.bill) == contributions.sum(each => each.due)
+  }
+
+  claim if issued is none {
+    every each in result.0 { each.position().allows(each.bill) }
+  }
+
+  claim if issued is none {
+    if settle(result.0.map(each => each.position())) returns settled {
+      result.0.map(each => each.bill) == settled.bills
+    }
+  }
+
+  claim if issued is some(sent) {
+    every each in result.0 { sent.get(each.standing.family.head.id) == each.bill }
+  }
+
+  // The reports leave out the bills only if each is just the contribution.
+  claim if result.1 is :no_balances {
+    every each in result.0 {
+      each.brought_forward() == 0 and each.bill == each.contribution.due
+    }
+  }
+
+  positions = List.filled_by(standings.size, i => standings[i].position(contributions[i]))
+  (bills, billing) = find_bills(standings, positions, issued)
+  parishes = List.filled_by(standings.size, i => Assessed {
+    standing: standings[i],
+    contribution: contributions[i],
+    bill: bills[i],
+  })
+
+  prove parishes.map(each => each.bill) == bills
+  prove parishes.sum(each => each.bill) == bills.sum()
+  prove parishes.map(each => each.position()) == positions
+  prove positions.sum(each => each.contribution) == contributions.sum(each => each.due)
+  (parishes, billing)
+}
+
+fn find_bills(
+  standings: [Standing],
+  positions: [Position],
+  issued: Issued?,
+) -> (List<Amount>, Billing) {
   if issued is some(bills) {
     return (
       standings.map(each => bills.get(each.family.head.id) else panic("each parish has a bill")),
@@ -232,7 +325,6 @@ fn bill(
     )
   }
 
-  positions = List.filled_by(standings.size, i => standings[i].position(contributions[i]))
   settled = settle(positions)
   has_balances = positions.any(each => each.balance != 0)
   (settled.bills, if has_balances { :settled(settled.sides) } else { :no_balances })
@@ -329,4 +421,112 @@ proof fn nothing_is_counted_twice(diocese: Diocese, standing: Standing) {
       if member.id == id { member == parish }
     }
   }
+}
+
+// Whatever bills were issued, the contributions and the shortfall are those of the folder. If the
+// bills came from this same folder, no other figure changes either.
+pub proof fn revising_changes_only_bills(diocese: Diocese, issued: Issued) {
+  claim if assess(diocese) returns first and assess(diocese, issued) returns revised {
+    revised.shortfall == first.shortfall
+      and revised.parishes.size == first.parishes.size
+      and every i, each in first.parishes {
+        revised.parishes[i].standing == each.standing
+          and revised.parishes[i].contribution == each.contribution
+          and if issued.get(each.standing.family.head.id) == each.bill {
+            revised.parishes[i] == each
+          }
+      }
+  }
+}
+
+// Together, the parishes that are assessed bring forward the balances of all that have ever opened.
+pub proof fn no_balance_is_lost(diocese: Diocese, standings: [Standing]) {
+  require standings.map(each => each.family.head) == diocese.open_parishes()
+  require every standing in standings { diocese.gives(standing) }
+  claim standings.sum(each => each.last_year.carried_forward.units)
+    == diocese.books.register.parishes.values()
+      .sum(parish => if (parish.first_year else diocese.policy.year) <= diocese.policy.year {
+        diocese.balance(parish.id).units
+      } else {
+        0
+      })
+
+  register = diocese.books.register
+  year = diocese.policy.year
+  all = register.parishes.values()
+  prove every i, standing in standings {
+    standing.last_year.carried_forward.units
+      == all.sum(parish => diocese.balance_for(standing.family.head, parish))
+  } by {
+    prove standing.family.head == diocese.open_parishes()[i]
+    family_has_its_balances(diocese, standing.family.head)
+  }
+
+  prove every parish in all {
+    standings.sum(standing => diocese.balance_for(standing.family.head, parish))
+      == if (parish.first_year else year) <= year { diocese.balance(parish.id).units } else { 0 }
+  } by {
+    balance_has_one_heir(diocese, parish)
+  }
+
+  sum_by_rows_or_columns(
+    standings,
+    all,
+    (standing, parish) => diocese.balance_for(standing.family.head, parish),
+    standing => standing.last_year.carried_forward.units,
+    parish => if (parish.first_year else year) <= year {
+      diocese.balance(parish.id).units
+    } else {
+      0
+    },
+  )
+}
+
+// How many cents of the parish's balance belong to `head` now, which is all of them or none.
+spec fn Diocese.balance_for(self, head: Parish, parish: Parish) -> Int {
+  if @books.register.part_of(parish, @policy.year) == head.id {
+    @balance(parish.id).units
+  } else {
+    0
+  }
+}
+
+proof fn family_has_its_balances(diocese: Diocese, head: Parish) {
+  require diocese.open_parishes().has(head)
+  claim diocese.books.register.members(head, diocese.policy.year)
+      .sum(member => diocese.balance(member.id).units)
+    == diocese.books.register.parishes.values().sum(parish => diocese.balance_for(head, parish))
+
+  register = diocese.books.register
+  year = diocese.policy.year
+  all = register.parishes.values()
+  prove register.parishes.get(head.id) == head and head.is_open(year)
+  family_adds_up(register, head, year, parish => diocese.balance(parish.id).units)
+}
+
+proof fn balance_has_one_heir(diocese: Diocese, parish: Parish) {
+  require diocese.books.register.parishes.values().has(parish)
+  claim diocese.open_parishes().sum(head => diocese.balance_for(head, parish))
+    == if (parish.first_year else diocese.policy.year) <= diocese.policy.year {
+      diocese.balance(parish.id).units
+    } else {
+      0
+    }
+
+  register = diocese.books.register
+  year = diocese.policy.year
+  prove register.parishes.get(parish.id) == parish
+  heir = register.parishes.get(register.part_of(parish, year)) else parish
+  prove register.parishes.get(heir.id) == heir and heir.id == register.part_of(parish, year)
+  prove heir.is_open(year) == ((parish.first_year else year) <= year)
+  filter_sum(
+    register.parishes.values(),
+    each => each.is_open(year),
+    head => diocese.balance_for(head, parish),
+  )
+  only_one_has_an_id(register, heir, head => if head.is_open(year) {
+    diocese.balance_for(head, parish)
+  } else {
+    0
+  })
 }

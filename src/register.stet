@@ -186,6 +186,50 @@ pub proof fn is_in_one_family(register: Register, parish: Parish, head: Parish, 
     == if register.part_of(parish, year) == head.id { 1 } else { 0 }
 }
 
+pub proof fn only_one_has_an_id(register: Register, one: Parish, value: fn(Parish) -> Int) {
+  require register.parishes.get(one.id) == one
+  require every parish in register.parishes.values() { parish.id == one.id or value(parish) == 0 }
+  claim register.parishes.values().sum(value) == value(one)
+
+  all = register.parishes.values()
+  prove all.has(one)
+  sum_differs_at(all, all.find(one) else 0, value, _ => 0)
+}
+
+pub proof fn family_adds_up(
+  register: Register,
+  head: Parish,
+  year: Year,
+  value: fn(Parish) -> Int,
+) {
+  require register.parishes.get(head.id) == head and head.is_open(year)
+  claim register.members(head, year).sum(value)
+    == register.parishes.values()
+      .sum(parish => if register.part_of(parish, year) == head.id { value(parish) } else { 0 })
+
+  all = register.parishes.values()
+  prove every parish in all {
+    (register.part_of(parish, year) == head.id)
+        == (parish.id == head.id or register.has_joined(parish, head.id, year))
+      and not (parish.id == head.id and register.has_joined(parish, head.id, year))
+  }
+
+  prove all.sum(parish => if register.part_of(parish, year) == head.id { value(parish) } else { 0 })
+    == all.sum(parish => if parish.id == head.id { value(parish) } else { 0 })
+      + all.sum(parish => if register.has_joined(parish, head.id, year) {
+        value(parish)
+      } else {
+        0
+      })
+
+  filter_sum(
+    register.parishes.values(),
+    parish => register.has_joined(parish, head.id, year),
+    value,
+  )
+  only_one_has_an_id(register, head, parish => if parish.id == head.id { value(parish) } else { 0 })
+}
+
 // The parishes of `year` that make up this one in the year after: itself, if it was open by then,
 // and any that merged into it.
 pub spec fn Register.made_from(self, id: ParishId, year: Year) -> [ParishId] {
