@@ -306,7 +306,6 @@ fn with_bills(
     bill: bills[i],
   })
 
-  prove parishes.map(each => each.bill) == bills
   prove parishes.sum(each => each.bill) == bills.sum()
   prove parishes.map(each => each.position()) == positions
   prove positions.sum(each => each.contribution) == contributions.sum(each => each.due)
@@ -459,7 +458,7 @@ pub proof fn no_balance_is_lost(diocese: Diocese, standings: [Standing]) {
       == all.sum(parish => diocese.balance_for(standing.family.head, parish))
   } by {
     prove standing.family.head == diocese.open_parishes()[i]
-    family_has_its_balances(diocese, standing.family.head)
+    family_adds_up(register, standing.family.head, year, parish => diocese.balance(parish.id).units)
   }
 
   prove every parish in all {
@@ -491,19 +490,6 @@ spec fn Diocese.balance_for(self, head: Parish, parish: Parish) -> Int {
   }
 }
 
-proof fn family_has_its_balances(diocese: Diocese, head: Parish) {
-  require diocese.open_parishes().has(head)
-  claim diocese.books.register.members(head, diocese.policy.year)
-      .sum(member => diocese.balance(member.id).units)
-    == diocese.books.register.parishes.values().sum(parish => diocese.balance_for(head, parish))
-
-  register = diocese.books.register
-  year = diocese.policy.year
-  all = register.parishes.values()
-  prove register.parishes.get(head.id) == head and head.is_open(year)
-  family_adds_up(register, head, year, parish => diocese.balance(parish.id).units)
-}
-
 proof fn balance_has_one_heir(diocese: Diocese, parish: Parish) {
   require diocese.books.register.parishes.values().has(parish)
   claim diocese.open_parishes().sum(head => diocese.balance_for(head, parish))
@@ -515,15 +501,8 @@ proof fn balance_has_one_heir(diocese: Diocese, parish: Parish) {
 
   register = diocese.books.register
   year = diocese.policy.year
-  prove register.parishes.get(parish.id) == parish
   heir = register.parishes.get(register.part_of(parish, year)) else parish
-  prove register.parishes.get(heir.id) == heir and heir.id == register.part_of(parish, year)
   prove heir.is_open(year) == ((parish.first_year else year) <= year)
-  filter_sum(
-    register.parishes.values(),
-    each => each.is_open(year),
-    head => diocese.balance_for(head, parish),
-  )
   only_one_has_an_id(register, heir, head => if head.is_open(year) {
     diocese.balance_for(head, parish)
   } else {

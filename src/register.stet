@@ -186,16 +186,16 @@ pub proof fn is_in_one_family(register: Register, parish: Parish, head: Parish, 
     == if register.part_of(parish, year) == head.id { 1 } else { 0 }
 }
 
+// No two parishes share an id, so a sum that picks out one id has just one term.
 pub proof fn only_one_has_an_id(register: Register, one: Parish, value: fn(Parish) -> Int) {
   require register.parishes.get(one.id) == one
   require every parish in register.parishes.values() { parish.id == one.id or value(parish) == 0 }
   claim register.parishes.values().sum(value) == value(one)
 
-  all = register.parishes.values()
-  prove all.has(one)
-  sum_differs_at(all, all.find(one) else 0, value, _ => 0)
+  prove register.parishes.values().has(one)
 }
 
+// A sum over a family is the sum over all the parishes that are now part of its head.
 pub proof fn family_adds_up(
   register: Register,
   head: Parish,
