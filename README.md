@@ -10,6 +10,8 @@ one's assessable income, and applies the diocese's bands, caps and hardship reli
     tmp/assess parish example st-anne       # prints one parish's calculation
     tmp/assess publish example tmp/reports  # writes them all, and a spreadsheet, to a new folder
 
+Each also takes `--issued FILE`, to [revise a year](#after-a-late-return) whose bills have gone out.
+
 It exits with 0 once it has assessed, even with a shortfall. It exits with 1 for mistakes in the
 input, which it lists, and with 2 for a wrong command or a file that it can't read or write.
 
@@ -26,12 +28,60 @@ input, which it lists, and with 2 for a wrong command or a file that it can't re
 5. A share is cut to the parish's lowest **cap**. In a first round, what was cut off is
    **redistributed** by banded amount, as far as the others' caps allow. That gives each parish's
    **contribution before relief**.
-6. A parish with **hardship relief** pays what its percentage leaves of that, rounded down. Relief
-   of 0% is no relief.
+6. A parish with **hardship relief** contributes what its percentage leaves of that, rounded down.
+   Relief of 0% is no relief.
 7. In a second round, the total relief is redistributed in the same way among the parishes without
    relief. What nobody can take, in either round, is the **declared shortfall**.
+8. A parish's **bill**, which is what it's asked to pay, is its contribution after **settling up**
+   any **balance** from last year. A balance is above zero if the parish owes it, and a merged parish
+   brings forward its forerunners' as well.
+   - A parish that owes can pay as far as its cap leaves room, but pays nothing while it has relief.
+   - A parish that's owed can take up to its contribution.
+   - The side with the smaller total settles all that it can. The other shares that total, in
+     proportion to what each could have settled.
+9. The balance **carried forward** is the one brought forward, plus the contribution, less the bill.
+   Next year's increase is measured from the contribution, and never from the bill.
 
-The comparison's "Redistributed" holds both rounds, and a parish's statement shows them apart.
+The comparison's "Redistributed" holds both rounds, and a parish's statement shows them apart. In a
+revision, or if any parish brings a balance forward, both have a section "Settling up", and each
+statement begins with the bill. The spreadsheet always ends with `brought_forward`, `billed` and
+`carried_forward`.
+
+## After a late return
+One late return or appeal can change most of the contributions. The bills that have gone out stand,
+and the differences are settled the next year. Here the diocese's folder is `diocese`.
+
+1. **Publish** the year, send out the statements, and keep the reports.
+
+       tmp/assess publish diocese 2027
+
+2. **When a late return arrives,** put it in returns/ as usual. For an appeal, correct the return or
+   add the relief.
+3. **Revise** the year, naming the spreadsheet that was published. Without `--issued`, you'd get
+   new bills.
+
+       tmp/assess publish diocese 2027-revised --issued 2027/comparison.csv
+
+   The contributions and the shortfall are worked out again. Each bill stays as it was, even against
+   a lower cap or new relief, and the difference is carried forward. You can revise again, naming
+   either spreadsheet.
+4. **Start the next year** in a copy of the folder, with the new year's policy.json and returns. The
+   latest spreadsheet replaces contributions.csv, and the new bills settle up.
+
+       cp 2027-revised/comparison.csv diocese-2028/contributions.csv
+       tmp/assess publish diocese-2028 2028
+
+If 2027 is revised again after 2028's bills have gone out, copy its new spreadsheet as in step 4, and
+revise 2028 as in step 3.
+
+The issued file needs exactly one row of that year for each parish that's assessed, and none for any
+other. The bill is its `billed`, or its `contribution` if it has no such column, and can't be blank or
+negative.
+
+Balances needn't add up to zero, as when a revision changes the shortfall. **An unmatched balance is
+carried until the office clears it,** by paying, collecting or writing it off outside the bills, and
+changing its `carried_forward` in contributions.csv. If that file is replaced by a later revision,
+make the change again.
 
 ## The folder
 Start from a copy of [example/](example). The CSV files are UTF-8, and begin with their headings.
@@ -44,7 +94,7 @@ Decimals need a point, as in `12.5`, and never a comma.
 | parishes.csv | parish, name, first_year, last_year, merged_into | Every parish, past and present. `parish` is an id such as `st-anne`. The years are the first and last that it owes a return for, and may be blank. |
 | accounts.csv | parish, account, category, sign | What each account means. A row with no parish is for all of them, and a parish's own row comes first, but can't undo a `passed_on`. `sign` is blank, or `reversed` if the books show that account as negative. |
 | returns/YEAR/PARISH.csv | account, amount | One annual return, in the parish's own words. Amounts may look like `1234.5`, `"$1,234.50"` or `(20.00)`. |
-| contributions.csv | parish, year, contribution, relief | What each parish was asked for last year, and the amount of any relief. Last year's published comparison.csv will do as it is. |
+| contributions.csv | parish, year, contribution, relief | Each parish's contribution last year, and the amount of any relief. A column `carried_forward` may give its balance, of either sign, which is zero if that's blank or absent. Last year's latest comparison.csv will do as it is. |
 | relief.csv (optional) | parish, year, percent, reason | Hardship relief, for the year that's assessed. |
 | estimates.csv (optional) | parish, year, assessable_income, reason | The finance office's figures for missing returns. |
 
@@ -100,20 +150,34 @@ been read, and stop at the assessment from which the reports are written.
   after any number of mergers, and for no other.
 - The average is over the years in which the parish or any that merged into it was open. It's 0 if
   there were none.
-- A parish has its own relief, and its increase is measured from what it and those that merged into
-  it were asked for last year, before relief.
+- A parish has its own relief, and its increase is measured from last year's contributions, before
+  relief, of it and those that merged into it.
 
 **Contributions**
 - The contributions and the declared shortfall add up to the target, to the cent.
-- No parish pays more than any of its caps, or than its average income, even after redistribution.
+- No contribution is more than any of the parish's caps, or than its average income, even after
+  redistribution.
 - Each first share is within a cent of its exact proportion by the bands, and is cut only as far as
   the lowest cap.
-- A parish that has relief pays exactly what its percentage leaves, rounded down, of what it would
-  pay if nobody had relief.
+- A parish that has relief contributes exactly what its percentage leaves, rounded down, of what it
+  would if nobody had relief.
 - The first round is shared among all the parishes, and the second, which is the total relief, among
   those without any. Each round is taken at one rate, to within a cent for each parish, and none is
   brought to its cap unless that rate would take it there.
 - There's a shortfall only if every parish that the bands charge is at its cap or has relief.
+
+**Bills and balances**
+- A parish brings forward its own balance and those of all that merged into it. Together, the
+  parishes bring forward the sum of last year's balances, to the cent.
+- Without `--issued`, the bills and the shortfall add up to the target, and no bill is below zero or
+  above any of the parish's caps.
+- Settling up moves a balance only towards zero, never past it, and never raises the bill of a parish
+  with relief.
+- The smaller side settles all that those rules allow, and each parish on the other is within a cent
+  of its proportion.
+- With `--issued`, each bill is the one that was read for that parish. The contributions, the
+  shortfall and the balances brought forward are as they'd be without it. So if the bills are those
+  that the same folder gave, no figure changes.
 
 These are only tested, mostly by comparing what's published for random dioceses with
 [a plain model](src/model_diocese.tests), and by examples:
@@ -123,6 +187,8 @@ These are only tested, mostly by comparing what's published for random dioceses 
 - That an amount which is split at its comma is refused, and so is a reason that's only digits.
 - That good input is accepted, and that bad input is refused with the right message.
 - Who gets an odd cent.
+- That the published spreadsheet reads back, as the issued file and as next year's contributions.csv.
+  So the proofs cover one year, and following a balance from one year to the next is only tested.
 - What the reports print, including who gets the note `loss`, and that `publish` writes all of its
   files or none.
 
