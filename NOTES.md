@@ -75,7 +75,8 @@ None.
   in relief.csv and in the issued file, are ignored, but need a valid year and the right number of
   cells.
 - A balance is an amount, so one that a merger or a revision takes past a trillion, either way, is
-  refused.
+  refused. Totals of balances and bills are refused only if they're too large to add up, at about
+  92,000 trillion.
 - Balances come only from last year's rows in contributions.csv, even in a revision. The issued file
   gives only the bills, and needs only `parish`, `year`, and `billed` or else `contribution`.
 - A merged parish whose balances cancel out brings nothing forward, so it doesn't by itself give the
