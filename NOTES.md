@@ -1,11 +1,19 @@
 # Notes
 
 ## Open questions
-None.
+1. **Should the minimum override a cap?** The ticket raises every parish that stands below it, but
+   rule 2 says that none exceeds its cap. The rule is kept, so a parish is raised only as far as its
+   lowest cap. With a minimum of 1,000 and an increase limit of 10%, one that contributed 400 last
+   year is asked for 440, though one that contributed nothing is asked for 1,000. One with no income,
+   or too new to have a return, is asked for nothing.
+2. **What if the target is too small for every parish to contribute the minimum?** Raising them all
+   would break rule 1 or rule 14. Those are kept: the parishes above the minimum come down to it, and
+   those below share what there is, in proportion to what each lacks within its cap. The comparison
+   says so. The council might prefer to have such a policy refused.
 
 ## Rules that must always hold
 1. The contributions and any declared shortfall add up to the target, to the cent.
-2. No parish's contribution is more than its cap, even after redistribution.
+2. No parish's contribution is more than its cap, even after redistribution or for the minimum.
 3. Collections passed on to other charities never count as income.
 4. A missing return is estimated openly, and never taken as zero.
 5. A shortfall is declared only when every parish that the bands charge is at its cap, or has relief
@@ -22,6 +30,9 @@ None.
     or above its cap.
 12. Settling up moves a balance only towards zero, never past it, and never raises the bill of a
     parish with relief.
+13. With no minimum, or one that no parish stands below, every figure and report is as it would be
+    without one.
+14. Paying for one parish's minimum never takes another below it.
 
 ## Other rules
 - The bands are marginal, as in an income tax, and their rates are only proportions: what they give
@@ -29,7 +40,12 @@ None.
 - Relief stands even if it leaves a shortfall.
 - Averages, bands, caps and what's left after an exemption or relief are rounded down to the cent.
 - When a sum is shared, odd cents go to the largest remainders, and in a tie to the earlier id. Each
-  round of redistribution has its own.
+  round of redistribution has its own, and so does the minimum. An odd cent of a reduction is a cent
+  more that's taken off.
+- A parish has the note `minimum` if anything was added to it, even if it's still below the minimum.
+  The note comes just before where `relief` would.
+- A parish that was raised takes its part of the second round on top of the minimum, if the bands
+  charge it and it has no relief.
 - An amount, a return's lines together, and a total of incomes or of last year's contributions can
   each be at most a trillion. A percentage is 0 to 100, with up to two decimal places.
 - A row is refused if an amount may have been split at its comma, as in `st-anne,2026,24,000`, or
