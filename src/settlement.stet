@@ -76,27 +76,11 @@ pub fn settle(positions: [Position]) -> Settlement {
   can_pay: List<Amount> = positions.map(each => each.can_pay())
   can_take: List<Amount> = positions.map(each => each.can_take())
   sides = Sides { can_pay: can_pay.sum(), can_take: can_take.sum() }
-  paid = share_within(sides.settled(), can_pay)
-  taken = share_within(sides.settled(), can_take)
+  paid = sharing.share_within(sides.settled(), can_pay)
+  taken = sharing.share_within(sides.settled(), can_take)
   bills: List<Amount> =
     List.filled_by(positions.size, i => Amount(positions[i].contribution + paid[i] - taken[i]))
   prove paid.sum() == taken.sum()
   prove bills.sum() == positions.sum(each => each.contribution) + paid.sum() - taken.sum()
   Settlement { bills, sides }
-}
-
-// A sum that's no more than the limits together, shared in proportion to them, exceeds none.
-fn share_within(sum: Amount, limits: [Amount]) -> List<Money> {
-  require sum <= limits.sum()
-  claim result.size == limits.size and result.sum() == sum
-  claim every i, part in result { 0 <= part <= limits[i] }
-  claim every i, part in result {
-    if sum == limits.sum() {
-      part == limits[i]
-    } else {
-      is_in_proportion(part, sum, limits[i], limits.sum())
-    }
-  }
-
-  sharing.split(sum, limits)
 }

@@ -109,3 +109,19 @@ proof fn stays_full(stake: Stake, full: Stake, level: Level, raised: Level) {
   require raised.rest == level.rest - full.room and raised.weight == level.weight - full.weight
   claim if overflows(stake, level) { overflows(stake, raised) }
 }
+
+// A sum that's no more than the limits together, shared in proportion to them, exceeds none.
+pub fn share_within(sum: Amount, limits: [Amount]) -> List<Money> {
+  require sum <= limits.sum()
+  claim result.size == limits.size and result.sum() == sum
+  claim every i, part in result { 0 <= part <= limits[i] }
+  claim every i, part in result {
+    if sum == limits.sum() {
+      part == limits[i]
+    } else {
+      is_in_proportion(part, sum, limits[i], limits.sum())
+    }
+  }
+
+  split(sum, limits)
+}
