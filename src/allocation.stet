@@ -1,6 +1,7 @@
 // Turns the target into a contribution for each parish.
 import ./bands { Bands, banded_amount }
 import ./caps { Cap, Caps, Payer }
+import ./minimum { Funding, Share, adjust }
 import ./money { Amount, Money, Percent, Rate, percent_of, whole }
 import ./sharing { Level, Stake, is_in_proportion }
 
@@ -11,18 +12,21 @@ pub type Contribution {
   pub readonly cap: Cap,
   pub readonly cut: Money,
   pub readonly first_round: Money,  // its part of what the caps cut off
+  pub readonly for_minimum: Money,  // above zero if it was raised, and below if it was reduced
   pub readonly relief: Money,
   pub readonly second_round: Money,  // its part of the others' relief
   pub readonly due: Amount,
 }
-  claim @due == @first_share - @cut + @first_round - @relief + @second_round
+  claim @due == @first_share - @cut + @first_round + @for_minimum - @relief + @second_round
   claim @cut >= 0 and @first_round >= 0 and @relief >= 0 and @second_round >= 0
   claim @due <= @cap.amount
 
-// What the parish would pay if nobody had relief.
-pub fn Contribution.before_relief(self) -> Money { @first_share - @cut + @first_round }
+pub fn Contribution.after_first_round(self) -> Money { @first_share - @cut + @first_round }
 
-pub fn Contribution.redistributed(self) -> Money { @first_round + @second_round }
+// What the parish would pay if nobody had relief.
+pub fn Contribution.before_relief(self) -> Money { @after_first_round() + @for_minimum }
+
+pub fn Contribution.redistributed(self) -> Money { @first_round + @for_minimum + @second_round }
 
 // One round of redistribution.
 pub data Round {
@@ -34,14 +38,16 @@ pub data Round {
 pub data Allocation {
   contributions: List<Contribution>,
   first_round: Round,
+  funding: Funding,  // of the minimum
   second_round: Round,
   shortfall: Money,
 }
 
-// The first share is within a cent of its part of the target. What the bands don't charge is free.
+// The first share is within a cent of its part of the target. What the bands don't charge is free,
+// but for the minimum.
 pub spec fn Contribution.is_first_share_of(self, target: Amount, all_banded: Money) -> Bool {
   if @banded == 0 {
-    @first_share == 0 and @due == 0
+    @first_share == 0 and @due == @for_minimum - @relief
   } else {
     is_in_proportion(@first_share, target, @banded, all_banded)
   }
@@ -100,6 +106,7 @@ fn Contribution.new(banded: Amount, first_share: Money, cap: Cap) -> Contributio
     cap,
     cut: first_share - due,
     first_round: 0,
+    for_minimum: 0,
     relief: 0,
     second_round: 0,
     due,
@@ -112,6 +119,12 @@ fn Contribution.plus_first_round(self, part: Money) -> Contribution {
   require 0 <= part <= @room()
 
   Contribution { ..self, first_round: @first_round + part, due: @due + part }
+}
+
+fn Contribution.plus_minimum(self, change: Money) -> Contribution {
+  require -Money(@due) <= change <= @room()
+
+  Contribution { ..self, for_minimum: @for_minimum + change, due: @due + change }
 }
 
 fn Contribution.less_relief(self, percent: Percent) -> Contribution {
@@ -131,7 +144,10 @@ fn share_within_caps(target: Amount, banded: [Amount], caps: [Cap]) -> (List<Con
   claim result.0.map(each => each.banded) == banded
   claim result.0.sum(each => each.due) + result.1.left_over == target
   claim result.0.sum(each => each.first_round) + result.1.left_over == result.1.pool
-  claim every each in result.0 { each.relief == 0 and each.second_round == 0 }
+  claim every each in result.0 {
+    each.for_minimum == 0 and each.relief == 0 and each.second_round == 0
+  }
+
   claim every each in result.0 {
     if result.1.left_over > 0 and each.banded > 0 { each.due == each.cap.amount }
   }
@@ -145,8 +161,25 @@ fn share_within_caps(target: Amount, banded: [Amount], caps: [Cap]) -> (List<Con
   (contributions, Round { pool, level: shared.level, left_over: shared.left_over })
 }
 
+// The contributions before relief. It isn't told who has any either.
+fn meet_minimum(
+  minimum: Amount,
+  placed: [Contribution],
+  unplaced: Amount,
+) -> (List<Contribution>, Funding) {
+  shares = placed.map(each => Share { amount: each.due, cap: each.cap.amount })
+  adjusted = adjust(minimum, shares, unplaced)
+  (List.filled_by(placed.size, i => placed[i].plus_minimum(adjusted.changes[i])), adjusted.funding)
+}
+
 // The contributions are in the same order as the payers.
-pub fn allocate(target: Amount, bands: Bands, caps: Caps, payers: [Payer]) -> Allocation {
+pub fn allocate(
+  target: Amount,
+  bands: Bands,
+  caps: Caps,
+  payers: [Payer],
+  minimum: Amount = 0,
+) -> Allocation {
   claim result.contributions.size == payers.size
 
   // The contributions and the shortfall add up to the target.
@@ -166,13 +199,16 @@ pub fn allocate(target: Amount, bands: Bands, caps: Caps, payers: [Payer]) -> Al
   claim every i, each in result.contributions { each.is_capped(caps, payers[i]) }
   claim every i, each in result.contributions { each.is_relieved(payers[i]) }
 
-  // The second round shares all of the relief, and what neither round can place is the shortfall.
+  // The second round shares all of the relief. What neither round can place is the shortfall, less
+  // what the minimum makes up.
   claim result.second_round.pool == result.contributions.sum(each => each.relief)
   claim result.first_round.pool
     == result.contributions.sum(each => each.first_round) + result.first_round.left_over
   claim result.second_round.pool
     == result.contributions.sum(each => each.second_round) + result.second_round.left_over
-  claim result.shortfall == result.first_round.left_over + result.second_round.left_over
+  claim result.funding.made_up() == result.contributions.sum(each => each.for_minimum)
+  claim result.shortfall
+    == result.first_round.left_over - result.funding.made_up() + result.second_round.left_over
 
   // Redistribution follows the bands too, so nobody is filled to the cap ahead of the others.
   claim result.first_round.level.weight >= 0 and result.second_round.level.weight >= 0
@@ -188,8 +224,11 @@ pub fn allocate(target: Amount, bands: Bands, caps: Caps, payers: [Payer]) -> Al
   spec amounts = payers.map(payer => banded_amount(bands, payer.income))
   spec limits = payers.map(payer => caps.lowest(payer))
   claim share_within_caps(target, amounts, limits) returns _
-  claim if share_within_caps(target, amounts, limits) returns (unrelieved, _) {
-    every i, each in result.contributions { each.before_relief() == unrelieved[i].due }
+  claim if share_within_caps(target, amounts, limits) returns (shared, round) {
+    meet_minimum(minimum, shared, round.left_over) returns _
+      and if meet_minimum(minimum, shared, round.left_over) returns (unrelieved, _) {
+        every i, each in result.contributions { each.before_relief() == unrelieved[i].due }
+      }
   }
 
   claim if every payer in payers { payer.relief == 0 } {
@@ -212,8 +251,8 @@ pub fn allocate(target: Amount, bands: Bands, caps: Caps, payers: [Payer]) -> Al
   }
 
   banded: List<Amount> = payers.map(payer => banded_amount(bands, payer.income))
-  (in_full, first_round) =
-    share_within_caps(target, banded, payers.map(payer => caps.lowest(payer)))
+  (placed, first_round) = share_within_caps(target, banded, payers.map(payer => caps.lowest(payer)))
+  (in_full, funding) = meet_minimum(minimum, placed, first_round.left_over)
   relieved = List.filled_by(payers.size, i => in_full[i].less_relief(payers[i].relief))
 
   pool = relieved.sum(each => each.relief)
@@ -233,8 +272,9 @@ pub fn allocate(target: Amount, bands: Bands, caps: Caps, payers: [Payer]) -> Al
   Allocation {
     contributions,
     first_round,
+    funding,
     second_round: Round { pool, level: shared.level, left_over: shared.left_over },
-    shortfall: first_round.left_over + shared.left_over,
+    shortfall: first_round.left_over - funding.made_up() + shared.left_over,
   }
 }
 
@@ -245,10 +285,11 @@ pub proof fn relief_is_worth_what_it_says(
   caps: Caps,
   payers: [Payer],
   unrelieved: [Payer],
+  minimum: Amount,
 ) {
   require unrelieved == payers.map(payer => Payer { ..payer, relief: 0 })
-  claim if allocate(target, bands, caps, payers) returns granted
-      and allocate(target, bands, caps, unrelieved) returns in_full {
+  claim if allocate(target, bands, caps, payers, minimum) returns granted
+      and allocate(target, bands, caps, unrelieved, minimum) returns in_full {
     every i, payer in payers {
       if payer.relief > 0 {
         granted.contributions[i].due.units

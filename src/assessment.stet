@@ -4,6 +4,7 @@ import ./bands { banded_amount }
 import ./caps { Caps, Payer }
 import ./estimates { Books }
 import ./history { Gaps, History, times_owed }
+import ./minimum { Funding }
 import ./money { Amount, Money, Percent, SignedAmount, TooLarge }
 import ./policy { Policy }
 import ./register { Family, Parish, ParishId, family_adds_up, is_in_one_family, only_one_has_an_id }
@@ -70,6 +71,7 @@ pub type Assessment {
   pub readonly policy: Policy,
   pub readonly parishes: List<Assessed>,
   pub readonly first_round: Round,
+  pub readonly funding: Funding,  // of the minimum
   pub readonly second_round: Round,
   pub readonly shortfall: Money,
   pub readonly billing: Billing,
@@ -78,6 +80,7 @@ pub type Assessment {
     and @parishes.sum(each => each.contribution.due) + @shortfall == @policy.target
   claim @first_round.pool + @second_round.pool
     == @parishes.sum(each => each.contribution.first_round)
+      + @parishes.sum(each => each.contribution.for_minimum)
       + @parishes.sum(each => each.contribution.second_round)
       + @shortfall
   claim @second_round.pool == @parishes.sum(each => each.contribution.relief)
@@ -188,6 +191,7 @@ pub fn assess(diocese: Diocese, issued: Issued? = none) -> Assessment {
       diocese.policy.bands,
       diocese.policy.caps,
       result.parishes.map(each => each.standing.payer()),
+      diocese.policy.minimum,
     ) returns allocated {
       result.parishes.map(each => each.contribution) == allocated.contributions
     }
@@ -235,8 +239,13 @@ pub fn assess(diocese: Diocese, issued: Issued? = none) -> Assessment {
     nothing_is_counted_twice(diocese, standing)
   }
 
-  allocation =
-    allocate(policy.target, policy.bands, policy.caps, standings.map(standing => standing.payer()))
+  allocation = allocate(
+    policy.target,
+    policy.bands,
+    policy.caps,
+    standings.map(standing => standing.payer()),
+    policy.minimum,
+  )
   (parishes, billing) = with_bills(standings, allocation.contributions, issued)
   prove parishes.map(each => each.standing.payer()) == standings.map(standing => standing.payer())
   prove parishes.sum(each => each.contribution.due)
@@ -255,6 +264,7 @@ pub fn assess(diocese: Diocese, issued: Issued? = none) -> Assessment {
     policy,
     parishes,
     first_round: allocation.first_round,
+    funding: allocation.funding,
     second_round: allocation.second_round,
     shortfall: allocation.shortfall,
     billing,

@@ -70,6 +70,14 @@ fn add_summary(edit page: Page, assessment: Assessment) {
       "The target can't be met: every parish that the bands charge is at its cap or has relief."
     )
   }
+
+  funding = assessment.funding
+  if funding.added() < funding.lacking {
+    page.paragraph(
+      "The target is too small for the minimum of {show(assessment.policy.minimum)}: "
+        + "the parishes below it lack {show(funding.lacking)}, and only {show(funding.added())} can be added."
+    )
+  }
 }
 
 // A row adds up the parishes that it's given, which are one or all of them.
@@ -126,6 +134,7 @@ fn notes(parish: Assessed) -> Text {
     found.push(wording.cap_name(contribution.cap.kind))
   }
 
+  if contribution.for_minimum > 0 { found.push("minimum") }
   if contribution.relief > 0 { found.push("relief") }
   if standing.last_year.relief > 0 { found.push("relief last year") }
   if standing.history.has_loss { found.push("loss") }

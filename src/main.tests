@@ -834,6 +834,144 @@ test "a revision never carries forward a balance that next year couldn't read" w
   })
 }
 
+// St Anne is below the first band, and the others' first shares are 20,000, 30,000 and 50,000.
+fn with_minimum(scene: fn()) {
+  with_four_parishes(() => {
+    change("policy.json", `"above": 0`, `"above": 20000`)
+    change("policy.json", `"caps": {"increase_percent": 25}`, `"minimum": 1000`)
+    write_last_year([0, 20_000, 30_000, 50_000])
+    write_offertories([15_000, 220_000, 320_000, 520_000])
+    scene()
+  })
+}
+
+fn write_last_year(asked: [Int; 4], balances: [Int; 4] = [0; 4]) {
+  var text = "parish,year,contribution,relief,carried_forward\n"
+  for index, id in ["anne", "bede", "clare", "david"] {
+    text.add("{id},2026,{asked[index]}.00,0.00,{balances[index]}.00\n")
+  }
+
+  write_file("d/contributions.csv", text)
+}
+
+fn write_offertories(offertories: [Int; 4]) {
+  for index, id in ["anne", "bede", "clare", "david"] {
+    write_return(id, "Offertory,{offertories[index]}.00")
+  }
+}
+
+fn add_cap(cap: Str) {
+  change("policy.json", `"minimum"`, `"caps": {` + cap + `}, "minimum"`)
+}
+
+const raised_to_minimum: Str = embed "../test/expected/minimum/raised.txt"
+const minimum_odd_cent: Str = embed "../test/expected/minimum/odd-cent.txt"
+
+test "a parish is raised to the minimum, whether or not the bands charge it" with scenarios {
+  with_minimum(() => {
+    expect run_command("council d") == CommandResult { stdout: raised_to_minimum }
+
+    change("policy.json", "100000", "66801.01")
+    change("policy.json", "1000", "750")
+    write_last_year([0, 400, 33_000, 33_000])
+    write_offertories([15_000, 24_000, 352_000, 352_000])
+    expect run_command("council d") == CommandResult { stdout: minimum_odd_cent }
+  })
+}
+
+const minimum_with_relief: Str = embed "../test/expected/minimum/with-relief.txt"
+const minimum_with_a_credit: Str = embed "../test/expected/minimum/with-a-credit.txt"
+
+test "relief can take a contribution below the minimum" with scenarios {
+  with_minimum(() => {
+    write_relief("anne,2027,50,Hardship\nbede,2027,10,Hardship")
+    expect run_command("council d") == CommandResult { stdout: minimum_with_relief }
+  })
+}
+
+test "a credit can take a bill below the minimum" with scenarios {
+  with_minimum(() => {
+    write_last_year([0, 20_000, 30_000, 50_000], balances: [-400, 0, 0, 400])
+    expect run_command("council d") == CommandResult { stdout: minimum_with_a_credit }
+  })
+}
+
+const lessens_a_shortfall: Str = embed "../test/expected/minimum/lessens-a-shortfall.txt"
+const ends_a_shortfall: Str = embed "../test/expected/minimum/ends-a-shortfall.txt"
+
+test "the minimum makes up a shortfall before anyone is reduced" with scenarios {
+  with_minimum(() => {
+    add_cap(`"maximum": 32000`)
+    expect run_command("council d") == CommandResult { stdout: lessens_a_shortfall }
+
+    change("policy.json", "32000", "33200")
+    expect run_command("council d") == CommandResult { stdout: ends_a_shortfall }
+  })
+}
+
+const nobody_below_minimum: Str = embed "../test/expected/minimum/nobody-below.txt"
+
+test "a minimum that no parish stands below changes no report" with scenarios {
+  with_minimum(() => {
+    write_last_year([900, 20_000, 30_000, 49_000])
+    write_offertories([30_000, 210_000, 320_000, 520_000])
+    expect run_command("council d") == CommandResult { stdout: nobody_below_minimum }
+    expect run_command("publish d with") == assessed_four
+
+    change("policy.json", `,"minimum": 1000`, "")
+    expect run_command("publish d without") == assessed_four
+    for file in ["comparison.txt", "comparison.csv", "parishes/anne.txt", "parishes/bede.txt"] {
+      expect published("with/{file}") == published("without/{file}")
+    }
+  })
+}
+
+test "a minimum below zero is refused" with scenarios {
+  with_minimum(() => {
+    change("policy.json", `"minimum": 1000`, `"minimum": -1`)
+    expect run_command("council d")
+      == refusal([`policy.json: "minimum": must be 0 to 1000000000000`])
+  })
+}
+
+test "the minimum takes no parish above its cap" with scenarios {
+  with_minimum(() => {
+    add_cap(`"increase_percent": 10`)
+    write_last_year([400, 20_000, 30_000, 50_000])
+    change("parishes.csv", "David,,,\n", "David,,,\nnew,New,2027,,\n")
+    report = run_command("council d").stdout
+    expect has_line(
+      report,
+      "St Anne (anne) 15,000.00 400.00 440.00 +10.0% 2.9% not charged by the bands, minimum",
+    )
+    expect has_line(report, "New (new) 0.00 0.00 0.00 - - no return due yet")
+    expect has_line(report, "Contributions 100,000.00") and not report.contains("too small")
+  })
+}
+
+test "the council is told if the target is too small for the minimum" with scenarios {
+  with_minimum(() => {
+    change("policy.json", "100000", "4000")
+    expect not run_command("council d").stdout.contains("too small")
+
+    change("policy.json", "4000", "3000")
+    expect column(publish_to("out"), "contribution") == [33_334, 73_333, 93_333, 100_000]
+    expect published("out/comparison.txt")
+      .replace("\n", " ")
+      .contains(
+        "too small for the minimum of 1,000.00: the parishes below it lack 1,500.00, and only 500.00 can be added."
+      )
+  })
+}
+
+test "a merged parish has one minimum" with scenarios {
+  with_minimum(() => {
+    change("parishes.csv", "David,,,\n", "David,,,\nedmund,St Edmund,,2025,anne\n")
+    write_return("edmund", "Offertory,2000.00")
+    expect column(publish_to("out"), "contribution") == [100_000, 1_980_412, 2_970_103, 4_949_485]
+  })
+}
+
 test "whatever fails, all of the reports are published or none" with scenarios {
   set_time_limit(120s)
   with_example(() => check_all_or_nothing("publish d out"))

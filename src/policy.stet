@@ -14,6 +14,7 @@ pub data Policy is Json {
   average: Period,
   bands: Bands,
   caps: Caps = Caps {},
+  minimum: Amount = 0,
   exemptions: Exemptions = Map(),
   estimate_uplift_percent: Percent = 0,
 } where average.to < year, "the years that are averaged have to end before the year that's assessed"

@@ -11,6 +11,7 @@ fn complaint(right: Str, wrong: Str) -> Text {
 test "a policy is read exactly" {
   policy = parse(sample)
   expect policy.target == 1000.50
+  expect policy.minimum == 0
   expect policy.caps == Caps { increase_percent: 7.5 }
   expect policy.exemptions.get(:grants)?.percent == 100
 }
@@ -24,4 +25,12 @@ test "a mistake in a policy is named" {
   expect complaint("grants", "passed_on").ends_with("must be a category of income")
   expect complaint("2025", "2027").ends_with("have to end before the year that's assessed")
   expect complaint("2025", "2020") == `"average": can't end before it starts`
+}
+
+test "a minimum is an amount, like the target" {
+  written = each("-1", "0.001", "1000000000000.01", "null", "true", `"some"`)
+  about_target = complaint("1000.50", written)
+  expect about_target.starts_with(`"target"`)
+  expect complaint("1000.50", `1, "minimum": ` + written)
+    == about_target.replace("target", "minimum")
 }
