@@ -23,6 +23,11 @@ pub type Contribution {
 
 pub fn Contribution.after_first_round(self) -> Money { @first_share - @cut + @first_round }
 
+// What the minimum needs to know of a parish.
+pub fn Contribution.share(self) -> Share {
+  Share { amount: @after_first_round(), cap: @cap.amount }
+}
+
 // What the parish would pay if nobody had relief.
 pub fn Contribution.before_relief(self) -> Money { @after_first_round() + @for_minimum }
 
@@ -167,8 +172,7 @@ fn meet_minimum(
   placed: [Contribution],
   unplaced: Amount,
 ) -> (List<Contribution>, Funding) {
-  shares = placed.map(each => Share { amount: each.due, cap: each.cap.amount })
-  adjusted = adjust(minimum, shares, unplaced)
+  adjusted = adjust(minimum, placed.map(each => each.share()), unplaced)
   (List.filled_by(placed.size, i => placed[i].plus_minimum(adjusted.changes[i])), adjusted.funding)
 }
 

@@ -972,6 +972,61 @@ test "a merged parish has one minimum" with scenarios {
   })
 }
 
+test "a statement shows what the minimum added, and then any relief" with scenarios {
+  with_minimum(() => {
+    expect has_line(run_command("parish d anne").stdout, "Raised to the minimum 1,000.00")
+    expect last_paragraph("parish d anne")
+      == "The minimum contribution is 1,000.00. "
+        + "After the first round, this parish lacks the difference: 1,000.00 - 0.00 = 1,000.00."
+
+    write_relief("anne,2027,50,Hardship")
+    expect last_paragraph("parish d anne").ends_with("rounded down: 1,000.00 x 50%.")
+  })
+}
+
+test "a statement shows what the minimum took off, after a first round that reached the cap"
+    with scenarios {
+  with_minimum(() => {
+    add_cap(`"maximum": 33200`)
+    bede = run_command("parish d bede").stdout
+    expect has_line(bede, "Reduced by others' minimums -200.00")
+    expect bede.replace("\n", " ").contains("brings it to its maximum: 33,200.00 - 20,000.00.")
+    expect last_paragraph("parish d bede")
+      == "The minimum contribution is 1,000.00, and 1,000.00 was added to the parishes below it. "
+        + "Of that, 400.00 makes up what the first round couldn't place. "
+        + "After the first round, this parish stood above the minimum by 33,200.00 - 1,000.00 = 32,200.00. "
+        + "The parishes above it share a reduction of 600.00, by how far above it each stood: "
+        + "600.00 x 32,200.00 / 96,600.00."
+  })
+}
+
+test "a statement says when a cap keeps a parish below the minimum" with scenarios {
+  with_minimum(() => {
+    add_cap(`"percent_of_income": 4`)
+    expect has_line(run_command("parish d anne").stdout, "Raised towards the minimum 600.00")
+    expect last_paragraph("parish d anne")
+      .ends_with("lacks only what brings it to its income cap: 600.00 - 0.00 = 600.00.")
+
+    write_return("anne", "Offertory,24000.00")
+    change("policy.json", `"percent_of_income": 4`, `"percent_of_income": 1`)
+    expect not run_command("parish d anne").stdout.contains("Raised")
+    expect last_paragraph("parish d anne")
+      == "The minimum contribution is 1,000.00. This parish is at its income cap, so it isn't raised."
+  })
+}
+
+test "a statement says when the target keeps a parish below the minimum" with scenarios {
+  with_minimum(() => {
+    change("policy.json", "100000", "3000")
+    expect has_line(run_command("parish d bede").stdout, "Raised towards the minimum 133.33")
+    expect last_paragraph("parish d bede")
+      == "The minimum contribution is 1,000.00. "
+        + "After the first round, this parish lacks the difference: 1,000.00 - 600.00 = 400.00. "
+        + "The target is too small to raise every parish that far, "
+        + "so the 500.00 that can be added is shared by what each lacks: 500.00 x 400.00 / 1,500.00."
+  })
+}
+
 test "whatever fails, all of the reports are published or none" with scenarios {
   set_time_limit(120s)
   with_example(() => check_all_or_nothing("publish d out"))

@@ -1,12 +1,13 @@
 // One parish's calculation, from the lines of its returns to its bill.
-import ./allocation { Contribution }
+import ./allocation { Contribution, Round }
 import ./assessment { Assessed, Assessment, Diocese, Standing }
 import ./balance_working
 import ./bands { Bands, charge_within, income_within }
 import ./caps { Caps, Kind, Payer }
 import ./estimates { Figure, Return }
 import ./income { Treatment }
-import ./money { Money, Rate, show, show_percent }
+import ./minimum_working
+import ./money { Amount, Money, Rate, show, show_percent }
 import ./page { Page }
 import ./policy { Policy }
 import ./sharing { Level }
@@ -43,8 +44,14 @@ pub fn report(assessment: Assessment, diocese: Diocese, parish: Assessed) -> Tex
   add_average(edit page, standing, policy)
   add_bands(edit page, parish, policy.bands)
   add_caps(edit page, standing.payer(), policy.caps)
-  add_contribution(edit page, parish)
-  if contribution.banded > 0 { add_working(edit page, parish, assessment) }
+  add_contribution(edit page, parish, policy.minimum)
+  if contribution.banded > 0 { add_first_round(edit page, contribution, assessment) }
+  if minimum_working.paragraph(contribution, policy.minimum, assessment.funding) is some(working) {
+    page.paragraph(working)
+  }
+
+  if contribution.banded > 0 or contribution.for_minimum > 0 { add_relief(edit page, parish) }
+  if contribution.banded > 0 { add_second_round(edit page, parish, assessment.second_round) }
   balance_working.add(edit page, diocese, parish, assessment.billing)
   page.text
 }
@@ -130,7 +137,7 @@ fn cap_row(kind: Kind, payer: Payer, caps: Caps) -> List<Text>? {
   [wording.cap_name(kind), show(try caps.limit(kind, payer)), working]
 }
 
-fn add_contribution(edit page: Page, parish: Assessed) {
+fn add_contribution(edit page: Page, parish: Assessed, minimum: Amount) {
   page.heading("Contribution")
   contribution = parish.contribution
   var rows: List<List<Text>> = [["First share", show(contribution.first_share)]]
@@ -139,6 +146,7 @@ fn add_contribution(edit page: Page, parish: Assessed) {
   }
 
   rows.push(["Redistributed in the first round", show(contribution.first_round)])
+  if minimum_working.row(contribution, minimum) is some(row) { rows.push(row) }
   rows.push(["Contribution before relief", show(contribution.before_relief())])
   if parish.standing.hardship is some(granted) {
     rows.push([
@@ -153,8 +161,7 @@ fn add_contribution(edit page: Page, parish: Assessed) {
   page.columns(rows, [:left, :right])
 }
 
-fn add_working(edit page: Page, parish: Assessed, assessment: Assessment) {
-  contribution = parish.contribution
+fn add_first_round(edit page: Page, contribution: Contribution, assessment: Assessment) {
   all_banded = assessment.parishes.sum(each => each.contribution.banded)
   page.paragraph(
     "The first share is the target, shared by banded amount among all the parishes: "
@@ -169,23 +176,27 @@ fn add_working(edit page: Page, parish: Assessed, assessment: Assessment) {
           contribution,
           first.level,
           contribution.first_round,
-          contribution.before_relief(),
+          contribution.after_first_round(),
         )
     )
   }
+}
 
+fn add_relief(edit page: Page, parish: Assessed) {
   relief = parish.standing.payer().relief
   if relief > 0 {
     left = show_percent(Rate(100) - relief)
     page.paragraph(
       "Relief of {show_percent(relief)} leaves {left} of the contribution before relief, rounded down: "
-        + "{show(contribution.before_relief())} x {left}."
+        + "{show(parish.contribution.before_relief())} x {left}."
     )
   }
+}
 
-  second = assessment.second_round
+fn add_second_round(edit page: Page, parish: Assessed, second: Round) {
+  contribution = parish.contribution
   if second.pool > 0 {
-    working: Text = if relief > 0 {
+    working: Text = if parish.standing.payer().relief > 0 {
       "A parish that has relief takes none of it."
     } else {
       "It goes to the parishes without relief. "

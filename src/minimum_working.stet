@@ -1,0 +1,65 @@
+// The part of a statement that shows what the minimum added to a contribution, or took off it.
+import ./allocation { Contribution }
+import ./minimum { Funding }
+import ./money { Amount, show }
+import ./wording { fraction }
+
+// Returns none if the parish was neither raised nor reduced.
+pub fn row(contribution: Contribution, minimum: Amount) -> List<Text>? {
+  if contribution.for_minimum == 0 { return none }
+  title: Text = if contribution.for_minimum < 0 {
+    "Reduced by others' minimums"
+  } else if contribution.before_relief() < minimum {
+    "Raised towards the minimum"
+  } else {
+    "Raised to the minimum"
+  }
+
+  [title, show(contribution.for_minimum)]
+}
+
+// A parish that stood below the minimum is told about it, even if it couldn't be raised.
+pub fn paragraph(contribution: Contribution, minimum: Amount, funding: Funding) -> Text? {
+  if contribution.after_first_round() < minimum { return raising(contribution, minimum, funding) }
+  if contribution.for_minimum < 0 { return reducing(contribution, minimum, funding) }
+  none
+}
+
+fn raising(contribution: Contribution, minimum: Amount, funding: Funding) -> Text {
+  share = contribution.share()
+  lacking = share.lacking(minimum)
+  cap = wording.cap_name(contribution.cap.kind)
+  var text = "The minimum contribution is {show(minimum)}. "
+  if lacking == 0 {
+    return "{text}This parish is at its {cap}, so it isn't raised."
+  }
+
+  text += if share.cap < minimum {
+    "No parish is raised above its cap, so this one lacks only what brings it to its {cap}: "
+  } else {
+    "After the first round, this parish lacks the difference: "
+  }
+
+  text += "{show(share.amount + lacking)} - {show(share.amount)} = {show(lacking)}."
+  if funding.added() < funding.lacking {
+    text += " The target is too small to raise every parish that far, so the {show(funding.added())} "
+      + "that can be added is shared by what each lacks: {fraction(funding.added(), lacking, funding.lacking)}."
+  }
+
+  text
+}
+
+fn reducing(contribution: Contribution, minimum: Amount, funding: Funding) -> Text {
+  share = contribution.share()
+  spare = share.spare(minimum)
+  var text = "The minimum contribution is {show(minimum)}, "
+    + "and {show(funding.added())} was added to the parishes below it. "
+  if funding.made_up() > 0 {
+    text += "Of that, {show(funding.made_up())} makes up what the first round couldn't place. "
+  }
+
+  "{text}After the first round, this parish stood above the minimum by "
+    + "{show(share.amount)} - {show(minimum)} = {show(spare)}. "
+    + "The parishes above it share a reduction of {show(funding.taken_off())}, by how far above it each stood: "
+    + "{fraction(funding.taken_off(), spare, funding.spare)}."
+}
