@@ -964,6 +964,16 @@ test "the council is told if the target is too small for the minimum" with scena
   })
 }
 
+test "the largest minimum asks each parish for its cap" with scenarios {
+  with_minimum(() => {
+    change("policy.json", "100000", "1000000000000")
+    change("policy.json", `"minimum": 1000`, `"minimum": 1000000000000`)
+    write_offertories([15_000, 300_000_000_000, 300_000_000_000, 399_999_985_000])
+    rows = publish_to("out")
+    expect column(rows, "contribution") == column(rows, "average_income")
+  })
+}
+
 test "a merged parish has one minimum" with scenarios {
   with_minimum(() => {
     change("parishes.csv", "David,,,\n", "David,,,\nedmund,St Edmund,,2025,anne\n")
@@ -1108,7 +1118,7 @@ fn check_against_model(diocese: ModelDiocese) {
   expect outcome.stdout.ends_with("with a shortfall of {shown(shortfall)}.\n")
 
   all_banded = max(expected.sum(each => each.banded), 1)
-  all_steps = expected_steps(diocese.target, expected)
+  all_steps = expected_steps(diocese.target, diocese.minimum, expected)
   bills = expected_bills(expected, all_steps)
   has_balances = expected.any(each => each.balance != 0)
   expect has_line(council, "Settling up") == has_balances
@@ -1124,8 +1134,9 @@ fn check_against_model(diocese: ModelDiocese) {
     expect due == exact.due() and due <= parish.cap
 
     steps = ["first_share", "cut_by_cap", "relief", "redistributed"].map(name => cents(row, name))
-    expect steps
-      == [exact.first_share, exact.cut, exact.relief, exact.first_round + exact.second_round]
+    redistributed = exact.first_round + exact.raised - exact.reduced + exact.second_round
+    expect steps == [exact.first_share, exact.cut, exact.relief, redistributed]
+    expect row["notes"].contains("minimum") == (exact.raised > 0)
     expect has_line(council, "Parish ({parish.id}) {steps.map(shown).join(" ")} {shown(due)}")
 
     carried = parish.balance + due - bills[i]
@@ -1146,10 +1157,12 @@ fn check_against_model(diocese: ModelDiocese) {
     expect reasons_to_wait.any(reason => statement.replace("\n", " ").contains(reason))
       or carried == 0
     expect has_line(statement, "Redistributed in the first round {shown(exact.first_round)}")
-    expect has_line(
-      statement,
-      "Contribution before relief {shown(first - exact.cut + exact.first_round)}",
-    )
+    how_far = if exact.before_relief() == diocese.minimum { "to" } else { "towards" }
+    expect has_line(statement, "Raised {how_far} the minimum {shown(exact.raised)}")
+      == (exact.raised > 0)
+    expect has_line(statement, "Reduced by others' minimums {shown(-exact.reduced)}")
+      == (exact.reduced > 0)
+    expect has_line(statement, "Contribution before relief {shown(exact.before_relief())}")
     expect has_line(statement, "Redistributed in the second round {shown(exact.second_round)}")
     expect has_line(statement, "Contribution {shown(due)}")
     expect statement.count(" is missing. Its ") == parish.estimated.size

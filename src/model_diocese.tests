@@ -18,7 +18,7 @@ pub data ModelParish {
   balance: Int = 0,
 }
 
-pub data ModelDiocese { target: Int, parishes: List<ModelParish> }
+pub data ModelDiocese { target: Int, minimum: Int, parishes: List<ModelParish> }
 
 pub fn ModelParish.is_open(self, year: Int) -> Bool { @first_year <= year <= @last_year }
 
@@ -64,7 +64,8 @@ pub fn ModelDiocese.new(seed: u64) -> ModelDiocese {
     }
   }
 
-  ModelDiocese { target, parishes }
+  minimum = if rng.below(3) == 0 { 0 } else { rng.below(1_200_000) }
+  ModelDiocese { target, minimum, parishes }
 }
 
 pub fn dollars(cents: Int) -> Text {
@@ -75,6 +76,8 @@ pub fn ModelDiocese.files(self) -> Map<Text, Text> {
   var files = Map<Text, Text>()
   files["policy.json"] = `{"diocese": "D", "year": 2027, "target": `
     + dollars(@target)
+    + `, "minimum": `
+    + dollars(@minimum)
     + `, "average": {"from": 2023, "to": 2025}, "estimate_uplift_percent": 4,`
     + `"bands": [{"above": 20000, "percent": 5}, {"above": 150000, "percent": 9}],`
     + `"caps": {"percent_of_income": 11, "increase_percent": 8, "maximum": 25000},`
@@ -220,17 +223,31 @@ pub data Steps {
   first_share: Int,
   cut: Int,
   first_round: Int = 0,
+  raised: Int = 0,
+  reduced: Int = 0,
   relief: Int = 0,
   second_round: Int = 0,
 }
 
-pub fn Steps.due(self) -> Int { @first_share - @cut + @first_round - @relief + @second_round }
+pub fn Steps.before_relief(self) -> Int { @first_share - @cut + @first_round + @raised - @reduced }
+
+pub fn Steps.due(self) -> Int { @before_relief() - @relief + @second_round }
 
 fn rooms_left(parishes: [Expected], steps: [Steps]) -> List<Int> {
   List.filled_by(parishes.size, i => parishes[i].cap - steps[i].due())
 }
 
-pub fn expected_steps(target: Int, parishes: [Expected]) -> List<Steps> {
+fn apply_minimum(target: Int, minimum: Int, parishes: [Expected], edit steps: List<Steps>) {
+  below = List.filled_by(steps.size, i => max(min(minimum, parishes[i].cap) - steps[i].due(), 0))
+  above = steps.map(each => max(each.due() - minimum, 0))
+  available = target - steps.sum(each => min(each.due(), minimum))
+  for i, part in share(available, below, below) { steps[i].raised = part }
+
+  excess = max(steps.sum(each => each.due()) - target, 0)
+  for i, part in share(excess, above, above) { steps[i].reduced = part }
+}
+
+pub fn expected_steps(target: Int, minimum: Int, parishes: [Expected]) -> List<Steps> {
   banded = parishes.map(each => each.banded)
   var steps = List<Steps>()
   for i, first_share in share(target, banded, List.filled(parishes.size, target)) {
@@ -239,7 +256,11 @@ pub fn expected_steps(target: Int, parishes: [Expected]) -> List<Steps> {
 
   for i, part in share(steps.sum(each => each.cut), banded, rooms_left(parishes, steps)) {
     steps[i].first_round = part
-    steps[i].relief = (steps[i].due() * parishes[i].relief_percent).ceil_div(100)
+  }
+
+  apply_minimum(target, minimum, parishes, edit steps)
+  for i, parish in parishes {
+    steps[i].relief = (steps[i].due() * parish.relief_percent).ceil_div(100)
   }
 
   unrelieved = parishes.map(each => if each.relief_percent == 0 { each.banded } else { 0 })

@@ -67,6 +67,31 @@ awk -F, -v target="$target" '
   }
 ' facts.csv relief.csv unrelieved/comparison.csv reports/comparison.csv
 
+# A minimum that many parishes stand below, some of them at their caps.
+rm big/relief.csv
+cp big/policy.json policy.json
+sed 's/"caps"/"minimum": 4000, "caps"/' policy.json > big/policy.json
+"$PROGRAM" publish big minimum | grep -q 'shortfall of 0.00'
+mv policy.json big/
+cp relief.csv big/
+
+awk -F, -v target="$target" -v minimum=400000 '
+  function cents(amount) { sub(/\./, "", amount); return amount + 0 }
+  function wrong(message) { print message; failed = 1 }
+  FNR == 1 { next }
+  { gsub(/["\r]/, ""); due = cents($3); cap = cents($9) }
+  FILENAME == "unrelieved/comparison.csv" { stood[$1] = due; next }
+  { total += due }
+  stood[$1] < minimum && due != (cap < minimum ? cap : minimum) { wrong($1 " is wrongly raised") }
+  stood[$1] >= minimum && (due < minimum || due > stood[$1]) { wrong($1 " is wrongly reduced") }
+  due > stood[$1] { raised++ }
+  END {
+    if (!raised) wrong("nobody was raised")
+    if (total != target * 100) wrong("the contributions miss the target")
+    exit failed
+  }
+' unrelieved/comparison.csv minimum/comparison.csv
+
 # Every fifth parish corrects a return. The year is revised, and the next one settles up.
 awk -v parishes="$parishes" 'BEGIN {
   for (p = 1; p <= parishes; p += 5) {
