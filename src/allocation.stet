@@ -20,6 +20,7 @@ pub type Contribution {
   claim @due == @first_share - @cut + @first_round + @for_minimum - @relief + @second_round
   claim @cut >= 0 and @first_round >= 0 and @relief >= 0 and @second_round >= 0
   claim @due <= @cap.amount
+  claim 0 <= @first_share - @cut + @first_round <= @cap.amount
 
 pub fn Contribution.after_first_round(self) -> Money { @first_share - @cut + @first_round }
 
@@ -63,6 +64,13 @@ pub spec fn Contribution.is_capped(self, caps: Caps, payer: Payer) -> Bool {
   caps.allow(payer, @cap.amount)
     and not caps.allow(payer, @cap.amount + 0.01)
     and @first_share - @cut == min(@first_share, @cap.amount)
+}
+
+// The minimum moves a contribution only towards it, and never past it. So paying for one parish's
+// minimum never takes another below it.
+pub spec fn Contribution.is_moved_towards(self, minimum: Amount) -> Bool {
+  @after_first_round() <= @before_relief() <= minimum
+    or minimum <= @before_relief() <= @after_first_round()
 }
 
 // Relief takes off exactly its percentage, with any part of a cent in the parish's favor.
@@ -121,7 +129,7 @@ fn Contribution.new(banded: Amount, first_share: Money, cap: Cap) -> Contributio
 fn Contribution.room(self) -> Amount { @cap.amount - @due }
 
 fn Contribution.plus_first_round(self, part: Money) -> Contribution {
-  require 0 <= part <= @room()
+  require @due == @after_first_round() and 0 <= part <= @room()
 
   Contribution { ..self, first_round: @first_round + part, due: @due + part }
 }
@@ -157,6 +165,20 @@ fn share_within_caps(target: Amount, banded: [Amount], caps: [Cap]) -> (List<Con
     if result.1.left_over > 0 and each.banded > 0 { each.due == each.cap.amount }
   }
 
+  claim result.0.size == banded.size and result.1.level.weight >= 0 and result.1.left_over >= 0
+  claim every i, each in result.0 {
+    each.banded == banded[i]
+      and each.cap == caps[i]
+      and each.is_first_share_of(target, banded.sum())
+      and each.first_share - each.cut == min(each.first_share, each.cap.amount)
+      and is_part_at(
+        result.1.level,
+        each.first_round,
+        each.banded,
+        each.cap.amount - (each.first_share - each.cut),
+      )
+  }
+
   first_shares = sharing.split(target, banded)
   capped = List.filled_by(banded.size, i => Contribution(banded[i], first_shares[i], caps[i]))
 
@@ -172,8 +194,108 @@ fn meet_minimum(
   placed: [Contribution],
   unplaced: Amount,
 ) -> (List<Contribution>, Funding) {
-  adjusted = adjust(minimum, placed.map(each => each.share()), unplaced)
-  (List.filled_by(placed.size, i => placed[i].plus_minimum(adjusted.changes[i])), adjusted.funding)
+  require every each in placed {
+    each.for_minimum == 0 and each.relief == 0 and each.second_round == 0
+  }
+
+  claim result.0.size == placed.size
+  claim every i, each in result.0 {
+    each.has_first_round_of(placed[i])
+      and each.relief == 0
+      and each.second_round == 0
+      and each.is_moved_towards(minimum)
+  }
+
+  claim result.0.sum(each => each.for_minimum) == result.1.made_up() <= unplaced
+  claim result.0.sum(each => each.due) == placed.sum(each => each.due) + result.1.made_up()
+  claim if result.1.made_up() < unplaced {
+    every each in result.0 { each.for_minimum >= 0 }
+  }
+
+  claim if every each in placed { each.due >= minimum } {
+    every each in result.0 { each.for_minimum == 0 }
+  }
+
+  claim if placed.sum(each => min(minimum, each.cap.amount))
+      <= placed.sum(each => each.due) + unplaced {
+    every each in result.0 { each.due >= min(minimum, each.cap.amount) }
+  }
+
+  claim if adjust(minimum, placed.map(each => each.share()), unplaced) returns adjusted {
+    result.0.map(each => each.for_minimum) == adjusted.changes and result.1 == adjusted.funding
+  }
+
+  shares = placed.map(each => each.share())
+  prove shares.sum(each => each.amount) == placed.sum(each => each.due)
+  prove shares.sum(each => min(minimum, each.cap))
+    == placed.sum(each => min(minimum, each.cap.amount))
+  adjusted = adjust(minimum, shares, unplaced)
+  in_full = List.filled_by(placed.size, i => placed[i].plus_minimum(adjusted.changes[i]))
+  prove in_full.sum(each => each.for_minimum) == adjusted.changes.sum()
+  (in_full, adjusted.funding)
+}
+
+spec fn Contribution.has_first_round_of(self, other: Contribution) -> Bool {
+  @banded == other.banded
+    and @first_share == other.first_share
+    and @cap == other.cap
+    and @cut == other.cut
+    and @first_round == other.first_round
+}
+
+// Takes relief off, and shares it out in the second round.
+fn grant_relief(in_full: [Contribution], payers: [Payer]) -> (List<Contribution>, Round) {
+  require in_full.size == payers.size
+  require every each in in_full { each.relief == 0 and each.second_round == 0 }
+  claim result.0.size == in_full.size and result.1.level.weight >= 0 and result.1.left_over >= 0
+  claim result.0.sum(each => each.due) + result.1.left_over == in_full.sum(each => each.due)
+  claim result.1.pool == result.0.sum(each => each.relief)
+  claim result.1.pool == result.0.sum(each => each.second_round) + result.1.left_over
+  claim if every payer in payers { payer.relief == 0 } {
+    every each in result.0 { each.due == each.before_relief() }
+  }
+
+  claim every i, each in result.0 {
+    each.has_first_round_of(in_full[i])
+      and each.for_minimum == in_full[i].for_minimum
+      and each.is_relieved(payers[i])
+  }
+
+  claim every i, each in result.0 {
+    if payers[i].relief > 0 {
+      each.second_round == 0
+    } else {
+      each.relief == 0
+        and is_part_at(
+          result.1.level,
+          each.second_round,
+          each.banded,
+          each.cap.amount - each.before_relief(),
+        )
+        and if result.1.left_over > 0 and each.banded > 0 { each.due == each.cap.amount }
+    }
+  }
+
+  relieved = List.filled_by(payers.size, i => in_full[i].less_relief(payers[i].relief))
+
+  pool = relieved.sum(each => each.relief)
+  prove if every payer in payers { payer.relief == 0 } { pool == 0 } by {
+    prove every each in relieved { each.relief == 0 }
+  }
+
+  stakes = List.filled_by(payers.size, i => Stake {
+    weight: if payers[i].relief > 0 { 0 } else { in_full[i].banded },
+    room: relieved[i].room(),
+  })
+
+  shared = sharing.fill(pool, stakes)
+  prove every part in shared.shares { part >= 0 }
+  prove every part in shared.shares { part <= pool }
+  contributions = List.filled_by(payers.size, i => relieved[i].plus_second_round(shared.shares[i]))
+  prove contributions.sum(each => each.second_round) == shared.shares.sum()
+  prove relieved.sum(each => each.due) + pool == in_full.sum(each => each.due)
+  prove contributions.sum(each => each.due) == relieved.sum(each => each.due) + shared.shares.sum()
+  (contributions, Round { pool, level: shared.level, left_over: shared.left_over })
 }
 
 // The contributions are in the same order as the payers.
@@ -220,6 +342,26 @@ pub fn allocate(
     each.is_redistributed_at(result.first_round.level, result.second_round.level, payers[i])
   }
 
+  // The minimum is applied to what the first round gave, and does nothing if nobody is below it.
+  claim if adjust(
+    minimum,
+    result.contributions.map(each => each.share()),
+    result.first_round.left_over,
+  ) returns adjusted {
+    result.contributions.map(each => each.for_minimum) == adjusted.changes
+      and result.funding == adjusted.funding
+  }
+
+  claim every each in result.contributions { each.is_moved_towards(minimum) }
+  claim if every each in result.contributions { each.after_first_round() >= minimum } {
+    every each in result.contributions { each.for_minimum == 0 }
+  }
+
+  // If the target is large enough, only a cap or relief keeps a parish below the minimum.
+  claim if result.contributions.sum(each => min(minimum, each.cap.amount)) <= target {
+    every each in result.contributions { each.before_relief() >= min(minimum, each.cap.amount) }
+  }
+
   // No parish exceeds a cap, or is asked for more than its income.
   claim every i, payer in payers { caps.allow(payer, result.contributions[i].due) }
   claim every i, payer in payers { result.contributions[i].due <= payer.income }
@@ -230,9 +372,11 @@ pub fn allocate(
   claim share_within_caps(target, amounts, limits) returns _
   claim if share_within_caps(target, amounts, limits) returns (shared, round) {
     meet_minimum(minimum, shared, round.left_over) returns _
-      and if meet_minimum(minimum, shared, round.left_over) returns (unrelieved, _) {
-        every i, each in result.contributions { each.before_relief() == unrelieved[i].due }
-      }
+  }
+
+  claim if share_within_caps(target, amounts, limits) returns (shared, round)
+      and meet_minimum(minimum, shared, round.left_over) returns (unrelieved, _) {
+    every i, each in result.contributions { each.before_relief() == unrelieved[i].due }
   }
 
   claim if every payer in payers { payer.relief == 0 } {
@@ -257,28 +401,27 @@ pub fn allocate(
   banded: List<Amount> = payers.map(payer => banded_amount(bands, payer.income))
   (placed, first_round) = share_within_caps(target, banded, payers.map(payer => caps.lowest(payer)))
   (in_full, funding) = meet_minimum(minimum, placed, first_round.left_over)
-  relieved = List.filled_by(payers.size, i => in_full[i].less_relief(payers[i].relief))
-
-  pool = relieved.sum(each => each.relief)
-  prove if every payer in payers { payer.relief == 0 } { pool == 0 } by {
-    prove every each in relieved { each.relief == 0 }
+  (contributions, second_round) = grant_relief(in_full, payers)
+  prove every i, each in contributions {
+    each.share() == placed[i].share()
+      and each.for_minimum == in_full[i].for_minimum
+      and each.banded == banded[i]
+      and each.cap == placed[i].cap
   }
 
-  stakes = List.filled_by(payers.size, i => Stake {
-    weight: if payers[i].relief > 0 { 0 } else { banded[i] },
-    room: relieved[i].room(),
-  })
-
-  shared = sharing.fill(pool, stakes)
-  prove every part in shared.shares { part >= 0 }
-  prove every part in shared.shares { part <= pool }
-  contributions = List.filled_by(payers.size, i => relieved[i].plus_second_round(shared.shares[i]))
+  prove contributions.map(each => each.share()) == placed.map(each => each.share())
+  prove contributions.map(each => each.for_minimum) == in_full.map(each => each.for_minimum)
+  prove contributions.sum(each => each.banded) == banded.sum()
+  prove contributions.sum(each => min(minimum, each.cap.amount))
+    == placed.sum(each => min(minimum, each.cap.amount))
+  prove contributions.sum(each => each.first_round) == placed.sum(each => each.first_round)
+  prove contributions.sum(each => each.for_minimum) == in_full.sum(each => each.for_minimum)
   Allocation {
     contributions,
     first_round,
     funding,
-    second_round: Round { pool, level: shared.level, left_over: shared.left_over },
-    shortfall: first_round.left_over - funding.made_up() + shared.left_over,
+    second_round,
+    shortfall: first_round.left_over - funding.made_up() + second_round.left_over,
   }
 }
 
@@ -305,6 +448,13 @@ pub proof fn relief_is_worth_what_it_says(
   prove unrelieved.map(payer => banded_amount(bands, payer.income))
     == payers.map(payer => banded_amount(bands, payer.income))
   prove unrelieved.map(payer => caps.lowest(payer)) == payers.map(payer => caps.lowest(payer))
+  prove if allocate(target, bands, caps, payers, minimum) returns granted
+      and allocate(target, bands, caps, unrelieved, minimum) returns in_full {
+    every i, each in granted.contributions {
+      each.before_relief() == in_full.contributions[i].before_relief()
+        and each.before_relief() == in_full.contributions[i].due
+    }
+  }
 }
 
 // Compares any two parishes, with no mention of the levels. While one could take more in a round,

@@ -168,6 +168,7 @@ pub fn assess(diocese: Diocese, issued: Issued? = none) -> Assessment {
       payer = each.standing.payer()
       each.contribution.banded == banded_amount(diocese.policy.bands, payer.income)
         and each.contribution.is_capped(diocese.policy.caps, payer)
+        and each.contribution.is_moved_towards(diocese.policy.minimum)
         and each.contribution.is_relieved(payer)
         and each.contribution.is_redistributed_at(
           result.first_round.level, result.second_round.level, payer,
@@ -184,7 +185,8 @@ pub fn assess(diocese: Diocese, issued: Issued? = none) -> Assessment {
     }
   }
 
-  // The contributions are the allocation's to the cent, so what's proved of relief holds here too.
+  // The contributions are the allocation's to the cent, so what's proved of relief and the minimum
+  // holds here too.
   claim if succeeds {
     if allocate(
       diocese.policy.target,
@@ -194,6 +196,7 @@ pub fn assess(diocese: Diocese, issued: Issued? = none) -> Assessment {
       diocese.policy.minimum,
     ) returns allocated {
       result.parishes.map(each => each.contribution) == allocated.contributions
+        and result.funding == allocated.funding
     }
   }
 
@@ -252,6 +255,8 @@ pub fn assess(diocese: Diocese, issued: Issued? = none) -> Assessment {
     == allocation.contributions.sum(each => each.due)
   prove parishes.sum(each => each.contribution.first_round)
     == allocation.contributions.sum(each => each.first_round)
+  prove parishes.sum(each => each.contribution.for_minimum)
+    == allocation.contributions.sum(each => each.for_minimum)
   prove parishes.sum(each => each.contribution.second_round)
     == allocation.contributions.sum(each => each.second_round)
   prove parishes.sum(each => each.contribution.relief)
