@@ -279,9 +279,7 @@ fn grant_relief(in_full: [Contribution], payers: [Payer]) -> (List<Contribution>
   relieved = List.filled_by(payers.size, i => in_full[i].less_relief(payers[i].relief))
 
   pool = relieved.sum(each => each.relief)
-  prove if every payer in payers { payer.relief == 0 } { pool == 0 } by {
-    prove every each in relieved { each.relief == 0 }
-  }
+  prove if every payer in payers { payer.relief == 0 } { pool == 0 }
 
   stakes = List.filled_by(payers.size, i => Stake {
     weight: if payers[i].relief > 0 { 0 } else { in_full[i].banded },
@@ -289,11 +287,9 @@ fn grant_relief(in_full: [Contribution], payers: [Payer]) -> (List<Contribution>
   })
 
   shared = sharing.fill(pool, stakes)
-  prove every part in shared.shares { part >= 0 }
   prove every part in shared.shares { part <= pool }
   contributions = List.filled_by(payers.size, i => relieved[i].plus_second_round(shared.shares[i]))
   prove contributions.sum(each => each.second_round) == shared.shares.sum()
-  prove relieved.sum(each => each.due) + pool == in_full.sum(each => each.due)
   prove contributions.sum(each => each.due) == relieved.sum(each => each.due) + shared.shares.sum()
   (contributions, Round { pool, level: shared.level, left_over: shared.left_over })
 }

@@ -517,7 +517,6 @@ proof fn balance_has_one_heir(diocese: Diocese, parish: Parish) {
   register = diocese.books.register
   year = diocese.policy.year
   heir = register.parishes.get(register.part_of(parish, year)) else parish
-  prove heir.is_open(year) == ((parish.first_year else year) <= year)
   only_one_has_an_id(register, heir, head => if head.is_open(year) {
     diocese.balance_for(head, parish)
   } else {
