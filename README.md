@@ -26,26 +26,37 @@ input, which it lists, and with 2 for a wrong command or a file that it can't re
 4. The bands turn the average into a **banded amount**, and the target is shared in proportion to
    those. That's each parish's **first share**.
 5. A share is cut to the parish's lowest **cap**. In a first round, what was cut off is
-   **redistributed** by banded amount, as far as the others' caps allow. That gives each parish's
+   **redistributed** by banded amount, as far as the others' caps allow.
+6. A parish that stands below the **minimum** is raised to it, whether or not the bands charge it.
+   What's added first makes up what the first round couldn't place. The rest comes off the parishes
+   above the minimum, in proportion to how far above it each one is. That gives each parish's
    **contribution before relief**.
-6. A parish with **hardship relief** contributes what its percentage leaves of that, rounded down.
+   - A merged parish has one minimum.
+   - No parish is raised above its lowest cap, so one with no income still contributes nothing.
+   - No parish is reduced below the minimum. If the target is too small to raise them all, those
+     below share what there is, in proportion to what each lacks, and the comparison says so.
+   - Relief can still take a contribution below the minimum, and a credit can take a bill below it.
+7. A parish with **hardship relief** contributes what its percentage leaves of that, rounded down.
    Relief of 0% is no relief.
-7. In a second round, the total relief is redistributed in the same way among the parishes without
-   relief. What nobody can take, in either round, is the **declared shortfall**.
-8. A parish's **bill**, which is what it's asked to pay, is its contribution after **settling up**
+8. In a second round, the total relief is redistributed like the first, among the parishes without
+   relief. What nobody can take, in either round, is the **declared shortfall**, less what the
+   minimum made up.
+9. A parish's **bill**, which is what it's asked to pay, is its contribution after **settling up**
    any **balance** from last year. A balance is above zero if the parish owes it, and a merged parish
    brings forward its forerunners' as well.
    - A parish that owes can pay as far as its cap leaves room, but pays nothing while it has relief.
    - A parish that's owed can take up to its contribution.
    - The side with the smaller total settles all that it can. The other shares that total, in
      proportion to what each could have settled.
-9. The balance **carried forward** is the one brought forward, plus the contribution, less the bill.
-   Next year's increase is measured from the contribution, and never from the bill.
+10. The balance **carried forward** is the one brought forward, plus the contribution, less the bill.
+    Next year's increase is measured from the contribution, and never from the bill.
 
-The comparison's "Redistributed" holds both rounds, and a parish's statement shows them apart. In a
-revision, or if any parish brings a balance forward, both have a section "Settling up", and each
-statement begins with the bill. The spreadsheet always ends with `brought_forward`, `billed` and
-`carried_forward`.
+The comparison's "Redistributed" holds both rounds and what the minimum added or took off, so it may
+be below zero. A parish's statement shows them apart, and one that was raised has the note `minimum`.
+
+In a revision, or if any parish brings a balance forward, the comparison and the statements have a
+section "Settling up", and each statement begins with the bill. The spreadsheet always ends with
+`brought_forward`, `billed` and `carried_forward`.
 
 ## After a late return
 One late return or appeal can change most of the contributions. The bills that have gone out stand,
@@ -121,6 +132,7 @@ A collection that's booked as income is still assessed if it's taken out in the 
 | `average` | The years of returns to average, `from` and `to`. |
 | `bands` | Each band's `percent` applies to the income `above` its start, up to the next band's. |
 | `caps` (optional) | Any of `percent_of_income` (100 if it's left out), `increase_percent` over last year's contribution before relief, and a `maximum` amount. |
+| `minimum` (optional) | The amount that step 6 raises a parish to, as in `"minimum": 1000`. It's zero if it's left out. |
 | `exemptions` (optional) | For a category, the `first` amount in each return is exempt, and then a `percent` of the rest. |
 | `estimate_uplift_percent` (optional) | What an estimate adds for each year since the figure that it's based on. |
 
@@ -156,7 +168,7 @@ been read, and stop at the assessment from which the reports are written.
 **Contributions**
 - The contributions and the declared shortfall add up to the target, to the cent.
 - No contribution is more than any of the parish's caps, or than its average income, even after
-  redistribution.
+  redistribution and the minimum.
 - Each first share is within a cent of its exact proportion by the bands, and is cut only as far as
   the lowest cap.
 - A parish that has relief contributes exactly what its percentage leaves, rounded down, of what it
@@ -165,6 +177,15 @@ been read, and stop at the assessment from which the reports are written.
   those without any. Each round is taken at one rate, to within a cent for each parish, and none is
   brought to its cap unless that rate would take it there.
 - There's a shortfall only if every parish that the bands charge is at its cap or has relief.
+
+**The minimum**
+- It moves a contribution before relief only towards the minimum, and never past it. So paying for
+  one parish's minimum never takes another below it, though relief then may.
+- If no parish stands below it after the first round, nothing is added or taken off.
+- If the target covers the minimum for every parish, or its cap where that's lower, each
+  contribution before relief is at least that.
+- No parish is reduced until all that the first round couldn't place is made up. Each reduction is
+  within a cent of its proportion.
 
 **Bills and balances**
 - A parish brings forward its own balance and those of all that merged into it. Together, the
@@ -187,10 +208,11 @@ These are only tested, mostly by comparing what's published for random dioceses 
 - That an amount which is split at its comma is refused, and so is a reason that's only digits.
 - That good input is accepted, and that bad input is refused with the right message.
 - Who gets an odd cent.
+- That all there is goes to the parishes below the minimum, if the target is too small for it.
 - That the published spreadsheet reads back, as the issued file and as next year's contributions.csv.
   So the proofs cover one year, and following a balance from one year to the next is only tested.
-- What the reports print, including who gets the note `loss`, and that `publish` writes all of its
-  files or none.
+- What the reports print, including who gets the notes `loss` and `minimum`, and that `publish`
+  writes all of its files or none.
 
 The sizes of numbers are checked at run time.
 
