@@ -131,7 +131,7 @@ A collection that's booked as income is still assessed if it's taken out in the 
 | `diocese`, `year`, `target` | Who is raising how much, for which year. |
 | `average` | The years of returns to average, `from` and `to`. |
 | `bands` | Each band's `percent` applies to the income `above` its start, up to the next band's. |
-| `caps` (optional) | Any of `percent_of_income` (100 if it's left out), `increase_percent` over last year's contribution before relief, and a `maximum` amount. |
+| `caps` (optional) | Any of `percent_of_income` (100 if it's left out), `increase_percent` over last year's contribution plus any relief (no limit if that was zero), and a `maximum` amount. |
 | `minimum` (optional) | The amount that step 6 raises a parish to, as in `"minimum": 1000`. It's zero if it's left out. |
 | `exemptions` (optional) | For a category, the `first` amount in each return is exempt, and then a `percent` of the rest. |
 | `estimate_uplift_percent` (optional) | What an estimate adds for each year since the figure that it's based on. |
@@ -162,8 +162,9 @@ been read, and stop at the assessment from which the reports are written.
   after any number of mergers, and for no other.
 - The average is over the years in which the parish or any that merged into it was open. It's 0 if
   there were none.
-- A parish has its own relief, and its increase is measured from last year's contributions, before
-  relief, of it and those that merged into it.
+- A parish gets the relief that was granted to it, and no other's.
+- Its increase is measured from what it and those that merged into it contributed last year, plus
+  any relief that they had. If that's zero, it has no limit on its increase.
 
 **Contributions**
 - The contributions and the declared shortfall add up to the target, to the cent.
@@ -173,34 +174,41 @@ been read, and stop at the assessment from which the reports are written.
   the lowest cap.
 - A parish that has relief contributes exactly what its percentage leaves, rounded down, of what it
   would if nobody had relief.
-- The first round is shared among all the parishes, and the second, which is the total relief, among
-  those without any. Each round is taken at one rate, to within a cent for each parish, and none is
-  brought to its cap unless that rate would take it there.
+- The first round is shared among all the parishes that the bands charge. The second shares the
+  total relief among those of them that have none.
+- Each round is shared in proportion to the banded amounts, to within a cent. A parish is brought to
+  its cap only if its proportion would take it there.
 - There's a shortfall only if every parish that the bands charge is at its cap or has relief.
 
 **The minimum**
-- It moves a contribution before relief only towards the minimum, and never past it. So paying for
-  one parish's minimum never takes another below it, though relief then may.
+- Before relief, a parish is raised or reduced only towards the minimum, and never past it. So paying
+  for one parish's minimum never takes another below it, though relief then may.
 - If no parish stands below it after the first round, nothing is added or taken off.
-- If the target covers the minimum for every parish, or its cap where that's lower, each
-  contribution before relief is at least that.
-- No parish is reduced until all that the first round couldn't place is made up. Each reduction is
-  within a cent of its proportion.
+- Before relief, every parish reaches the minimum, or its cap if that's lower, so long as the target
+  is enough for them all to.
+- No parish is reduced until all that the first round couldn't place is made up. Each reduction is in
+  proportion to how far the parish stood above the minimum, to within a cent.
 
 **Bills and balances**
+
+What's proved of balances rests on three steps that are only tested: looking up each parish's balance
+from last year, passing on its cap and whether it has relief when the bills are settled, and working
+out the balance that's carried forward.
 - A parish brings forward its own balance and those of all that merged into it. Together, the
   parishes bring forward the sum of last year's balances, to the cent.
 - Without `--issued`, the bills and the shortfall add up to the target, and no bill is below zero or
   above any of the parish's caps.
 - Settling up moves a balance only towards zero, never past it, and never raises the bill of a parish
   with relief.
-- The smaller side settles all that those rules allow, and each parish on the other is within a cent
-  of its proportion.
+- Of the parishes that owe and those that are owed, the side with the smaller total settles all that
+  it can. The other side shares that total as step 9 says, to within a cent.
 - With `--issued`, each bill is the one that was read for that parish. The contributions, the
   shortfall and the balances brought forward are as they'd be without it. So if the bills are those
   that the same folder gave, no figure changes.
 
-These are only tested, mostly by comparing what's published for random dioceses with
+**Only tested**
+
+These are tested, mostly by comparing what's published for random dioceses with
 [a plain model](src/model_diocese.tests), and by examples:
 - Reading the files: the policy, the cells of each row (such as an amount, a sign or a category),
   that no row, return or file is skipped, and that only the right years' rows are used.
@@ -208,11 +216,12 @@ These are only tested, mostly by comparing what's published for random dioceses 
 - That an amount which is split at its comma is refused, and so is a reason that's only digits.
 - That good input is accepted, and that bad input is refused with the right message.
 - Who gets an odd cent.
-- That all there is goes to the parishes below the minimum, if the target is too small for it.
+- That the parishes below the minimum get all that the others can spare, when the target is too
+  small to raise them all.
 - That the published spreadsheet reads back, as the issued file and as next year's contributions.csv.
   So the proofs cover one year, and following a balance from one year to the next is only tested.
-- What the reports print, including who gets the notes `loss` and `minimum`, and that `publish`
-  writes all of its files or none.
+- What the reports print, including who gets the notes `ESTIMATED`, `loss` and `minimum`.
+- That `publish` writes all of its files or none.
 
 The sizes of numbers are checked at run time.
 
