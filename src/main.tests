@@ -1243,3 +1243,57 @@ test "through revisions, mergers and years, a balance is all that was due less a
     }
   })
 }
+
+// St Anne is below the first band, and the others' shares are 40,000 and 60,000.
+fn with_three_parishes(scene: fn()) {
+  with_four_parishes(() => {
+    change("policy.json", `"above": 0`, `"above": 20000`)
+    change("policy.json", `,"caps": {"increase_percent": 25}`, "")
+    change("parishes.csv", "david,St David,,,\n", "")
+    remove("returns/2025/david.csv")
+    for (id, offertory) in [("anne", 15_000), ("bede", 420_000), ("clare", 620_000)] {
+      write_return(id, "Offertory,{offertory}.00")
+    }
+
+    write_file(
+      "d/contributions.csv",
+      "parish,year,contribution,relief\n"
+        + "anne,2026,0.00,0.00\nbede,2026,40000.00,0.00\nclare,2026,60000.00,0.00\n",
+    )
+    scene()
+  })
+}
+
+const published_headings = "parish,year,contribution,relief,name,average_income,banded_amount,"
+  + "first_share,cap,cut_by_cap,redistributed,last_contribution,notes,"
+  + "brought_forward,billed,carried_forward"
+
+// St Bede owes 5,000, and St Clare is owed 5,000.
+const spreadsheet_of_2026 = "\u{feff}{published_headings}\n"
+  + "anne,2026,0.00,0.00,St Anne,15000.00,0.00,0.00,15000.00,0.00,0.00,0.00,not charged by the bands,0.00,0.00,0.00\n"
+  + "bede,2026,40000.00,0.00,St Bede,420000.00,40000.00,40000.00,420000.00,0.00,0.00,40000.00,,0.00,35000.00,5000.00\n"
+  + "clare,2026,60000.00,0.00,St Clare,620000.00,60000.00,60000.00,620000.00,0.00,0.00,60000.00,,0.00,65000.00,-5000.00\n"
+
+const balances_of_2026 =
+  "parish,year,contribution,relief,carried_forward\nanne,2026,0.00,0.00,0.00\n"
+    + "bede,2026,40000.00,0.00,5000.00\nclare,2026,60000.00,0.00,-5000.00\n"
+
+test "balances aren't dropped because their heading was changed" with scenarios {
+  (text, heading, clues) = each(
+    (balances_of_2026, "carried_foward", "carried_foward"),
+    (spreadsheet_of_2026, "c/f", "brought_forward, billed"),
+  )
+  with_three_parishes(() => {
+    write_file("d/contributions.csv", text)
+    expect has_line(
+      run_command("council d").stdout,
+      "St Bede (bede) 5,000.00 40,000.00 45,000.00 0.00",
+    )
+
+    change("contributions.csv", "carried_forward", heading)
+    expect run_command("council d") == refusal([
+      "contributions.csv: the first row mentions bills or balances ({clues}) but has no heading for carried_forward; "
+        + "put that over the balances that were carried forward, or over a blank column if there are none",
+    ])
+  })
+}
