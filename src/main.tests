@@ -1297,3 +1297,55 @@ test "balances aren't dropped because their heading was changed" with scenarios 
     ])
   })
 }
+
+type Renaming = retyped(Text) | prefixed(Text) | without_letter(u8) | like_another(u8) | capitals
+
+fn Renaming.of(self, heading: Str, headings: [Str]) -> Text {
+  match self {
+    :retyped(text) => text
+    :prefixed(text) => "{text} {heading}"
+    :without_letter(index) => {
+      at = Int(index) % heading.size
+      "{heading[..at]}{heading[at + 1..]}"
+    }
+    :like_another(index) => headings[Int(index) % headings.size]
+    :capitals => heading.upper_ascii()
+  }
+}
+
+// Renames each heading of the published spreadsheet in `file`, one at a time.
+fn check_renamed_headings(command: Str, file: Str, renaming: Renaming) {
+  meant = run_command(command)
+  expect meant.exit_code == 0
+
+  text = published(file).trim_prefix("\u{feff}")
+  first_row = text.lines()[0]
+  headings = first_row.split(',').list()
+  for at, heading in headings {
+    var renamed: List<Text> = headings.map(each => "{each}")
+    renamed[at] = renaming.of(heading, headings)
+    var writer = csv.Writer.for_programs(',')
+    writer.write_row(renamed)
+    write_file(file, writer.take_text() + text[first_row.size..].trim_start())
+
+    outcome = run_command(command)
+    expect outcome == meant
+      or (outcome.exit_code == 1
+        and outcome.stdout == ""
+        and outcome.stderr.contains(file.trim_prefix("d/")))
+  }
+}
+
+test "renaming a heading of last year's spreadsheet changes no figure, or is refused" (
+  seed: u64,
+  renaming: Renaming,
+) with scenarios {
+  set_time_limit(120s)
+  scenarios.run(main, autostart: false, () => {
+    for name, text in ModelDiocese(seed).files() { write_file("d/{name}", text) }
+    _ = publish_to("out")
+    write_file("d/contributions.csv", published("out/comparison.csv"))
+    change("policy.json", `"year": 2027`, `"year": 2028`)
+    check_renamed_headings("council d", "d/contributions.csv", renaming)
+  })
+}
