@@ -33,6 +33,7 @@
 13. With no minimum, or one that no parish stands below, every figure and report is as it would be
     without one.
 14. Paying for one parish's minimum never takes another's contribution before relief below it.
+15. Renaming any one heading of a published spreadsheet either changes no figure or is refused.
 
 ## Other rules
 - The bands are marginal, as in an income tax, and their rates are only proportions: what they give

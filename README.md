@@ -105,7 +105,7 @@ Decimals need a point, as in `12.5`, and never a comma.
 | parishes.csv | parish, name, first_year, last_year, merged_into | Every parish, past and present. `parish` is an id such as `st-anne`. The years are the first and last that it owes a return for, and may be blank. |
 | accounts.csv | parish, account, category, sign | What each account means. A row with no parish is for all of them, and a parish's own row comes first, but can't undo a `passed_on`. `sign` is blank, or `reversed` if the books show that account as negative. |
 | returns/YEAR/PARISH.csv | account, amount | One annual return, in the parish's own words. Amounts may look like `1234.5`, `"$1,234.50"` or `(20.00)`. |
-| contributions.csv | parish, year, contribution, relief | Each parish's contribution last year, and the amount of any relief. A column `carried_forward` may give its balance, of either sign, which is zero if that's blank or absent. Last year's latest comparison.csv will do as it is. |
+| contributions.csv | parish, year, contribution, relief | Each parish's contribution last year, and the amount of any relief. A column `carried_forward` may give its balance, of either sign, which is zero if that's blank. The column may be absent only if no heading contains `bill`, `carried`, `forward` or `balance`, in any case. Last year's latest comparison.csv will do as it is. |
 | relief.csv (optional) | parish, year, percent, reason | Hardship relief, for the year that's assessed. |
 | estimates.csv (optional) | parish, year, assessable_income, reason | The finance office's figures for missing returns. |
 

@@ -49,7 +49,12 @@ pub fn read_contributions(
   edit problems: Problems,
 ) -> Map<ParishId, LastYear> {
   var found = Map<ParishId, LastYear>()
-  has_balances = sheet.has_column("carried_forward")
+  has_balances = has_settling_column(
+    sheet,
+    "carried_forward",
+    "the balances that were carried forward, or over a blank column if there are none",
+    edit problems,
+  )
   more_columns: List<Text> = if has_balances { ["carried_forward"] } else { [] }
   sheet.each_row<ContributionRow>(edit problems, more_columns, (row, cells) => {
     if row.year != year { return }
@@ -76,7 +81,7 @@ pub fn read_contributions(
 // since its bills were its contributions. Fails with every problem that it finds.
 pub fn read_issued(sheet: Sheet, register: Register, year: Year) -> Map<ParishId, Amount> {
   var problems = Problems(), bills = Map<ParishId, Amount>(), listed = Set<ParishId>()
-  heading: Text = if sheet.has_column("billed") { "billed" } else { "contribution" }
+  heading: Text = if sheet.headings().has("billed") { "billed" } else { "contribution" }
   sheet.each_row<IssuedRow>(edit problems, [heading], (row, cells) => {
     if row.year != year { return }
     id = open_parish(register, row.parish, row.year)
@@ -95,6 +100,25 @@ pub fn read_issued(sheet: Sheet, register: Register, year: Year) -> Map<ParishId
   problems.stop_if_any()
 
   bills
+}
+
+const settling_words: List<Text> = ["bill", "carried", "forward", "balance"]
+
+// A sheet may lack this column only if no heading is about bills or balances. Otherwise the column
+// was probably renamed, and going on without it would change the bills.
+fn has_settling_column(sheet: Sheet, heading: Text, holds: Str, edit problems: Problems) -> Bool {
+  headings = sheet.headings()
+  if headings.has(heading) { return true }
+
+  clues = headings.filter(each => settling_words.any(word => each.contains(word)))
+  if not clues.is_empty() {
+    problems.add(
+      sheet.name,
+      "the first row mentions bills or balances ({clues.join(", ")}) but has no heading for {heading}; put that over {holds}",
+    )
+  }
+
+  false
 }
 
 pub fn read_hardships(

@@ -101,8 +101,14 @@ test "a balance has either sign, and is zero if it's blank or has no column" {
   expect balance("carried_forward", `"1,500.25"`) == "1500.25"
   expect balance("Carried forward", each("-20", "(20.00)")) == "-20.00"
   expect balance("carried_forward", each("", " ")) == "0.00"
-  expect balance("brought_forward", "20") == "0.00"
+  expect balance("arrears", "20") == "0.00"
   expect balance("carried_forward", "n/a") == `f:2: "n/a" isn't an amount such as 1,234.50`
+}
+
+test "any heading about bills or balances makes carried_forward needed" {
+  heading = each("brought_forward", "Billing address", "CARRIED", "Forwarded", "old balances")
+  expect balance(heading, "20").contains("has no heading for carried_forward")
+  expect balance("{heading},carried_forward", "20,30") == "30.00"
 }
 
 test "a balance that's split at its comma, or moved by such a split, is refused" {

@@ -32,10 +32,10 @@ fn Sheet.reader(self) -> csv.Reader {
   reader
 }
 
-// It's false if the headings can't be read, which `each_row` reports.
-pub fn Sheet.has_column(self, heading: Str) -> Bool {
-  reader = @reader() catch _ { return false }
-  reader.names.any(name => name == heading)
+// There are none if they can't be read, which `each_row` reports.
+pub fn Sheet.headings(self) -> List<Text> {
+  reader = @reader() catch _ { return [] }
+  reader.names
 }
 
 // Passes each row to `handle`, and records a problem for each that can't be read or is refused.
