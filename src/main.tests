@@ -1298,6 +1298,27 @@ test "balances aren't dropped because their heading was changed" with scenarios 
   })
 }
 
+// Both balances were settled.
+const spreadsheet_of_2027 = "\u{feff}{published_headings}\n"
+  + "anne,2027,0.00,0.00,St Anne,15000.00,0.00,0.00,15000.00,0.00,0.00,0.00,not charged by the bands,0.00,0.00,0.00\n"
+  + "bede,2027,40000.00,0.00,St Bede,420000.00,40000.00,40000.00,420000.00,0.00,0.00,40000.00,,5000.00,45000.00,0.00\n"
+  + "clare,2027,60000.00,0.00,St Clare,620000.00,60000.00,60000.00,620000.00,0.00,0.00,60000.00,,-5000.00,55000.00,0.00\n"
+
+test "issued bills aren't replaced because their heading was changed" with scenarios {
+  with_three_parishes(() => {
+    write_file("d/contributions.csv", balances_of_2026)
+    write_file("issued.csv", spreadsheet_of_2027)
+    revised = run_command("council d --issued issued.csv").stdout
+    expect has_line(revised, "St Bede (bede) 5,000.00 40,000.00 45,000.00 0.00")
+
+    write_file("issued.csv", spreadsheet_of_2027.replace("billed", "amount billed"))
+    expect run_command("council d --issued issued.csv") == refusal([
+      "issued.csv: the first row mentions bills or balances (brought_forward, amount_billed, carried_forward) "
+        + "but has no heading for billed; put that over the bills that were issued",
+    ])
+  })
+}
+
 type Renaming = retyped(Text) | prefixed(Text) | without_letter(u8) | like_another(u8) | capitals
 
 fn Renaming.of(self, heading: Str, headings: [Str]) -> Text {
