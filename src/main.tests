@@ -1370,3 +1370,24 @@ test "renaming a heading of last year's spreadsheet changes no figure, or is ref
     check_renamed_headings("council d", "d/contributions.csv", renaming)
   })
 }
+
+test "renaming a heading of the issued spreadsheet changes no figure, or is refused" (
+  seed: u64,
+  renaming: Renaming,
+) with scenarios {
+  set_time_limit(120s)
+  diocese = ModelDiocese(seed)
+  scenarios.run(main, autostart: false, () => {
+    for name, text in diocese.files() { write_file("d/{name}", text) }
+    _ = publish_to("first")
+
+    // After a revision with a lower target, the bills aren't the contributions.
+    change(
+      "policy.json",
+      "\"target\": {dollars(diocese.target)}",
+      "\"target\": {dollars(diocese.target / 4)}",
+    )
+    _ = publish_to("out", issued: "first")
+    check_renamed_headings("council d --issued out/comparison.csv", "out/comparison.csv", renaming)
+  })
+}
