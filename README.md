@@ -86,8 +86,9 @@ If 2027 is revised again after 2028's bills have gone out, copy its new spreadsh
 revise 2028 as in step 3.
 
 The issued file needs exactly one row of that year for each parish that's assessed, and none for any
-other. The bill is its `billed`, or its `contribution` if it has no such column, and can't be blank or
-negative.
+other. The bill is its `billed`, and can't be blank or negative. A file with no such column is refused
+if any heading contains `bill`, `carried`, `forward` or `balance`, in any case. Otherwise its bills
+are its `contribution`.
 
 Balances needn't add up to zero, as when a revision changes the shortfall. **An unmatched balance is
 carried until the office clears it,** by paying, collecting or writing it off outside the bills, and

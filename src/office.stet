@@ -81,7 +81,10 @@ pub fn read_contributions(
 // since its bills were its contributions. Fails with every problem that it finds.
 pub fn read_issued(sheet: Sheet, register: Register, year: Year) -> Map<ParishId, Amount> {
   var problems = Problems(), bills = Map<ParishId, Amount>(), listed = Set<ParishId>()
-  heading: Text = if sheet.headings().has("billed") { "billed" } else { "contribution" }
+  has_bills = has_settling_column(sheet, "billed", "the bills that were issued", edit problems)
+  problems.stop_if_any()
+
+  heading: Text = if has_bills { "billed" } else { "contribution" }
   sheet.each_row<IssuedRow>(edit problems, [heading], (row, cells) => {
     if row.year != year { return }
     id = open_parish(register, row.parish, row.year)

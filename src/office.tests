@@ -124,6 +124,13 @@ test "an issued bill is what was billed, or the contribution if there's no such 
   expect issued("parish,year,contribution\na,2026,1\nx,2028,n/a\na,2027,3") == [3]
 }
 
+test "any heading about bills or balances makes billed needed" {
+  heading = each("Bill", "carried_forward", "CARRIED", "Forwarded", "old balances")
+  expect complaints(_ => { _ = issued("parish,year,contribution,{heading}\na,2027,1,2") })
+    .contains("has no heading for billed")
+  expect issued("parish,year,billed,{heading}\na,2027,1,2") == [1]
+}
+
 test "each assessed parish needs one issued bill, and no other may have any" {
   (rows, expected) = each(
     ("a,2026,1,1,", "f: a needs a bill for 2027, even if it was 0"),
