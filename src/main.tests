@@ -411,6 +411,20 @@ test "relief isn't dropped because its file is misnamed" with scenarios {
   })
 }
 
+test "relief isn't dropped because its file has a longer name" with scenarios {
+  with_three_parishes(() => {
+    granted = "parish,year,percent,reason\nbede,2027,40,Flood\n"
+    advice = "only relief.csv is read, so put any rows that should count in that, and move this file out of the folder"
+    write_file("d/relief 2027.csv", granted)
+    expect run_command("council d") == refusal(["relief 2027.csv: {advice}"])
+
+    remove("relief 2027.csv")
+    write_file("d/relief.csv", "parish,year,percent,reason\n")
+    write_file("d/Hardship Relief 2027.csv", granted)
+    expect run_command("council d") == refusal(["Hardship Relief 2027.csv: {advice}"])
+  })
+}
+
 test "no file that's misnamed or unreadable is taken to be absent" with scenarios {
   set_time_limit(120s)
   file = each("relief.csv", "estimates.csv", "returns/2025/st-luke.csv")  // These may be absent.
