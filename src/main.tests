@@ -425,6 +425,24 @@ test "relief isn't dropped because its file has a longer name" with scenarios {
   })
 }
 
+test "no CSV file that's named for relief or estimates is passed over" with scenarios {
+  set_time_limit(120s)
+  (list, word) = each(("relief.csv", "relief"), ("estimates.csv", "estimate"))
+  typed = "{each("", "Copy of ", "2027")}{word}{each("", "s", " (1)", "s.v2")}.csv"
+  name = each(typed, typed.upper_ascii())
+  is_beside_the_list = each(false, true)
+  if name == list { return }
+
+  with_example(() => {
+    write_file("d/{name}", read_file("d/{list}") else panic("the example has that file"))
+    if not is_beside_the_list { remove(list) }
+    outcome = run_command("council d")
+    expect (outcome.exit_code, outcome.stdout) == (1, "")
+    expect outcome.stderr.starts_with("assess: {name}: ") and outcome.stderr.contains(" {list} ")
+    expect outcome.stderr.lines().size == 1
+  })
+}
+
 test "no file that's misnamed or unreadable is taken to be absent" with scenarios {
   set_time_limit(120s)
   file = each("relief.csv", "estimates.csv", "returns/2025/st-luke.csv")  // These may be absent.
