@@ -110,6 +110,10 @@ Decimals need a point, as in `12.5`, and never a comma.
 | relief.csv (optional) | parish, year, percent, reason | Hardship relief, for the year that's assessed. |
 | estimates.csv (optional) | parish, year, assessable_income, reason | The finance office's figures for missing returns. |
 
+Any other file at the top of the folder is refused if its name ends in `.csv` and contains `relief` or
+`estimate`, in any case, as `relief 2027.csv` does. Keep old copies in a subfolder. Hidden files and
+Excel's lock files are ignored.
+
 The categories of income are `offertory`, `donations`, `fundraising`, `fees`, `rents`,
 `investments`, `bequests`, `grants`, `building_fund`, `school`, `cemetery` and `other`. Any other
 account is one of these:

@@ -46,11 +46,11 @@ pub fn load(folder: Path) -> Diocese {
     hardships: Map(),
   }
 
-  if read_optional_sheet(folder, "relief.csv", edit problems) is some(sheet) {
+  if read_optional_sheet(folder, "relief.csv", "relief", edit problems) is some(sheet) {
     diocese.hardships = office.read_hardships(sheet, register, rules.year, edit problems)
   }
 
-  if read_optional_sheet(folder, "estimates.csv", edit problems) is some(sheet) {
+  if read_optional_sheet(folder, "estimates.csv", "estimate", edit problems) is some(sheet) {
     diocese.books.estimates =
       office.read_estimates(sheet, register, rules.average.to, edit problems)
   }
@@ -64,18 +64,28 @@ fn read_sheet(folder: Path, name: Str) -> Sheet {
   Sheet { name, text: io.read_text("{folder}/{name}") }
 }
 
-// Returns none if there's no such sheet. A broken link fails, and a near miss such as Relief.csv is
-// a problem, since going on without the sheet would change what parishes pay.
-fn read_optional_sheet(folder: Path, name: Str, edit problems: Problems) -> Sheet? {
-  if io.exists("{folder}/{name}") { return read_sheet(folder, name) }
-
+// Returns none if there's no such sheet. A broken link fails, and a near miss such as Relief.csv or
+// any other CSV file with `word` in its name is a problem, since going on without its rows would
+// change what parishes pay.
+fn read_optional_sheet(folder: Path, name: Str, word: Str, edit problems: Problems) -> Sheet? {
+  is_present = io.exists("{folder}/{name}")
   for other in visible_names(folder) {
-    if other.lower_ascii().starts_with(name.trim_suffix("csv")) {
+    if other == name { continue }
+
+    lower = other.lower_ascii()
+    if not is_present and lower.starts_with(name.trim_suffix("csv")) {
       problems.add(other, "save it as {name} to have it read, or move it out of the folder")
+    } else if lower.ends_with(".csv")
+        and lower.contains(word)
+        and io.stat("{folder}/{other}")?.kind is not some(:folder) {
+      problems.add(
+        other,
+        "only {name} is read, so put any rows that should count in that, and move this file out of the folder",
+      )
     }
   }
 
-  none
+  if is_present { read_sheet(folder, name) } else { none }
 }
 
 fn read_returns(

@@ -471,7 +471,18 @@ test "other files may be kept beside the office's lists" with scenarios {
     expect run_command("council d") == CommandResult { stdout: council_report }
 
     for file in ["relief.csv", "relief.xlsx"] { remove(file) }
-    for file in ["relief-2026.csv", "relief/letter.pdf"] { write_file("d/{file}", "") }
+    for file in [
+      "relief-2026.xlsx",
+      "relief/letter.pdf",
+      "old/relief-2026.csv",
+      "old relief.csv/letter.pdf",
+      "budget.csv",
+      "._relief.csv",
+      "~$estimates.csv",
+    ] {
+      write_file("d/{file}", "")
+    }
+
     expect run_command("parish d san-jose").stdout.contains("Westhaven: 15,273.48")
   })
 }
