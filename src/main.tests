@@ -443,6 +443,30 @@ test "no CSV file that's named for relief or estimates is passed over" with scen
   })
 }
 
+const old_relief: Str = embed "../test/expected/three-parishes/old-relief.txt"
+
+fn ignored_relief(year: Int, parishes: Str) -> Text {
+  "assess: warning: relief.csv: ignored the rows for {year}, which isn't the year that's assessed: {parishes}\n"
+}
+
+test "relief for another year grants nothing, and every command says so" with scenarios {
+  with_three_parishes(() => {
+    write_relief("bede,2026,40,Flood\nclare,2027,10,Hardship")
+    warning = ignored_relief(2026, "bede")
+    expect run_command("council d") == CommandResult { stdout: old_relief, stderr: warning }
+    for command in ["parish d anne", "publish d out", "council d --issued out/comparison.csv"] {
+      outcome = run_command(command)
+      expect (outcome.exit_code, outcome.stderr) == (0, warning)
+    }
+
+    write_relief("clare,2028,1,Fire\n,2025,,\n\"St\nAnne\",2025,,\nclare,2027,10,Hardship")
+    expect run_command("council d") == CommandResult {
+      stdout: old_relief,
+      stderr: ignored_relief(2025, `(blank), St\nAnne`) + ignored_relief(2028, "clare"),
+    }
+  })
+}
+
 test "no file that's misnamed or unreadable is taken to be absent" with scenarios {
   set_time_limit(120s)
   file = each("relief.csv", "estimates.csv", "returns/2025/st-luke.csv")  // These may be absent.
