@@ -467,6 +467,47 @@ test "relief for another year grants nothing, and every command says so" with sc
   })
 }
 
+// What standard error should say of d/relief.csv, if it's written without quotes.
+fn expected_warnings() -> Text {
+  rows = (read_file("d/relief.csv") else return "").lines()[1..].map(line => line.split(',').list())
+  policy = read_file("d/policy.json") else panic("every diocese has one")
+  var warnings = ""
+  for year in 2020..=2030 {
+    var ids = List<Str>()
+    for row in rows {
+      if row[1] == "{year}" { ids.push_unique(row[0]) }
+    }
+
+    if not ids.is_empty() and not policy.contains("\"year\": {year}") {
+      warnings.add(ignored_relief(year, ids.join(", ")))
+    }
+  }
+
+  warnings
+}
+
+test "each row of relief.csv is either granted or warned of" (seed: u64) with scenarios {
+  set_time_limit(120s)
+  var rng = random.new(seed), rows = List<Text>()
+  ids = ["anne", "bede", "clare", "gone"]
+  granted = ids[..rng.below(4)].map(id => "{id},2027,40,Flood")
+  for _ in 0..1 + rng.below(12) {
+    rows.push("{ids[rng.below(4)]},{[2020, 2025, 2026, 2028, 2030][rng.below(5)]},10,Fire")
+  }
+
+  rows.extend(granted)
+  rng.shuffle(edit rows)
+  with_three_parishes(() => {
+    write_relief(granted.join("\n"))
+    meant = run_command("council d")
+    expect meant.stderr == "" and meant.stdout.count("40%: Flood") == granted.size
+
+    write_relief(rows.join("\n"))
+    expect run_command("council d")
+      == CommandResult { stdout: meant.stdout, stderr: expected_warnings() }
+  })
+}
+
 test "no file that's misnamed or unreadable is taken to be absent" with scenarios {
   set_time_limit(120s)
   file = each("relief.csv", "estimates.csv", "returns/2025/st-luke.csv")  // These may be absent.
