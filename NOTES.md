@@ -91,6 +91,8 @@
 - Every parish that was open last year needs a row in contributions.csv. Rows for other years, there,
   in relief.csv and in the issued file, are ignored, but need a valid year and the right number of
   cells.
+- A warning about relief.csv names each parish once, as it's written and in the file's order, or as
+  `(blank)`. Later years get one too. There are no warnings if a file in the folder is refused.
 - A balance is an amount, so one that a merger or a revision takes past a trillion, either way, is
   refused. Totals of balances and bills are refused only if they're too large to add up, at about
   92,000 trillion.

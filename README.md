@@ -107,7 +107,7 @@ Decimals need a point, as in `12.5`, and never a comma.
 | accounts.csv | parish, account, category, sign | What each account means. A row with no parish is for all of them, and a parish's own row comes first, but can't undo a `passed_on`. `sign` is blank, or `reversed` if the books show that account as negative. |
 | returns/YEAR/PARISH.csv | account, amount | One annual return, in the parish's own words. Amounts may look like `1234.5`, `"$1,234.50"` or `(20.00)`. |
 | contributions.csv | parish, year, contribution, relief | Each parish's contribution last year, and the amount of any relief. A column `carried_forward` may give its balance, of either sign, which is zero if that's blank. The column may be absent only if no heading contains `bill`, `carried`, `forward` or `balance`, in any case. Last year's latest comparison.csv will do as it is. |
-| relief.csv (optional) | parish, year, percent, reason | Hardship relief, for the year that's assessed. |
+| relief.csv (optional) | parish, year, percent, reason | Hardship relief, for the year that's assessed. Rows for other years grant nothing, and each such year gets a warning on standard error that names their parishes. |
 | estimates.csv (optional) | parish, year, assessable_income, reason | The finance office's figures for missing returns. |
 
 Any other file at the top of the folder is refused if its name ends in `.csv` and contains `relief` or

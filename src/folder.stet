@@ -11,7 +11,7 @@ import ./register { ParishId, Register, Year }
 import ./sheet { BadRow, Problems, Sheet }
 
 // Fails with every problem that it finds, or with the first file that it can't read.
-pub fn load(folder: Path) -> Diocese {
+pub fn load(folder: Path, edit warnings: List<Text>) -> Diocese {
   claim if succeeds {
     every _, filed in result.books.returns {
       filed.income.is_from(filed.entries, result.policy.exemptions)
@@ -47,7 +47,8 @@ pub fn load(folder: Path) -> Diocese {
   }
 
   if read_optional_sheet(folder, "relief.csv", "relief", edit problems) is some(sheet) {
-    diocese.hardships = office.read_hardships(sheet, register, rules.year, edit problems)
+    diocese.hardships =
+      office.read_hardships(sheet, register, rules.year, edit problems, edit warnings)
   }
 
   if read_optional_sheet(folder, "estimates.csv", "estimate", edit problems) is some(sheet) {

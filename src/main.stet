@@ -37,10 +37,17 @@ fn run(options: Options) {
   }
 
   match options.command {
-    :council(input) => print(comparison.report(assess_with(folder.load(input.path()), issued)))
-    :parish(input, id) => print_statement(folder.load(input.path()), issued, id)
-    :publish(input, out) => publish(folder.load(input.path()), issued, out.path())
+    :council(input) => print(comparison.report(assess_with(load(input.path()), issued)))
+    :parish(input, id) => print_statement(load(input.path()), issued, id)
+    :publish(input, out) => publish(load(input.path()), issued, out.path())
   }
+}
+
+fn load(input: Path) -> Diocese {
+  var warnings = List<Text>()
+  diocese = folder.load(input, edit warnings)
+  for warning in warnings { Log.line("assess: warning: {system.unquoted_line(warning)}") }
+  diocese
 }
 
 fn assess_with(diocese: Diocese, issued: Sheet?) -> Assessment {

@@ -462,7 +462,7 @@ test "relief for another year grants nothing, and every command says so" with sc
     write_relief("clare,2028,1,Fire\n,2025,,\n\"St\nAnne\",2025,,\nclare,2027,10,Hardship")
     expect run_command("council d") == CommandResult {
       stdout: old_relief,
-      stderr: ignored_relief(2025, `(blank), St\nAnne`) + ignored_relief(2028, "clare"),
+      stderr: ignored_relief(2025, `(blank), St\x0aAnne`) + ignored_relief(2028, "clare"),
     }
   })
 }
@@ -1214,7 +1214,7 @@ const reasons_to_wait: List<Text> = [
 fn check_against_model(diocese: ModelDiocese) {
   for name, text in diocese.files() { write_file("d/{name}", text) }
   outcome = run_command("publish d out")
-  expect (outcome.exit_code, outcome.stderr) == (0, "")
+  expect (outcome.exit_code, outcome.stderr) == (0, expected_warnings())
 
   expected = diocese.expected()
   rows = spreadsheet_rows("out")
@@ -1291,7 +1291,7 @@ test "what's published for a random diocese agrees with a plain model" (seed: u6
 fn publish_to(out: Str, issued: Str? = none) -> List<Map<Text, Text>> {
   option: Text = if issued is some(earlier) { " --issued {earlier}/comparison.csv" } else { "" }
   outcome = run_command("publish d {out}{option}")
-  expect (outcome.exit_code, outcome.stderr) == (0, "")
+  expect (outcome.exit_code, outcome.stderr) == (0, expected_warnings())
   spreadsheet_rows(out)
 }
 

@@ -124,20 +124,35 @@ fn has_settling_column(sheet: Sheet, heading: Text, holds: Str, edit problems: P
   false
 }
 
+// The office keeps old rows here, so a row for another year isn't a problem. But its year may have
+// been mistyped, so it gets a warning.
 pub fn read_hardships(
   sheet: Sheet,
   register: Register,
   year: Year,
   edit problems: Problems,
+  edit warnings: List<Text>,
 ) -> Map<ParishId, Hardship> {
-  var found = Map<ParishId, Hardship>()
+  var found = Map<ParishId, Hardship>(), ignored = Map<Year, Set<Text>>()
   sheet.each_row<HardshipRow>(edit problems, (row, _) => {
-    if row.year != year { return }
+    if row.year != year {
+      ignored.get_or_insert(row.year, Set())
+        .add(if row.parish.is_empty() { "(blank)" } else { row.parish })
+      return
+    }
+
     id = open_parish(register, row.parish, row.year)
     if found.has(id) { fail repeated(id, row.year) }
     percent = read_percent(row.percent) else fail BadRow("percent must be 0 to 100")
     found[id] = Hardship { percent, reason: read_reason(row.reason) }
   })
+
+  for other in ignored.keys().sorted() {
+    parishes = ignored[other].keys().join(", ")
+    warnings.push(
+      "{sheet.name}: ignored the rows for {other}, which isn't the year that's assessed: {parishes}"
+    )
+  }
 
   found
 }

@@ -37,7 +37,14 @@ fn contributions(rows: Str, edit problems: Problems) -> Map<ParishId, LastYear> 
 }
 
 fn hardships(rows: Str, edit problems: Problems) -> Map<ParishId, Hardship> {
-  read_hardships(sheet("parish,year,percent,reason\n{rows}"), register(), 2027, edit problems)
+  var warnings = List<Text>()
+  read_hardships(
+    sheet("parish,year,percent,reason\n{rows}"),
+    register(),
+    2027,
+    edit problems,
+    edit warnings,
+  )
 }
 
 fn estimates(rows: Str, edit problems: Problems) -> Map<(ParishId, Year), OfficeEstimate> {
