@@ -1499,3 +1499,29 @@ test "renaming a heading of the issued spreadsheet changes no figure, or is refu
     check_renamed_headings("council d --issued out/comparison.csv", "out/comparison.csv", renaming)
   })
 }
+
+// With a minimum of 750, as a spreadsheet program saves them.
+const saved_again_2026 = "{published_headings}\r\n"
+  + "anne,2026,750,0,St Anne,15000,0,0,15000,0,750,750,\"not charged by the bands, minimum\",0,550,200\r\n"
+  + "bede,2026,39701.14,0,St Bede,420000,40000,40000,420000,0,-298.86,39701.14,,0,39701.14,0\r\n"
+  + "clare,2026,59548.86,0,St Clare,620000,60000,60000,620000,0,-451.14,59548.86,,0,59748.86,-200\r\n"
+
+const saved_again_2027 = "{published_headings}\r\n"
+  + "anne,2027,750,0,St Anne,15000,0,0,15000,0,750,750,\"not charged by the bands, minimum\",200,950,0\r\n"
+  + "bede,2027,39701.14,0,St Bede,420000,40000,40000,420000,0,-298.86,39701.14,,0,39701.14,0\r\n"
+  + "clare,2027,59548.86,0,St Clare,620000,60000,60000,620000,0,-451.14,59548.86,,-200,59348.86,0\r\n"
+
+const saved_again: Str = embed "../test/expected/three-parishes/saved-again.txt"
+const saved_again_revised: Str = embed "../test/expected/three-parishes/saved-again-revised.txt"
+
+test "the spreadsheet is read after it's saved again without its cents" with scenarios {
+  with_three_parishes(() => {
+    change("policy.json", `"bands"`, `"minimum": 750, "bands"`)
+    write_file("d/contributions.csv", saved_again_2026)
+    expect run_command("council d") == CommandResult { stdout: saved_again }
+
+    write_file("issued.csv", saved_again_2027)
+    expect run_command("council d --issued issued.csv")
+      == CommandResult { stdout: saved_again_revised }
+  })
+}
