@@ -1,4 +1,5 @@
 // These tests run the real main on a simulated machine, which has the example in the folder d.
+import arrays
 import csv
 import file_details
 import random
@@ -1523,5 +1524,59 @@ test "the spreadsheet is read after it's saved again without its cents" with sce
     write_file("issued.csv", saved_again_2027)
     expect run_command("council d --issued issued.csv")
       == CommandResult { stdout: saved_again_revised }
+  })
+}
+
+// As a spreadsheet program would save it, with no trailing zeros or needless quotes.
+fn without_cents(text: Str) -> Text {
+  var writer = csv.Writer.for_programs(',')
+  for row in csv.rows(text, ',') catch _ { panic("it's well formed") } {
+    writer.write_row(row.map(cell => if Money.read(cell) is none {
+      cell
+    } else {
+      cell.without_trailing_zeros()
+    }))
+  }
+
+  writer.take_text()
+}
+
+// Small whole amounts, and names that are numbers, are what can look like one amount that was
+// split.
+fn write_small_diocese(edit rng: random.Rng) {
+  shares = [0; 4].map(_ => rng.below(1000))
+  change("policy.json", "100000", "{shares.sum()}")
+  change(
+    "policy.json",
+    `"caps": {"increase_percent": 25}`,
+    "\"minimum\": {rng.below(2) * rng.below(500)}",
+  )
+  write_offertories(arrays.map([0, 1, 2, 3], i => shares[i] * 10))
+  write_last_year(
+    arrays.map([0; 4], _ => rng.below(1000)),
+    balances: arrays.map([0; 4], _ => rng.below(1999) - 999),
+  )
+  write_relief("bede,2027,{rng.below(5) * 25},Flood")
+  change("parishes.csv", "St Anne", ["12", `"Ss Peter, Paul"`, "A; B", "=1|2"][rng.below(4)])
+}
+
+test "a published spreadsheet gives the same figures without its trailing zeros and quotes" (
+  seed: u64,
+) with scenarios {
+  set_time_limit(120s)
+  with_four_parishes(() => {
+    var rng = random.new(seed)
+    write_small_diocese(edit rng)
+    first = publish_to("first")
+    text = published("first/comparison.csv")
+    write_file("saved/comparison.csv", without_cents(text))
+    expect not published("saved/comparison.csv").contains("0.00")
+    expect publish_to("revised", issued: "saved") == first
+
+    change("policy.json", "2027", "2028")
+    write_file("d/contributions.csv", text)
+    next = publish_to("next")
+    write_file("d/contributions.csv", without_cents(text))
+    expect publish_to("next-saved") == next
   })
 }
