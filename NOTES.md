@@ -34,6 +34,8 @@
     without one.
 14. Paying for one parish's minimum never takes another's contribution before relief below it.
 15. Renaming any one heading of a published spreadsheet either changes no figure or is refused.
+16. A published spreadsheet reads back with the same figures when its amounts lose their trailing
+    zeros and needless quotes.
 
 ## Other rules
 - The bands are marginal, as in an income tax, and their rates are only proportions: what they give
@@ -51,6 +53,9 @@
   each be at most a trillion. A percentage is 0 to 100, with up to two decimal places.
 - A row is refused if an amount may have been split at its comma, as in `st-anne,2026,24,000`, or
   moved by such a split in a spare column. So two real cells such as `540,600` need quotes or cents.
+  That isn't looked for under exactly the published spreadsheet's sixteen headings, in order, where
+  a split makes the row too long. Their case and spaces don't matter, as with any heading, but an
+  extra column does, even an empty one.
 - A reason in relief.csv or estimates.csv can't be blank or only digits, so `anne,2027,12,5` is
   refused. No other decimal comma is looked for: `150,50` without quotes is two cells.
 - Accounts match whatever their case. One that's on several lines of a return is added up.

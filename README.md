@@ -93,7 +93,8 @@ are its `contribution`.
 Balances needn't add up to zero, as when a revision changes the shortfall. **An unmatched balance is
 carried until the office clears it,** by paying, collecting or writing it off outside the bills, and
 changing its `carried_forward` in contributions.csv. If that file is replaced by a later revision,
-make the change again.
+make the change again. A spreadsheet program may save it without the cents or quotes, so long as its
+sixteen columns keep their headings and their order, and none is added.
 
 ## The folder
 Start from a copy of [example/](example). The CSV files are UTF-8, and begin with their headings.

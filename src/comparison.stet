@@ -174,6 +174,8 @@ data Row is csv.Csv {
   carried_forward: Money,
 }
 
+pub fn headings() -> List<Text> { csv.column_names<Row>() }
+
 pub fn spreadsheet(assessment: Assessment) -> Text {
   // The ids are :general, so that one such as 007 is written as it is, and reads back.
   var sheet = csv.Writer.for_people(',', [:general])
@@ -210,7 +212,7 @@ pub fn spreadsheet(assessment: Assessment) -> Text {
 }
 
 // A name such as 12 needs quotes before an income such as 500.00, or the row would be refused as a
-// split amount when it's read back.
+// split amount once the office has added a column.
 fn with_name_apart(line: Str, row: Row) -> Text {
   joined = "{row.name},{row.average_income}"
   if not may_be_one_amount(joined) { return line }

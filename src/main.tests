@@ -831,6 +831,9 @@ test "a name that's a number doesn't make the spreadsheet look as if an amount w
     write_file("d/contributions.csv", published("out/comparison.csv"))
     change("policy.json", "2027", "2028")
     expect run_command("council d").stderr == ""
+
+    change("contributions.csv", "\r\n", ",\r\n")
+    expect run_command("council d").stderr == ""
   })
 }
 
@@ -1524,6 +1527,38 @@ test "the spreadsheet is read after it's saved again without its cents" with sce
     write_file("issued.csv", saved_again_2027)
     expect run_command("council d --issued issued.csv")
       == CommandResult { stdout: saved_again_revised }
+  })
+}
+
+test "an amount that's really split in the spreadsheet is refused" with scenarios {
+  too_long = "a row has a different number of cells than the header; if an amount has a comma, put it in quotes"
+  with_three_parishes(() => {
+    write_file("issued.csv", spreadsheet_of_2027.replace("45000.00", "45,000"))
+    revised = run_command("council d --issued issued.csv")
+    expect revised.exit_code == 1
+      and revised.stderr.starts_with("assess: issued.csv:3: {too_long}\n")
+
+    write_file("d/contributions.csv", spreadsheet_of_2026.replace(",5000.00", ",5,000"))
+    next = run_command("council d")
+    expect next.exit_code == 1
+      and next.stderr.starts_with("assess: contributions.csv:3: {too_long}\n")
+  })
+}
+
+test "a spreadsheet with any other headings is still checked for split amounts" with scenarios {
+  text = each(
+    saved_again_2026.replace("notes", "remarks"),
+    saved_again_2026.replace("first_share,cap", "cap,first_share"),
+    saved_again_2026.replace("\r\n", ",\r\n"),
+  )
+  with_three_parishes(() => {
+    write_file("issued.csv", text.replace(",2026,", ",2027,"))
+    expect run_command("council d --issued issued.csv").stderr
+      .starts_with("assess: issued.csv:2: for anne, 750,750 may be one amount or two cells")
+
+    write_file("d/contributions.csv", text)
+    expect run_command("council d").stderr
+      .starts_with("assess: contributions.csv:2: 750,750 may be one amount or two cells")
   })
 }
 

@@ -40,11 +40,13 @@ pub fn Sheet.headings(self) -> List<Text> {
 
 // Passes each row to `handle`, and records a problem for each that can't be read or is refused.
 // Every field needs its column, even an optional one, so that a misspelled heading is noticed.
-// `more_columns` are any others that `handle` reads from the cells.
+// `more_columns` are any others that `handle` reads from the cells. A sheet that `is_published` was
+// written by this program with every cell in place, so a split amount makes its row too long.
 pub fn Sheet.each_row<T: csv.Csv + Owned>(
   self,
   edit problems: Problems,
   more_columns: [Text] = [],
+  is_published: Bool = false,
   handle: fn(T, Cells) fails BadRow,
 ) {
   {
@@ -59,13 +61,15 @@ pub fn Sheet.each_row<T: csv.Csv + Owned>(
     while reader.next() {
       if reader.row.all(cell => cell.is_blank()) { continue }
       source = lines[reader.line - 1..].first_items(1 + reader.row.sum(cell => cell.count("\n")))
-      cells = Cells { row: reader.row, headings: reader.names, needed, source }
+      cells = Cells { row: reader.row, headings: reader.names, needed, source, is_published }
       handle(decode<T>(reader), cells) catch bad {
         problems.add("{@name}:{reader.line}", bad.message)
       }
     }
   } catch e {
-    problems.add("{@name}:{e.line}", "{e.kind.message()}")
+    may_be_split = is_published and e.kind is :wrong_cell_count
+    advice = if may_be_split { "; if an amount has a comma, put it in quotes" } else { "" }
+    problems.add("{@name}:{e.line}", "{e.kind.message()}{advice}")
   }
 }
 
@@ -77,7 +81,7 @@ fn decode<T: csv.Csv + Owned>(reader: csv.Reader) -> T {
 
 // A row, with the lines that it was read from. Amounts are read from this, since one cell isn't
 // enough to tell 99 from 99,000. A column that isn't `needed` is spare.
-pub type Cells { row: [Text], headings: [Text], needed: [Text], source: [Str] }
+pub type Cells { row: [Text], headings: [Text], needed: [Text], source: [Str], is_published: Bool }
 
 fn Cells.column(self, heading: Str) -> Size {
   @headings.find_where(each => each == heading) else panic("it's one of the needed columns")
@@ -87,16 +91,25 @@ pub fn Cells.is_blank(self, heading: Str) -> Bool { @row[@column(heading)].is_bl
 
 pub fn Cells.amount(self, heading: Str) -> SignedAmount {
   column = @column(heading)
-  for at in 0..@row.size - 1 {
-    if (at == column or @may_shift(at, column)) and @split_amount(at) is some(joined) {
-      fail BadRow(
-        "{joined} may be one amount or two cells; if it's one, put it in quotes, and if it's two, add .00 to the first"
-      )
-    }
+  if not @is_published and @find_split(column) is some(joined) {
+    fail BadRow(
+      "{joined} may be one amount or two cells; if it's one, put it in quotes, and if it's two, add .00 to the first"
+    )
   }
 
   written = @row[column].trim()
   money.parse(written) else fail BadRow("\"{written}\" isn't an amount such as 1,234.50")
+}
+
+// Returns two cells that may be one amount, if their being split would change what's read here.
+fn Cells.find_split(self, column: Size) -> Text? {
+  for at in 0..@row.size - 1 {
+    if (at == column or @may_shift(at, column)) and @split_amount(at) is some(joined) {
+      return joined
+    }
+  }
+
+  none
 }
 
 // A split in a spare column moves the cells after it to the right. But an amount that's under the
