@@ -1,5 +1,6 @@
 // Reads the CSV files that people keep in spreadsheets.
 import csv
+import extra/multi_search
 import ./money { SignedAmount }
 
 // Mistakes in the input are collected, so that they can all be mended before the next run.
@@ -103,34 +104,38 @@ pub fn Cells.amount(self, heading: Str) -> SignedAmount {
 
 // Returns two cells that may be one amount, if their being split would change what's read here.
 fn Cells.find_split(self, column: Size) -> Text? {
+  // A split in a spare column moves the needed cells after it to the right. But an amount that's
+  // under the last heading hasn't moved, or the row would be too long.
+  last_needed =
+    @headings.find_last_where(each => @needed.has(each)) else panic("this one is needed")
+  may_have_moved = column < @headings.size - 1
+
+  var pairs = List<Text>()
   for at in 0..@row.size - 1 {
-    if (at == column or @may_shift(at, column)) and @split_amount(at) is some(joined) {
-      return joined
+    if at == column or (may_have_moved and at < last_needed and not @needed.has(@headings[at])) {
+      joined = "{@row[at]},{@row[at + 1]}"
+      if may_be_one_amount(joined) { pairs.push(joined) }
     }
   }
 
-  none
+  // With quotes or another separator, the two aren't written like this.
+  (try first_found(pairs, @source)).trim()
 }
 
-// A split in a spare column moves the cells after it to the right. But an amount that's under the
-// last heading hasn't moved, or the row would be too long.
-fn Cells.may_shift(self, at: Size, amount_column: Size) -> Bool {
-  not @needed.has(@headings[at])
-    and @headings[at..].any(heading => @needed.has(heading))
-    and amount_column < @headings.size - 1
+// Looks for all of the parts in one pass, since a wide row may have thousands.
+fn first_found(parts: [Text], lines: [Str]) -> Text? {
+  if parts.is_empty() { return none }
+
+  searcher = multi_search.compile_stream(parts.map(part => part.bytes))
+    else panic("no part is empty, and no row runs to gigabytes")
+  var search = searcher.start(List.filled(parts.size, true)), skipped = List<u8>()
+  search.push(lines.join("\n"))
+  search.finish()
+  parts[try search.next(searcher, edit skipped)]
 }
 
 const around_amount = ascii_set("() \t")
 
 pub fn may_be_one_amount(joined: Str) -> Bool {
   money.parse(joined.trim_chars(around_amount)) is not none
-}
-
-// Returns this cell and the next, if all that's between them could be a comma between thousands.
-fn Cells.split_amount(self, at: Size) -> Text? {
-  joined = "{@row[at]},{@row[at + 1]}"
-  if not may_be_one_amount(joined) { return none }
-
-  // With quotes or another separator, the two aren't written like this.
-  if @source.any(line => line.contains(joined)) { joined.trim() } else { none }
 }

@@ -73,3 +73,11 @@ test "a split in a spare column is found wherever it would move a cell that's re
     )
   ).contains("1,140 may be one amount or two cells")
 }
+
+test "one split is found among many numbers that only look like halves" {
+  headings = "account,{",".repeat(1000)}amount,notes"
+  quoted = `"1","140",`.repeat(249)
+  expect amount_in("{headings}\nPlate,{quoted}\"2\",500,x,x,{quoted}7,") == "7.00"
+  expect amount_in("{headings}\nPlate,{quoted}2,500,x,x,{quoted}7,")
+    .starts_with("g:2: 2,500 may be one amount or two cells")
+}
