@@ -1,15 +1,7 @@
 # Notes
 
 ## Open questions
-1. **Should the minimum override a cap?** The ticket raises every parish that stands below it, but
-   rule 2 says that none exceeds its cap. The rule is kept, so a parish is raised only as far as its
-   lowest cap. With a minimum of 1,000 and an increase limit of 10%, one that contributed 400 last
-   year is asked for 440, though one that contributed nothing is asked for 1,000. One with no income,
-   or too new to have a return, is asked for nothing.
-2. **What if the target is too small for every parish to contribute the minimum?** Raising them all
-   would break rule 1 or rule 14. Those are kept: the parishes above the minimum come down to it, and
-   those below share what there is, in proportion to what each lacks within its cap. The comparison
-   says so. The council might prefer to have such a policy refused.
+None.
 
 ## Rules that must always hold
 1. The contributions and any declared shortfall add up to the target, to the cent.
@@ -45,6 +37,8 @@
 - When a sum is shared, odd cents go to the largest remainders, and in a tie to the earlier id. Each
   round of redistribution has its own, and so does the minimum. An odd cent of a reduction is a cent
   more that's taken off.
+- Every cap outranks the minimum, and a target that's too small for the minimums is shared, not
+  refused.
 - A parish has the note `minimum` if anything was added to it, even if it's still below the minimum.
   The note comes just before where `relief` would.
 - A parish that was raised takes its part of the second round on top of the minimum, if the bands
@@ -56,6 +50,8 @@
   That isn't looked for under exactly the published spreadsheet's sixteen headings, in order, where
   a split makes the row too long. Their case and spaces don't matter, as with any heading, but an
   extra column does, even an empty one.
+- Rules 15 and 16 are about those sixteen columns. A spreadsheet of thirteen, from before there were
+  balances, is read like any other file.
 - A reason in relief.csv or estimates.csv can't be blank or only digits, so `anne,2027,12,5` is
   refused. No other decimal comma is looked for: `150,50` without quotes is two cells.
 - Accounts match whatever their case. One that's on several lines of a return is added up.
@@ -79,7 +75,8 @@
 - A file in returns/ that isn't the return of a parish open in that year is refused. Hidden files,
   Excel's lock files, and returns and estimates for years after the averaged ones are ignored.
 - If relief.csv or estimates.csv is absent, a file whose name differs only in case or ending, such
-  as Relief.csv or relief.xlsx, is refused. A broken link is a file that can't be read.
+  as Relief.csv or relief.xlsx, is refused. Beside the proper file, relief.xlsx isn't. A broken link
+  is a file that can't be read.
 - A return that has arrived replaces the finance office's estimate.
 - An estimate may rest on a year before the averaged ones, or on the office's figure for another
   year. Its uplift isn't compounded. After a merger it needs a figure for each parish that merged,

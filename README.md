@@ -33,6 +33,9 @@ input, which it lists, and with 2 for a wrong command or a file that it can't re
    **contribution before relief**.
    - A merged parish has one minimum.
    - No parish is raised above its lowest cap, so one with no income still contributes nothing.
+     **The increase limit can hold a parish below a poorer one that paid nothing last year.** With a
+     minimum of 1,000 and a limit of 10%, one that contributed 400 is asked for 440, while one that
+     contributed nothing has no limit, and is asked for 1,000.
    - No parish is reduced below the minimum. If the target is too small to raise them all, those
      below share what there is, in proportion to what each lacks, and the comparison says so.
    - Relief can still take a contribution below the minimum, and a credit can take a bill below it.
@@ -142,6 +145,28 @@ A collection that's booked as income is still assessed if it's taken out in the 
 | `exemptions` (optional) | For a category, the `first` amount in each return is exempt, and then a `percent` of the rest. |
 | `estimate_uplift_percent` (optional) | What an estimate adds for each year since the figure that it's based on. |
 
+## Limits
+These can change a bill with no refusal or warning, so check for them.
+
+**In the files**
+- A file that's cut short in its last figure is read as it stands, so a balance of `-5000` may be `-50`.
+- In a return with spare columns, `420, 000` or `420,000 CR` without quotes is read as 420.00.
+- A return's own `year` and `parish` columns are ignored. Every line counts, even if it's pasted twice.
+- An account with the wrong sign passes as a refund, if the rest of its category outweighs it. Outside
+  offertory and donations it may pass as a loss, with only the note `loss`.
+- In policy.json a point always begins the decimals, so `20.000` is 20.00.
+- A minimum that's far too large is accepted, and may leave nobody raised. The reports explain it, but
+  `publish` prints nothing.
+- If `--issued` is given twice, the first is ignored.
+
+**In the rules**
+- A parish that paid only the minimum has its increases limited from that, however its income grows.
+- An estimate repeats one-off money, such as a bequest or a collection that's booked as income. It
+  rests on an earlier return, however old, before a later one. estimates.csv overrides it.
+- A collection that's booked as income is assessed if it's passed on after the averaged years.
+- A merger dilutes a young parish's income over its partner's years. A merger with a parish that paid
+  nothing doesn't lift the increase limit.
+
 ## What's proved, and what's tested
 These are proved, for every input that the program accepts. The proofs start from the rows that have
 been read, and stop at the assessment from which the reports are written.
@@ -220,12 +245,17 @@ These are tested, mostly by comparing what's published for random dioceses with
   that no row, return or file is skipped, and that only the right years' rows are used.
 - Turning the rows of accounts.csv into rules, reversing signs, and the policy's defaults.
 - That an amount which is split at its comma is refused, and so is a reason that's only digits.
+- That a renamed heading of bills or balances is refused, and so is a misnamed list of relief or
+  estimates, and that relief for another year gets a warning.
+- That a CSV file is read in time proportional to its size, however many columns it has.
 - That good input is accepted, and that bad input is refused with the right message.
 - Who gets an odd cent.
 - That the parishes below the minimum get all that the others can spare, when the target is too
   small to raise them all.
-- That the published spreadsheet reads back, as the issued file and as next year's contributions.csv.
-  So the proofs cover one year, and following a balance from one year to the next is only tested.
+- That the published spreadsheet reads back, as the issued file and as next year's contributions.csv,
+  even without its trailing zeros and needless quotes. Renaming any one of its headings changes no
+  figure or is refused. The proofs cover one year, so following a balance from one year to the next
+  is only tested.
 - What the reports print, including who gets the notes `ESTIMATED`, `loss` and `minimum`.
 - That `publish` writes all of its files or none.
 
