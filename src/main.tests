@@ -1,5 +1,4 @@
 // These tests run the real main on a simulated machine, which has the example in the folder d.
-import arrays
 import csv
 import file_details
 import random
@@ -1579,18 +1578,17 @@ fn without_cents(text: Str) -> Text {
 // Small whole amounts, and names that are numbers, are what can look like one amount that was
 // split.
 fn write_small_diocese(edit rng: random.Rng) {
-  shares = [0; 4].map(_ => rng.below(1000))
-  change("policy.json", "100000", "{shares.sum()}")
-  change(
-    "policy.json",
-    `"caps": {"increase_percent": 25}`,
-    "\"minimum\": {rng.below(2) * rng.below(500)}",
-  )
-  write_offertories(arrays.map([0, 1, 2, 3], i => shares[i] * 10))
-  write_last_year(
-    arrays.map([0; 4], _ => rng.below(1000)),
-    balances: arrays.map([0; 4], _ => rng.below(1999) - 999),
-  )
+  var offertories = [0; 4], asked = [0; 4], balances = [0; 4]
+  for i in 0..4 {
+    (offertories[i], asked[i], balances[i]) =
+      (rng.below(1000) * 10, rng.below(1000), rng.below(1999) - 999)
+  }
+
+  write_offertories(offertories)
+  write_last_year(asked, balances)
+  change("policy.json", "100000", "{offertories.sum() / 10}")
+  minimum = rng.below(2) * rng.below(500)
+  change("policy.json", `"caps": {"increase_percent": 25}`, "\"minimum\": {minimum}")
   write_relief("bede,2027,{rng.below(5) * 25},Flood")
   change("parishes.csv", "St Anne", ["12", `"Ss Peter, Paul"`, "A; B", "=1|2"][rng.below(4)])
 }
