@@ -1,4 +1,5 @@
 // Loads a diocese's folder. README.md describes its files.
+import file_details
 import io
 import json
 import ./accounts { Chart }
@@ -78,7 +79,7 @@ fn read_optional_sheet(folder: Path, name: Str, word: Str, edit problems: Proble
       problems.add(other, "save it as {name} to have it read, or move it out of the folder")
     } else if lower.ends_with(".csv")
         and lower.contains(word)
-        and io.stat("{folder}/{other}")?.kind is not some(:folder) {
+        and file_details.metadata("{folder}/{other}", follow: false)?.kind is not some(:folder) {
       problems.add(
         other,
         "only {name} is read, so put any rows that should count in that, and move this file out of the folder",

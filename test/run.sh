@@ -29,3 +29,11 @@ code=0
 "$PROGRAM" council linked > /dev/null 2> err || code=$?
 test "$code" = 2
 grep -q 'relief.csv: no such file or folder' err
+
+# A misnamed list is refused as that, even if it's a link that leads out of the folder.
+rm linked/relief.csv
+ln -s "$example/relief.csv" 'linked/relief 2027.csv'
+code=0
+"$PROGRAM" council linked > /dev/null 2> err || code=$?
+test "$code" = 1
+grep -q 'relief 2027.csv: only relief.csv is read' err
