@@ -6,21 +6,28 @@ import server/scenarios {
   CommandResult, check_all_or_nothing, check_concurrent, main_host, read_file, run_command,
   write_file,
 }
+import ./end_to_end/helpers {
+  Row, assessed_four, cents, change, column, contents, expected_warnings, has_line, ignored_relief,
+  last_paragraph, publish_to, refusal, remove, set_policy, spreadsheet_rows, start_year, unwrapped,
+  write_relief, write_return,
+}
 import ./model_diocese { ModelDiocese, dollars, expected_bills, expected_steps }
 import ./money { Money }
+
+pub fn with_machine(scene: fn()) { scenarios.run(main, autostart: false, scene) }
 
 const example: [(Str, [u8])] = embed "../example/"
 
 fn with_example(scene: fn()) {
-  scenarios.run(main, autostart: false, () => {
-    for (name, contents) in example { write_file("d/{name}", contents) }
+  with_machine(() => {
+    for (name, bytes) in example { write_file("d/{name}", bytes) }
     scene()
   })
 }
 
 // Before any relief they pay 11,000, 22,000, 33,000 and 34,000, which is St David's cap.
 fn with_four_parishes(scene: fn()) {
-  scenarios.run(main, autostart: false, () => {
+  with_machine(() => {
     write_file(
       "d/policy.json",
       `{"diocese": "Westhaven", "year": 2027, "target": 100000,`
@@ -50,26 +57,6 @@ fn with_four_parishes(scene: fn()) {
   })
 }
 
-fn write_return(parish: Str, lines: Str) {
-  write_file("d/returns/2025/{parish}.csv", "account,amount\n{lines}\n")
-}
-
-fn write_relief(rows: Str) {
-  write_file("d/relief.csv", "parish,year,percent,reason\n{rows}\n")
-}
-
-fn change(file: Str, from: Str, to: Str) {
-  text = read_file("d/{file}") else panic("the example has that file")
-  expect text.contains(from)
-  write_file("d/{file}", text.replace(from, to))
-}
-
-fn published(file: Str) -> Text { read_file(file) else panic("it was published") }
-
-fn remove(file: Str) {
-  main_host().edit_disk(disk => { _ = disk.files.swap_remove("d/{file}") })
-}
-
 fn make_broken_link(file: Str) {
   top: Path = "d"
   link = top.inside(file) else panic("the example's names are plain")
@@ -78,15 +65,6 @@ fn make_broken_link(file: Str) {
       file_details.make_symlink("gone", link) catch _ { panic("the name is free") }
     }
   })
-}
-
-fn refusal(messages: [Str]) -> CommandResult {
-  CommandResult { exit_code: 1, stderr: messages.map(message => "assess: {message}\n").join("") }
-}
-
-// Columns are padded with spaces, so these tests compare only the words of a line.
-fn has_line(report: Str, wanted: Str) -> Bool {
-  report.lines().any(line => line.words().list().join(" ") == wanted)
 }
 
 const council_report: Str = embed "../test/expected/comparison.txt"
@@ -102,7 +80,7 @@ test "what the caps don't allow is declared as a shortfall" with scenarios {
     expect has_line(run_command("council d").stdout, "Declared shortfall 0.00")
 
     // Four parishes pay the maximum, and one pays 60% of it.
-    change("policy.json", `"maximum": 120000`, `"maximum": 1000`)
+    set_policy("caps", `{"percent_of_income": 12, "increase_percent": 10, "maximum": 1000}`)
     report = run_command("council d").stdout
     expect has_line(report, "Contributions 4,600.00")
     expect has_line(report, "Declared shortfall 185,400.00")
@@ -112,8 +90,8 @@ test "what the caps don't allow is declared as a shortfall" with scenarios {
 
 test "a shortfall of one cent is declared and explained" with scenarios {
   with_example(() => {
-    change("policy.json", `"maximum": 120000`, `"maximum": 0`)
-    change("policy.json", "190000", "0.01")
+    set_policy("caps", `{"percent_of_income": 12, "increase_percent": 10, "maximum": 0}`)
+    set_policy("target", "0.01")
     report = run_command("council d").stdout
     expect has_line(report, "Declared shortfall 0.01")
       and report.contains("The target can't be met")
@@ -157,7 +135,10 @@ test "a parish with relief of 0% helps to make up the others' relief" with scena
 
 test "a parish below the lowest band pays nothing, and the council is told why" with scenarios {
   with_example(() => {
-    change("policy.json", `"above": 20000`, `"above": 100000`)
+    set_policy(
+      "bands",
+      `[{"above": 100000, "percent": 8}, {"above": 150000, "percent": 11}, {"above": 500000, "percent": 13}]`,
+    )
     expect has_line(
       run_command("council d").stdout,
       "St Luke (st-luke) 92,700.00 5,400.00 0.00 -100.0% 0.0% not charged by the bands, relief last year, ESTIMATED",
@@ -313,7 +294,7 @@ test "whatever its columns, a row that's typed without quotes is refused or read
   ]
   sheets = files.map(((name, needed)) => (name, with_spare_columns(needed, edit rng)))
 
-  scenarios.run(main, autostart: false, () => {
+  with_machine(() => {
     write_file("d/policy.json", example_policy)
     write_file("d/parishes.csv", "parish,name,first_year,last_year,merged_into\na,A,,,")
     write_file("d/accounts.csv", "parish,account,category,sign\n,Offertory,offertory,")
@@ -362,8 +343,8 @@ test "an estimate says what it rests on" with scenarios {
   with_example(() => {
     remove("returns/2025/st-luke.csv")
     remove("returns/2023/san-jose.csv")
-    change("policy.json", `"estimate_uplift_percent": 5`, `"estimate_uplift_percent": 0`)
-    report = run_command("council d").stdout.replace("\n", " ")
+    set_policy("estimate_uplift_percent", "0")
+    report = unwrapped(run_command("council d").stdout)
     expect report.contains("at 88,000.00 from the 2024 estimate for st-luke (88,000.00).")
     expect report.contains("at 193,700.00 from the 2024 return for san-jose (193,700.00).")
   })
@@ -372,11 +353,9 @@ test "an estimate says what it rests on" with scenarios {
 test "a merged parish's missing return is estimated from both forerunners" with scenarios {
   with_example(() => {
     remove("returns/2025/holy-family.csv")
-    expect run_command("council d").stdout
-      .replace("\n", " ")
-      .contains(
-        "estimated at 442,995.00 from the 2024 return for st-bede (246,500.00) and the 2024 return for st-clare (175,400.00)"
-      )
+    expect unwrapped(run_command("council d").stdout).contains(
+      "estimated at 442,995.00 from the 2024 return for st-bede (246,500.00) and the 2024 return for st-clare (175,400.00)"
+    )
   })
 }
 
@@ -403,7 +382,7 @@ test "later years and hidden files are left alone" with scenarios {
 
 test "relief isn't dropped because its file is misnamed" with scenarios {
   with_example(() => {
-    write_file("d/Relief.csv", read_file("d/relief.csv") else panic("the example has that file"))
+    write_file("d/Relief.csv", contents("d/relief.csv"))
     remove("relief.csv")
     expect run_command("council d") == refusal([
       "Relief.csv: save it as relief.csv to have it read, or move it out of the folder",
@@ -434,7 +413,7 @@ test "no CSV file that's named for relief or estimates is passed over" with scen
   if name == list { return }
 
   with_example(() => {
-    write_file("d/{name}", read_file("d/{list}") else panic("the example has that file"))
+    write_file("d/{name}", contents("d/{list}"))
     if not is_beside_the_list { remove(list) }
     outcome = run_command("council d")
     expect (outcome.exit_code, outcome.stdout) == (1, "")
@@ -444,10 +423,6 @@ test "no CSV file that's named for relief or estimates is passed over" with scen
 }
 
 const old_relief: Str = embed "../test/expected/three-parishes/old-relief.txt"
-
-fn ignored_relief(year: Int, parishes: Str) -> Text {
-  "assess: warning: relief.csv: ignored the rows for {year}, which isn't the year that's assessed: {parishes}\n"
-}
 
 test "relief for another year grants nothing, and every command says so" with scenarios {
   with_three_parishes(() => {
@@ -465,25 +440,6 @@ test "relief for another year grants nothing, and every command says so" with sc
       stderr: ignored_relief(2025, `(blank), St\x0aAnne`) + ignored_relief(2028, "clare"),
     }
   })
-}
-
-// What standard error should say of d/relief.csv, if it's written without quotes.
-fn expected_warnings() -> Text {
-  rows = (read_file("d/relief.csv") else return "").lines()[1..].map(line => line.split(',').list())
-  policy = read_file("d/policy.json") else panic("every diocese has one")
-  var warnings = ""
-  for year in 2020..=2030 {
-    var ids = List<Str>()
-    for row in rows {
-      if row[1] == "{year}" { ids.push_unique(row[0]) }
-    }
-
-    if not ids.is_empty() and not policy.contains("\"year\": {year}") {
-      warnings.add(ignored_relief(year, ids.join(", ")))
-    }
-  }
-
-  warnings
 }
 
 test "each row of relief.csv is either granted or warned of" (seed: u64) with scenarios {
@@ -513,7 +469,7 @@ test "no file that's misnamed or unreadable is taken to be absent" with scenario
   file = each("relief.csv", "estimates.csv", "returns/2025/st-luke.csv")  // These may be absent.
   mishap = each("capitals", "two endings", "workbook", "broken link", "folder")
   with_example(() => {
-    text = read_file("d/{file}") else panic("the example has that file")
+    text = contents("d/{file}")
     name = file.split('/').last() else panic("a split has at least one part")
     remove(file)
     match mishap {
@@ -573,9 +529,9 @@ test "a statement shows relief, losses, mergers and what was passed on" with sce
     expect has_line(relieved, "Enviado a Cáritas 6,200.00 passed on, so taken out of offertory")
     expect has_line(relieved, "offertory 161,800.00 0.00 161,800.00")
     expect has_line(relieved, "Hardship relief of 40% -6,109.40 Flood damage to the church")
-    expect relieved.replace("\n", " ").contains("2,118.74 x 15,020.00 / 160,884.86")
-    expect relieved.replace("\n", " ").contains("rounded down: 15,273.48 x 60%.")
-    expect relieved.replace("\n", " ").contains("A parish that has relief takes none of it.")
+    expect unwrapped(relieved).contains("2,118.74 x 15,020.00 / 160,884.86")
+    expect unwrapped(relieved).contains("rounded down: 15,273.48 x 60%.")
+    expect unwrapped(relieved).contains("A parish that has relief takes none of it.")
     expect has_line(run_command("parish d cathedral").stdout, "investments -12,300.00 a loss 0.00")
 
     merged = run_command("parish d holy-family").stdout
@@ -584,9 +540,9 @@ test "a statement shows relief, losses, mergers and what was passed on" with sce
     expect has_line(merged, "2023 st-clare 181,300.00 return")
     expect has_line(merged, "Average 423,100.00 3 years")
     expect has_line(merged, "Redistributed in the first round 532.58")
-    expect merged.replace("\n", " ").contains("2,118.74 x 40,441.00 / 160,884.86")
+    expect unwrapped(merged).contains("2,118.74 x 40,441.00 / 160,884.86")
     expect has_line(merged, "Redistributed in the second round 1,693.83")
-    expect merged.replace("\n", " ").contains("6,109.40 x 40,441.00 / 145,864.86")
+    expect unwrapped(merged).contains("6,109.40 x 40,441.00 / 145,864.86")
     expect run_command("parish d st-bede").stdout == merged
   })
 }
@@ -595,11 +551,11 @@ test "a statement shows in which round a parish reached its cap" with scenarios 
   with_four_parishes(() => {
     change("contributions.csv", "24000", "18400")
     write_relief("anne,2027,40,Flood\ndavid,2027,50,Flood")
-    bede = run_command("parish d bede").stdout.replace("\n", " ")
+    bede = unwrapped(run_command("parish d bede").stdout)
     expect bede.contains("6,000.00 x 20,000.00 / 60,000.00.  In the second round")
     expect bede.contains("only what brings it to its increase limit: 23,000.00 - 22,000.00.")
 
-    david = run_command("parish d david").stdout.replace("\n", " ")
+    david = unwrapped(run_command("parish d david").stdout)
     expect david.contains("is at its increase limit, and can take no more.  Relief of 50%")
   })
 }
@@ -631,7 +587,7 @@ test "publish writes every report, and never replaces a folder" with scenarios {
       == CommandResult { stdout: "Assessed 5 parishes, with a shortfall of 0.00.\n" }
     expect read_file("out/parishes/st-anne.txt") == st_anne_statement
 
-    change("policy.json", "190000", "1")
+    set_policy("target", "1")
     expect run_command("publish d out")
       == CommandResult { exit_code: 2, stderr: "assess: couldn't create out: it already exists\n" }
     expect read_file("out/comparison.txt") == council_report
@@ -642,13 +598,12 @@ test "the published spreadsheet serves as next year's contributions" with scenar
   with_example(() => {
     change("parishes.csv", "st-luke,", "007,=1+1,2027,,\nst-luke,")
     expect run_command("publish d out").exit_code == 0
-    sheet = published("out/comparison.csv")
+    sheet = contents("out/comparison.csv")
     expect sheet.contains("'=1+1")
     expect sheet.starts_with("\u{feff}parish,") and sheet.contains("increase limit, ESTIMATED")
     expect sheet.lines()[0].ends_with(",notes,brought_forward,billed,carried_forward")
 
-    write_file("d/contributions.csv", sheet)
-    change("policy.json", "2027", "2028")
+    start_year(2028, sheet)
     expect has_line(
       run_command("parish d san-jose").stdout,
       "increase limit 16,800.82 10% more than last year's 15,273.48, before any relief",
@@ -661,7 +616,7 @@ fn start_2028() {
   change("policy.json", "2027", "2028")
   change("policy.json", "2025", "2026")
   for index, id in ["anne", "bede", "clare", "david"] {
-    write_2026_return(id, (index + 1) * 100_000)
+    write_return(id, "Offertory,{(index + 1) * 100_000}.00", year: 2026)
   }
 }
 
@@ -671,10 +626,6 @@ fn with_balances(rows: Str, scene: fn()) {
     write_file("d/contributions.csv", "parish,year,contribution,relief,carried_forward\n{rows}\n")
     scene()
   })
-}
-
-fn write_2026_return(parish: Str, offertory: Int) {
-  write_file("d/returns/2026/{parish}.csv", "account,amount\nOffertory,{offertory}.00\n")
 }
 
 const matching_balances = """
@@ -688,8 +639,8 @@ const settled_in_full: Str = embed "../test/expected/four-parishes/settled-in-fu
 
 test "balances are settled in the next year's bills" with scenarios {
   with_balances(matching_balances, () => {
-    write_2026_return("anne", 120_000)
-    write_2026_return("clare", 280_000)
+    write_return("anne", "Offertory,120000.00", year: 2026)
+    write_return("clare", "Offertory,280000.00", year: 2026)
     expect run_command("council d") == CommandResult { stdout: settled_in_full }
   })
 }
@@ -711,7 +662,7 @@ fn with_merged_balances(scene: fn()) {
       ("david", 300_000),
       ("edmund", 100_000),
     ] {
-      write_2026_return(id, offertory)
+      write_return(id, "Offertory,{offertory}.00", year: 2026)
     }
 
     write_relief("anne,2028,50.00,Hardship")
@@ -748,13 +699,6 @@ test "those that are owed take only what the others can pay" with scenarios {
   with_waiting_balances(() => {
     expect run_command("council d") == CommandResult { stdout: settled_in_part }
   })
-}
-
-// The last paragraph of a statement, on one line.
-fn last_paragraph(command: Str) -> Text {
-  statement = run_command(command).stdout
-  last = statement.split_text("\n\n").last() else panic("a split has at least one part")
-  last.trim().replace("\n", " ")
 }
 
 test "a statement gives the bill first, and each balance that went into a merger" with scenarios {
@@ -827,8 +771,7 @@ test "a name that's a number doesn't make the spreadsheet look as if an amount w
     expect run_command("publish d out").exit_code == 0
     expect run_command("council d --issued out/comparison.csv").stderr == ""
 
-    write_file("d/contributions.csv", published("out/comparison.csv"))
-    change("policy.json", "2027", "2028")
+    start_year(2028, contents("out/comparison.csv"))
     expect run_command("council d").stderr == ""
 
     change("contributions.csv", "\r\n", ",\r\n")
@@ -866,23 +809,22 @@ test "the bills stand after a late return, and the differences are settled next 
     expect run_command("council d --issued issued.csv")
       == CommandResult { stdout: revised_after_a_late_return }
     expect run_command("publish d out --issued issued.csv") == assessed_four
-    expect published("out/comparison.txt") == revised_after_a_late_return
+    expect contents("out/comparison.txt") == revised_after_a_late_return
 
     anne = run_command("parish d anne --issued issued.csv").stdout
-    expect anne == published("out/parishes/anne.txt")
+    expect anne == contents("out/parishes/anne.txt")
     expect anne.lines()[0] == "St Anne (anne): revised assessment for 2027"
     expect anne.lines()[3] == "Bill from Westhaven: 10,000.00"
     expect anne.contains("This isn't a new bill.")
 
-    write_file("d/contributions.csv", published("out/comparison.csv"))
+    write_file("d/contributions.csv", contents("out/comparison.csv"))
     start_2028()
-    write_2026_return("anne", 120_000)
-    write_2026_return("clare", 280_000)
+    write_return("anne", "Offertory,120000.00", year: 2026)
+    write_return("clare", "Offertory,280000.00", year: 2026)
     expect run_command("council d") == CommandResult { stdout: settled_in_full }
   })
 }
 
-const assessed_four = CommandResult { stdout: "Assessed 4 parishes, with a shortfall of 0.00.\n" }
 const revised_with_balances: Str = embed "../test/expected/four-parishes/revised-with-balances.txt"
 
 test "a year that settled balances can be revised, and revised again" with scenarios {
@@ -895,7 +837,7 @@ test "a year that settled balances can be revised, and revised again" with scena
       ),
     }
 
-    write_2026_return("clare", 340_000)
+    write_return("clare", "Offertory,340000.00", year: 2026)
     expect run_command("council d --issued out/comparison.csv")
       == CommandResult { stdout: revised_with_balances }
 
@@ -907,7 +849,7 @@ test "a year that settled balances can be revised, and revised again" with scena
 
 test "an issued bill stands against a lower cap or new relief" with scenarios {
   with_late_return(() => {
-    change("policy.json", `"increase_percent": 25`, `"maximum": 15000`)
+    set_policy("caps", `{"maximum": 15000}`)
     write_relief("anne,2027,100,Flood")
     expect last_paragraph("parish d bede --issued issued.csv")
       == "The bill stands as it was issued, though the maximum is now 15,000.00, "
@@ -939,7 +881,7 @@ test "a revision never carries forward a balance that next year couldn't read" w
     expect run_command("publish d out") == assessed_four
     expect run_command("council d --issued out/comparison.csv").exit_code == 0
 
-    write_2026_return("bede", 200_001)
+    write_return("bede", "Offertory,200001.00", year: 2026)
     expect run_command("council d --issued out/comparison.csv")
       == refusal(["the amounts add up to more than a trillion"])
   })
@@ -971,10 +913,6 @@ fn write_offertories(offertories: [Int; 4]) {
   }
 }
 
-fn add_cap(cap: Str) {
-  change("policy.json", `"minimum"`, `"caps": {` + cap + `}, "minimum"`)
-}
-
 const raised_to_minimum: Str = embed "../test/expected/minimum/raised.txt"
 const minimum_odd_cent: Str = embed "../test/expected/minimum/odd-cent.txt"
 
@@ -982,8 +920,8 @@ test "a parish is raised to the minimum, whether or not the bands charge it" wit
   with_minimum(() => {
     expect run_command("council d") == CommandResult { stdout: raised_to_minimum }
 
-    change("policy.json", "100000", "66801.01")
-    change("policy.json", "1000", "750")
+    set_policy("target", "66801.01")
+    set_policy("minimum", "750")
     write_last_year([0, 400, 33_000, 33_000])
     write_offertories([15_000, 24_000, 352_000, 352_000])
     expect run_command("council d") == CommandResult { stdout: minimum_odd_cent }
@@ -1012,10 +950,10 @@ const ends_a_shortfall: Str = embed "../test/expected/minimum/ends-a-shortfall.t
 
 test "the minimum makes up a shortfall before anyone is reduced" with scenarios {
   with_minimum(() => {
-    add_cap(`"maximum": 32000`)
+    set_policy("caps", `{"maximum": 32000}`)
     expect run_command("council d") == CommandResult { stdout: lessens_a_shortfall }
 
-    change("policy.json", "32000", "33200")
+    set_policy("caps", `{"maximum": 33200}`)
     expect run_command("council d") == CommandResult { stdout: ends_a_shortfall }
   })
 }
@@ -1032,14 +970,14 @@ test "a minimum that no parish stands below changes no report" with scenarios {
     change("policy.json", `,"minimum": 1000`, "")
     expect run_command("publish d without") == assessed_four
     for file in ["comparison.txt", "comparison.csv", "parishes/anne.txt", "parishes/bede.txt"] {
-      expect published("with/{file}") == published("without/{file}")
+      expect contents("with/{file}") == contents("without/{file}")
     }
   })
 }
 
 test "a minimum below zero is refused" with scenarios {
   with_minimum(() => {
-    change("policy.json", `"minimum": 1000`, `"minimum": -1`)
+    set_policy("minimum", "-1")
     expect run_command("council d")
       == refusal([`policy.json: "minimum": must be 0 to 1000000000000`])
   })
@@ -1047,7 +985,7 @@ test "a minimum below zero is refused" with scenarios {
 
 test "the minimum takes no parish above its cap" with scenarios {
   with_minimum(() => {
-    add_cap(`"increase_percent": 10`)
+    set_policy("caps", `{"increase_percent": 10}`)
     write_last_year([400, 20_000, 30_000, 50_000])
     change("parishes.csv", "David,,,\n", "David,,,\nnew,New,2027,,\n")
     report = run_command("council d").stdout
@@ -1062,23 +1000,21 @@ test "the minimum takes no parish above its cap" with scenarios {
 
 test "the council is told if the target is too small for the minimum" with scenarios {
   with_minimum(() => {
-    change("policy.json", "100000", "4000")
+    set_policy("target", "4000")
     expect not run_command("council d").stdout.contains("too small")
 
-    change("policy.json", "4000", "3000")
+    set_policy("target", "3000")
     expect column(publish_to("out"), "contribution") == [33_334, 73_333, 93_333, 100_000]
-    expect published("out/comparison.txt")
-      .replace("\n", " ")
-      .contains(
-        "too small for the minimum of 1,000.00: the parishes below it lack 1,500.00, and only 500.00 can be added."
-      )
+    expect unwrapped(contents("out/comparison.txt")).contains(
+      "too small for the minimum of 1,000.00: the parishes below it lack 1,500.00, and only 500.00 can be added."
+    )
   })
 }
 
 test "the largest minimum asks each parish for its cap" with scenarios {
   with_minimum(() => {
-    change("policy.json", "100000", "1000000000000")
-    change("policy.json", `"minimum": 1000`, `"minimum": 1000000000000`)
+    set_policy("target", "1000000000000")
+    set_policy("minimum", "1000000000000")
     write_offertories([15_000, 300_000_000_000, 300_000_000_000, 399_999_985_000])
     rows = publish_to("out")
     expect column(rows, "contribution") == column(rows, "average_income")
@@ -1108,10 +1044,10 @@ test "a statement shows what the minimum added, and then any relief" with scenar
 test "a statement shows what the minimum took off, after a first round that reached the cap"
     with scenarios {
   with_minimum(() => {
-    add_cap(`"maximum": 33200`)
+    set_policy("caps", `{"maximum": 33200}`)
     bede = run_command("parish d bede").stdout
     expect has_line(bede, "Reduced by others' minimums -200.00")
-    expect bede.replace("\n", " ").contains("brings it to its maximum: 33,200.00 - 20,000.00.")
+    expect unwrapped(bede).contains("brings it to its maximum: 33,200.00 - 20,000.00.")
     expect last_paragraph("parish d bede")
       == "The minimum contribution is 1,000.00, and 1,000.00 was added to the parishes below it. "
         + "Of that, 400.00 makes up what the first round couldn't place. "
@@ -1123,13 +1059,13 @@ test "a statement shows what the minimum took off, after a first round that reac
 
 test "a statement says when a cap keeps a parish below the minimum" with scenarios {
   with_minimum(() => {
-    add_cap(`"percent_of_income": 4`)
+    set_policy("caps", `{"percent_of_income": 4}`)
     expect has_line(run_command("parish d anne").stdout, "Raised towards the minimum 600.00")
     expect last_paragraph("parish d anne")
       .ends_with("lacks only what brings it to its income cap: 600.00 - 0.00 = 600.00.")
 
     write_return("anne", "Offertory,24000.00")
-    change("policy.json", `"percent_of_income": 4`, `"percent_of_income": 1`)
+    set_policy("caps", `{"percent_of_income": 1}`)
     expect not run_command("parish d anne").stdout.contains("Raised")
     expect last_paragraph("parish d anne")
       == "The minimum contribution is 1,000.00. This parish is at its income cap, so it isn't raised."
@@ -1138,7 +1074,7 @@ test "a statement says when a cap keeps a parish below the minimum" with scenari
 
 test "a statement says when the target keeps a parish below the minimum" with scenarios {
   with_minimum(() => {
-    change("policy.json", "100000", "3000")
+    set_policy("target", "3000")
     expect has_line(run_command("parish d bede").stdout, "Raised towards the minimum 133.33")
     expect last_paragraph("parish d bede")
       == "The minimum contribution is 1,000.00. "
@@ -1156,8 +1092,8 @@ test "whatever fails, all of the reports are published or none" with scenarios {
 test "two runs that publish at once don't mix their reports" with scenarios {
   set_time_limit(120s)
   with_example(() => {
-    for (name, contents) in example { write_file("e/{name}", contents) }
-    change("policy.json", "190000", "150000")
+    for (name, bytes) in example { write_file("e/{name}", bytes) }
+    set_policy("target", "150000")
     check_concurrent("publish d out", "publish e out", busy: ["busy"])
   })
 }
@@ -1168,8 +1104,8 @@ test "damaged input is refused or assessed, and never crashes the program" (
   byte: u8?,
 ) with scenarios {
   set_time_limit(120s)
-  (name, contents) = example[Int(file) % example.size]
-  var damaged = copy contents
+  (name, bytes) = example[Int(file) % example.size]
+  var damaged = copy bytes
   index = Int(position) % damaged.size
   if byte is some(other) { damaged[index] = other } else { damaged.truncate(index) }
 
@@ -1183,8 +1119,8 @@ test "damaged input is refused or assessed, and never crashes the program" (
 
 test "the largest amounts are shared exactly, and larger ones are refused" with scenarios {
   with_example(() => {
-    change("policy.json", "190000", "1000000000000")
-    change("policy.json", `"percent_of_income": 12, "increase_percent": 10, "maximum": 120000`, "")
+    set_policy("target", "1000000000000")
+    set_policy("caps", `{}`)
     change("returns/2025/holy-family.csv", "404900", "999000000000")
     change("contributions.csv", "44500", "0.01")
     expect run_command("publish d out").exit_code == 0
@@ -1193,16 +1129,6 @@ test "the largest amounts are shared exactly, and larger ones are refused" with 
     change("returns/2024/st-bede.csv", "246500", "999000000000")
     expect run_command("council d") == refusal(["the amounts add up to more than a trillion"])
   })
-}
-
-// The rows of a folder's comparison.csv, by their headings.
-fn spreadsheet_rows(out: Str) -> List<Map<Text, Text>> {
-  rows = csv.rows(published("{out}/comparison.csv"), ',') catch _ { panic("it's well formed") }
-  rows[1..].map(cells => Map.of_pairs(List.filled_by(cells.size, i => (rows[0][i], cells[i]))))
-}
-
-fn cents(row: Map<Text, Text>, heading: Str) -> Int {
-  row[heading].replace(".", "").to_int() else panic("that column holds amounts")
 }
 
 fn shown(amount: Int) -> Text { Money.units(amount).text().with_commas() }
@@ -1223,7 +1149,7 @@ fn check_against_model(diocese: ModelDiocese) {
   rows = spreadsheet_rows("out")
   expect rows.map(row => row["parish"]) == expected.map(each => each.id)
 
-  council = read_file("out/comparison.txt") else panic("it was published")
+  council = contents("out/comparison.txt")
   shortfall = diocese.target - rows.sum(row => cents(row, "contribution"))
   expect shortfall >= 0 and has_line(council, "Declared shortfall {shown(shortfall)}")
   expect outcome.stdout.ends_with("with a shortfall of {shown(shortfall)}.\n")
@@ -1256,7 +1182,7 @@ fn check_against_model(diocese: ModelDiocese) {
     settling = [parish.balance, due, bills[i], carried].map(shown).join(" ")
     expect has_line(council, "Parish ({parish.id}) {settling}") == has_balances
 
-    statement = read_file("out/parishes/{parish.id}.txt") else panic("each parish gets one")
+    statement = contents("out/parishes/{parish.id}.txt")
     expect statement.lines()[3]
       == if has_balances {
         "Bill from D: {shown(bills[i])}"
@@ -1265,8 +1191,7 @@ fn check_against_model(diocese: ModelDiocese) {
       }
 
     expect has_line(statement, "Carried forward {shown(carried)}") == has_balances
-    expect reasons_to_wait.any(reason => statement.replace("\n", " ").contains(reason))
-      or carried == 0
+    expect reasons_to_wait.any(reason => unwrapped(statement).contains(reason)) or carried == 0
     expect has_line(statement, "Redistributed in the first round {shown(exact.first_round)}")
     how_far = if exact.before_relief() == diocese.minimum { "to" } else { "towards" }
     expect has_line(statement, "Raised {how_far} the minimum {shown(exact.raised)}")
@@ -1288,18 +1213,7 @@ fn check_against_model(diocese: ModelDiocese) {
 
 test "what's published for a random diocese agrees with a plain model" (seed: u64) with scenarios {
   set_time_limit(120s)
-  scenarios.run(main, autostart: false, () => check_against_model(ModelDiocese(seed)))
-}
-
-fn publish_to(out: Str, issued: Str? = none) -> List<Map<Text, Text>> {
-  option: Text = if issued is some(earlier) { " --issued {earlier}/comparison.csv" } else { "" }
-  outcome = run_command("publish d {out}{option}")
-  expect (outcome.exit_code, outcome.stderr) == (0, expected_warnings())
-  spreadsheet_rows(out)
-}
-
-fn column(rows: [Map<Text, Text>], heading: Str) -> List<Int> {
-  rows.map(row => cents(row, heading))
+  with_machine(() => check_against_model(ModelDiocese(seed)))
 }
 
 // One parish files or corrects its 2025 return, and wins an appeal for relief.
@@ -1315,11 +1229,7 @@ fn change_the_facts(diocese: ModelDiocese, year: Int, edit rng: random.Rng) {
 }
 
 // Publishes the year and revises it twice. Returns its final rows, which are in YEAR-final.
-fn publish_and_revise(
-  diocese: ModelDiocese,
-  year: Int,
-  edit rng: random.Rng,
-) -> List<Map<Text, Text>> {
+fn publish_and_revise(diocese: ModelDiocese, year: Int, edit rng: random.Rng) -> List<Row> {
   first = publish_to("{year}")
   expect publish_to("{year}-unchanged", issued: "{year}") == first
 
@@ -1337,7 +1247,7 @@ test "through revisions, mergers and years, a balance is all that was due less a
 ) with scenarios {
   set_time_limit(120s)
   diocese = ModelDiocese(seed)
-  scenarios.run(main, autostart: false, () => {
+  with_machine(() => {
     for name, text in diocese.files() { write_file("d/{name}", text) }
     var rng = random.new(seed), ledger = diocese.parishes.map(each => (each.id, each.balance))
     for year in 2027..=2029 {
@@ -1349,8 +1259,7 @@ test "through revisions, mergers and years, a balance is all that was due less a
       }
 
       expect column(rows, "carried_forward").sum() == ledger.sum(entry => entry.1)
-      write_file("d/contributions.csv", published("{year}-final/comparison.csv"))
-      change("policy.json", "\"year\": {year}", "\"year\": {year + 1}")
+      start_year(year + 1, contents("{year}-final/comparison.csv"))
     }
   })
 }
@@ -1450,7 +1359,7 @@ fn check_renamed_headings(command: Str, file: Str, renaming: Renaming) {
   meant = run_command(command)
   expect meant.exit_code == 0
 
-  text = published(file).trim_prefix("\u{feff}")
+  text = contents(file).trim_prefix("\u{feff}")
   first_row = text.lines()[0]
   headings = first_row.split(',').list()
   for at, heading in headings {
@@ -1473,11 +1382,10 @@ test "renaming a heading of last year's spreadsheet changes no figure, or is ref
   renaming: Renaming,
 ) with scenarios {
   set_time_limit(120s)
-  scenarios.run(main, autostart: false, () => {
+  with_machine(() => {
     for name, text in ModelDiocese(seed).files() { write_file("d/{name}", text) }
     _ = publish_to("out")
-    write_file("d/contributions.csv", published("out/comparison.csv"))
-    change("policy.json", `"year": 2027`, `"year": 2028`)
+    start_year(2028, contents("out/comparison.csv"))
     check_renamed_headings("council d", "d/contributions.csv", renaming)
   })
 }
@@ -1488,16 +1396,12 @@ test "renaming a heading of the issued spreadsheet changes no figure, or is refu
 ) with scenarios {
   set_time_limit(120s)
   diocese = ModelDiocese(seed)
-  scenarios.run(main, autostart: false, () => {
+  with_machine(() => {
     for name, text in diocese.files() { write_file("d/{name}", text) }
     _ = publish_to("first")
 
     // After a revision with a lower target, the bills aren't the contributions.
-    change(
-      "policy.json",
-      "\"target\": {dollars(diocese.target)}",
-      "\"target\": {dollars(diocese.target / 4)}",
-    )
+    set_policy("target", dollars(diocese.target / 4))
     _ = publish_to("out", issued: "first")
     check_renamed_headings("council d --issued out/comparison.csv", "out/comparison.csv", renaming)
   })
@@ -1519,7 +1423,7 @@ const saved_again_revised: Str = embed "../test/expected/three-parishes/saved-ag
 
 test "the spreadsheet is read after it's saved again without its cents" with scenarios {
   with_three_parishes(() => {
-    change("policy.json", `"bands"`, `"minimum": 750, "bands"`)
+    set_policy("minimum", "750")
     write_file("d/contributions.csv", saved_again_2026)
     expect run_command("council d") == CommandResult { stdout: saved_again }
 
@@ -1601,13 +1505,12 @@ test "a published spreadsheet gives the same figures without its trailing zeros 
     var rng = random.new(seed)
     write_small_diocese(edit rng)
     first = publish_to("first")
-    text = published("first/comparison.csv")
+    text = contents("first/comparison.csv")
     write_file("saved/comparison.csv", without_cents(text))
-    expect not published("saved/comparison.csv").contains("0.00")
+    expect not contents("saved/comparison.csv").contains("0.00")
     expect publish_to("revised", issued: "saved") == first
 
-    change("policy.json", "2027", "2028")
-    write_file("d/contributions.csv", text)
+    start_year(2028, text)
     next = publish_to("next")
     write_file("d/contributions.csv", without_cents(text))
     expect publish_to("next-saved") == next
