@@ -6,6 +6,10 @@ import server/scenarios {
   CommandResult, check_all_or_nothing, check_concurrent, main_host, read_file, run_command,
   write_file,
 }
+import ./end_to_end/dioceses {
+  Merger, Sample, council_report, example, four_parishes, quarter_more, st_anne_statement,
+  three_parishes, with_diocese, with_example,
+}
 import ./end_to_end/helpers {
   Row, assessed_four, cents, change, column, contents, expected_warnings, has_line, ignored_relief,
   last_paragraph, publish_to, refusal, remove, set_policy, spreadsheet_rows, start_year, unwrapped,
@@ -16,47 +20,6 @@ import ./money { Money }
 
 pub fn with_machine(scene: fn()) { scenarios.run(main, autostart: false, scene) }
 
-const example: [(Str, [u8])] = embed "../example/"
-
-fn with_example(scene: fn()) {
-  with_machine(() => {
-    for (name, bytes) in example { write_file("d/{name}", bytes) }
-    scene()
-  })
-}
-
-// Before any relief they pay 11,000, 22,000, 33,000 and 34,000, which is St David's cap.
-fn with_four_parishes(scene: fn()) {
-  with_machine(() => {
-    write_file(
-      "d/policy.json",
-      `{"diocese": "Westhaven", "year": 2027, "target": 100000,`
-        + `"average": {"from": 2025, "to": 2025}, "bands": [{"above": 0, "percent": 10}],`
-        + `"caps": {"increase_percent": 25}}`,
-    )
-    write_file(
-      "d/parishes.csv",
-      "parish,name,first_year,last_year,merged_into\n"
-        + "anne,St Anne,,,\nbede,St Bede,,,\nclare,St Clare,,,\ndavid,St David,,,\n",
-    )
-    write_file(
-      "d/accounts.csv",
-      "parish,account,category,sign\n,Offertory,offertory,\n,Gifts,donations,\n"
-        + ",Endowment,investments,\n,Tuition,school,\n,Hall hire,rents,\n",
-    )
-    write_file(
-      "d/contributions.csv",
-      "parish,year,contribution,relief\n"
-        + "anne,2026,12000.00,\nbede,2026,24000.00,\nclare,2026,36000.00,\ndavid,2026,27200.00,\n",
-    )
-    for index, id in ["anne", "bede", "clare", "david"] {
-      write_return(id, "Offertory,{(index + 1) * 100_000}.00")
-    }
-
-    scene()
-  })
-}
-
 fn make_broken_link(file: Str) {
   top: Path = "d"
   link = top.inside(file) else panic("the example's names are plain")
@@ -66,8 +29,6 @@ fn make_broken_link(file: Str) {
     }
   })
 }
-
-const council_report: Str = embed "../test/expected/comparison.txt"
 
 test "the council's comparison of the example" with scenarios {
   with_example(() => {
@@ -98,6 +59,12 @@ test "a shortfall of one cent is declared and explained" with scenarios {
   })
 }
 
+// St Bede's increase limit is 23,000.
+const bede_near_its_cap = Sample {
+  ..four_parishes,
+  contributions: [12_000, 18_400, 36_000, 27_200],
+}
+
 const least_relief: Str = embed "../test/expected/four-parishes/least-relief.txt"
 const relief_fills_a_cap: Str = embed "../test/expected/four-parishes/relief-fills-a-cap.txt"
 
@@ -105,7 +72,7 @@ const relief_leaves_a_shortfall: Str =
   embed "../test/expected/four-parishes/relief-leaves-a-shortfall.txt"
 
 test "the least relief doesn't excuse a parish from what the caps cut off" with scenarios {
-  with_four_parishes(() => {
+  with_diocese(four_parishes, () => {
     write_relief("anne,2027,0.01,Flood")
     expect run_command("council d") == CommandResult { stdout: least_relief }
   })
@@ -113,8 +80,7 @@ test "the least relief doesn't excuse a parish from what the caps cut off" with 
 
 test "relief is made up as far as the others' caps allow, and the rest is a shortfall"
     with scenarios {
-  with_four_parishes(() => {
-    change("contributions.csv", "24000", "18400")
+  with_diocese(bede_near_its_cap, () => {
     write_relief("anne,2027,40,Flood")
     expect run_command("council d") == CommandResult { stdout: relief_fills_a_cap }
 
@@ -124,7 +90,7 @@ test "relief is made up as far as the others' caps allow, and the rest is a shor
 }
 
 test "a parish with relief of 0% helps to make up the others' relief" with scenarios {
-  with_four_parishes(() => {
+  with_diocese(four_parishes, () => {
     write_relief("anne,2027,0.01,Flood\nbede,2027,0,Declined")
     expect has_line(
       run_command("council d").stdout,
@@ -186,7 +152,7 @@ test "a return that's misnamed or has the wrong signs isn't taken as missing, or
 }
 
 test "an offertory with the wrong sign is refused, though the tuition outweighs it" with scenarios {
-  with_four_parishes(() => {
+  with_diocese(four_parishes, () => {
     write_return("anne", "Offertory,-100000.00\nTuition,250000.00")
     expect run_command("council d")
       == refusal(["returns/2025/anne.csv: the total for offertory is below zero; {sign_advice}"])
@@ -196,7 +162,7 @@ test "an offertory with the wrong sign is refused, though the tuition outweighs 
 const large_loss: Str = embed "../test/expected/four-parishes/large-loss.txt"
 
 test "a loss that outweighs the offertory counts as zero" with scenarios {
-  with_four_parishes(() => {
+  with_diocese(four_parishes, () => {
     write_return("anne", "Offertory,100000.00\nEndowment,-250000.00")
     outcome = run_command("parish d anne")
     expect (outcome.exit_code, outcome.stderr) == (0, "")
@@ -220,7 +186,7 @@ test "the council sees a loss in the averaged years, even an exempt one or a for
 }
 
 test "a return with a loss and no receipts is refused" with scenarios {
-  with_four_parishes(() => {
+  with_diocese(four_parishes, () => {
     write_return("anne", "Offertory,0.00\nHall hire,-25000.00")
     expect run_command("council d") == refusal([
       "returns/2025/anne.csv: its income is below zero; if its books show credits, reverse their sign in accounts.csv",
@@ -244,7 +210,7 @@ test "an amount that's split at its comma is refused" with scenarios {
 }
 
 test "what follows a decimal comma isn't taken for a reason" with scenarios {
-  with_four_parishes(() => {
+  with_diocese(four_parishes, () => {
     why = "reason can't be only digits; if they're decimals, write them after a point, as in 12.5"
     write_relief("anne,2027,12,5")
     expect run_command("council d") == refusal(["relief.csv:2: {why}"])
@@ -391,7 +357,7 @@ test "relief isn't dropped because its file is misnamed" with scenarios {
 }
 
 test "relief isn't dropped because its file has a longer name" with scenarios {
-  with_three_parishes(() => {
+  with_diocese(three_parishes, () => {
     granted = "parish,year,percent,reason\nbede,2027,40,Flood\n"
     advice = "only relief.csv is read, so put any rows that should count in that, and move this file out of the folder"
     write_file("d/relief 2027.csv", granted)
@@ -425,7 +391,7 @@ test "no CSV file that's named for relief or estimates is passed over" with scen
 const old_relief: Str = embed "../test/expected/three-parishes/old-relief.txt"
 
 test "relief for another year grants nothing, and every command says so" with scenarios {
-  with_three_parishes(() => {
+  with_diocese(three_parishes, () => {
     write_relief("bede,2026,40,Flood\nclare,2027,10,Hardship")
     warning = ignored_relief(2026, "bede")
     expect run_command("council d") == CommandResult { stdout: old_relief, stderr: warning }
@@ -453,7 +419,7 @@ test "each row of relief.csv is either granted or warned of" (seed: u64) with sc
 
   rows.extend(granted)
   rng.shuffle(edit rows)
-  with_three_parishes(() => {
+  with_diocese(three_parishes, () => {
     write_relief(granted.join("\n"))
     meant = run_command("council d")
     expect meant.stderr == "" and meant.stdout.count("40%: Flood") == granted.size
@@ -515,8 +481,6 @@ test "a file that can't be read ends with 2" with scenarios {
   })
 }
 
-const st_anne_statement: Str = embed "../test/expected/st-anne.txt"
-
 test "the statement of a capped parish with a missing return" with scenarios {
   with_example(() => {
     expect run_command("parish d st-anne") == CommandResult { stdout: st_anne_statement }
@@ -548,8 +512,7 @@ test "a statement shows relief, losses, mergers and what was passed on" with sce
 }
 
 test "a statement shows in which round a parish reached its cap" with scenarios {
-  with_four_parishes(() => {
-    change("contributions.csv", "24000", "18400")
+  with_diocese(bede_near_its_cap, () => {
     write_relief("anne,2027,40,Flood\ndavid,2027,50,Flood")
     bede = unwrapped(run_command("parish d bede").stdout)
     expect bede.contains("6,000.00 x 20,000.00 / 60,000.00.  In the second round")
@@ -611,62 +574,42 @@ test "the published spreadsheet serves as next year's contributions" with scenar
   })
 }
 
-// Moves the four parishes on a year, with the same incomes.
-fn start_2028() {
-  change("policy.json", "2027", "2028")
-  change("policy.json", "2025", "2026")
-  for index, id in ["anne", "bede", "clare", "david"] {
-    write_return(id, "Offertory,{(index + 1) * 100_000}.00", year: 2026)
-  }
-}
-
-fn with_balances(rows: Str, scene: fn()) {
-  with_four_parishes(() => {
-    start_2028()
-    write_file("d/contributions.csv", "parish,year,contribution,relief,carried_forward\n{rows}\n")
-    scene()
-  })
-}
-
-const matching_balances = """
-  anne,2027,11764.71,0.00,1764.71
-  bede,2027,19607.84,0.00,-392.16
-  clare,2027,29411.76,0.00,-588.24
-  david,2027,39215.69,0.00,-784.31
-  """
-
-const settled_in_full: Str = embed "../test/expected/four-parishes/settled-in-full.txt"
-
-test "balances are settled in the next year's bills" with scenarios {
-  with_balances(matching_balances, () => {
-    write_return("anne", "Offertory,120000.00", year: 2026)
-    write_return("clare", "Offertory,280000.00", year: 2026)
-    expect run_command("council d") == CommandResult { stdout: settled_in_full }
-  })
+// The year after a late return, whose balances add up to zero.
+const matching_balances = Sample {
+  year: 2028,
+  caps: quarter_more,
+  offertories: [120_000, 200_000, 280_000, 400_000],
+  contributions: [11_764.71, 19_607.84, 29_411.76, 39_215.69],
+  balances: [1_764.71, -392.16, -588.24, -784.31],
 }
 
 // St Anne is owed more than its contribution, and St Edmund has merged into St David.
-fn with_merged_balances(scene: fn()) {
-  rows = """
-    anne,2027,9000.00,0.00,-3000.00
-    bede,2027,23000.00,0.00,2000.00
-    clare,2027,30000.00,0.00,
-    david,2027,30000.00,0.00,-500.00
-    edmund,2027,8000.00,0.00,2000.00
-    """
-  with_balances(rows, () => {
-    change("parishes.csv", "David,,,\n", "David,,,\nedmund,St Edmund,,2027,david\n")
-    for (id, offertory) in [
-      ("anne", 20_000),
-      ("bede", 280_000),
-      ("david", 300_000),
-      ("edmund", 100_000),
-    ] {
-      write_return(id, "Offertory,{offertory}.00", year: 2026)
-    }
+const merged_balances = Sample {
+  year: 2028,
+  caps: quarter_more,
+  merger: Merger { parish: "edmund", last_year: 2027, into: "david" },
+  offertories: [20_000, 280_000, 300_000, 300_000, 100_000],
+  contributions: [9_000, 23_000, 30_000, 30_000, 8_000],
+  balances: [-3_000, 2_000, none, -500, 2_000],
+  relief: "anne,2028,50.00,Hardship",
+}
 
-    write_relief("anne,2028,50.00,Hardship")
-    scene()
+// Of the two that owe, St Anne is near its cap, and St Bede has relief.
+const waiting_balances = Sample {
+  year: 2028,
+  caps: quarter_more,
+  offertories: [100_000, 200_000, 300_000, 400_000],
+  contributions: [8_600, 20_000, 30_000, 40_000],
+  balances: [2_000, 1_000, -1_000, -2_000],
+  relief: "bede,2028,10.00,Hardship",
+}
+
+const settled_in_full: Str = embed "../test/expected/four-parishes/settled-in-full.txt"
+const settled_in_part: Str = embed "../test/expected/four-parishes/settled-in-part.txt"
+
+test "balances are settled in the next year's bills" with scenarios {
+  with_diocese(matching_balances, () => {
+    expect run_command("council d") == CommandResult { stdout: settled_in_full }
   })
 }
 
@@ -674,35 +617,19 @@ const settled_after_a_merger: Str =
   embed "../test/expected/four-parishes/settled-after-a-merger.txt"
 
 test "those that owe pay only what the others can take" with scenarios {
-  with_merged_balances(() => {
+  with_diocese(merged_balances, () => {
     expect run_command("council d") == CommandResult { stdout: settled_after_a_merger }
   })
 }
 
-// Of the two that owe, St Anne is near its cap, and St Bede has relief.
-fn with_waiting_balances(scene: fn()) {
-  rows = """
-    anne,2027,8600.00,0.00,2000.00
-    bede,2027,20000.00,0.00,1000.00
-    clare,2027,30000.00,0.00,-1000.00
-    david,2027,40000.00,0.00,-2000.00
-    """
-  with_balances(rows, () => {
-    write_relief("bede,2028,10.00,Hardship")
-    scene()
-  })
-}
-
-const settled_in_part: Str = embed "../test/expected/four-parishes/settled-in-part.txt"
-
 test "those that are owed take only what the others can pay" with scenarios {
-  with_waiting_balances(() => {
+  with_diocese(waiting_balances, () => {
     expect run_command("council d") == CommandResult { stdout: settled_in_part }
   })
 }
 
 test "a statement gives the bill first, and each balance that went into a merger" with scenarios {
-  with_merged_balances(() => {
+  with_diocese(merged_balances, () => {
     david = run_command("parish d david").stdout
     expect david.lines()[0] == "St David (david): assessment for 2028"
     expect david.lines()[3] == "Bill from Westhaven: 41,171.80"
@@ -720,7 +647,7 @@ test "a statement gives the bill first, and each balance that went into a merger
 }
 
 test "a statement says when a balance waits because no bill can be below zero" with scenarios {
-  with_merged_balances(() => {
+  with_diocese(merged_balances, () => {
     expect last_paragraph("parish d anne")
       == "The parish is owed 3,000.00. "
         + "A bill can't be below zero, so it can take no more than its contribution. "
@@ -735,7 +662,7 @@ test "a statement says when a balance waits because no bill can be below zero" w
 }
 
 test "a statement says when a balance waits because of a cap or relief" with scenarios {
-  with_waiting_balances(() => {
+  with_diocese(waiting_balances, () => {
     expect last_paragraph("parish d anne")
       == "The parish owes 2,000.00. "
         + "Its increase limit leaves room for 500.00 of that: 10,750.00 - 10,250.00. "
@@ -753,8 +680,14 @@ test "a statement says when a balance waits because of a cap or relief" with sce
 }
 
 test "every parish may bring forward the largest balance" with scenarios {
-  most = "2027,0,0,1000000000000"
-  with_balances("anne,{most}\nbede,{most}\nclare,{most}\ndavid,2027,0,0,-1000000000000", () => {
+  most: Money = 1_000_000_000_000
+  sample = Sample {
+    ..four_parishes,
+    contributions: [0, 0, 0, 0],
+    balances: [most, most, most, -most],
+  }
+
+  with_diocese(sample, () => {
     expect has_line(
       run_command("council d").stdout,
       "Total 2,000,000,000,000.00 100,000.00 100,000.00 2,000,000,000,000.00",
@@ -765,8 +698,7 @@ test "every parish may bring forward the largest balance" with scenarios {
 test "a name that's a number doesn't make the spreadsheet look as if an amount was split"
     with scenarios {
   name = each("12", "(12", "$1", "-1", " 7", `"1,200"`)
-  with_four_parishes(() => {
-    change("parishes.csv", "St Anne", name)
+  with_diocese(Sample { ..four_parishes, first_name: name }, () => {
     write_return("anne", "Offertory,500.00")
     expect run_command("publish d out").exit_code == 0
     expect run_command("council d --issued out/comparison.csv").stderr == ""
@@ -787,17 +719,11 @@ const old_spreadsheet = "\u{feff}parish,year,contribution,relief,name,average_in
   + "clare,2027,30000.00,0.00,St Clare,300000.00,30000.00,30000.00,37500.00,0.00,0.00,30000.00,\r\n"
   + "david,2027,40000.00,0.00,St David,400000.00,40000.00,40000.00,50000.00,0.00,0.00,40000.00,\r\n"
 
-fn with_late_return(scene: fn()) {
-  with_four_parishes(() => {
-    write_file(
-      "d/contributions.csv",
-      "parish,year,contribution,relief\nanne,2026,10000.00,0.00\nbede,2026,20000.00,0.00\n"
-        + "clare,2026,30000.00,0.00\ndavid,2026,40000.00,0.00\n",
-    )
-    write_file("issued.csv", old_spreadsheet)
-    write_return("anne", "Offertory,120000.00")
-    scene()
-  })
+// St Anne's return has arrived, and is 20,000 more than was estimated.
+const late_return = Sample {
+  caps: quarter_more,
+  offertories: [120_000, 200_000, 300_000, 400_000],
+  contributions: [10_000, 20_000, 30_000, 40_000],
 }
 
 const revised_after_a_late_return: Str =
@@ -805,7 +731,8 @@ const revised_after_a_late_return: Str =
 
 test "the bills stand after a late return, and the differences are settled next year"
     with scenarios {
-  with_late_return(() => {
+  with_diocese(late_return, () => {
+    write_file("issued.csv", old_spreadsheet)
     expect run_command("council d --issued issued.csv")
       == CommandResult { stdout: revised_after_a_late_return }
     expect run_command("publish d out --issued issued.csv") == assessed_four
@@ -817,10 +744,8 @@ test "the bills stand after a late return, and the differences are settled next 
     expect anne.lines()[3] == "Bill from Westhaven: 10,000.00"
     expect anne.contains("This isn't a new bill.")
 
+    matching_balances.write()
     write_file("d/contributions.csv", contents("out/comparison.csv"))
-    start_2028()
-    write_return("anne", "Offertory,120000.00", year: 2026)
-    write_return("clare", "Offertory,280000.00", year: 2026)
     expect run_command("council d") == CommandResult { stdout: settled_in_full }
   })
 }
@@ -828,7 +753,7 @@ test "the bills stand after a late return, and the differences are settled next 
 const revised_with_balances: Str = embed "../test/expected/four-parishes/revised-with-balances.txt"
 
 test "a year that settled balances can be revised, and revised again" with scenarios {
-  with_waiting_balances(() => {
+  with_diocese(waiting_balances, () => {
     expect run_command("publish d out") == assessed_four
     expect run_command("council d --issued out/comparison.csv") == CommandResult {
       stdout: settled_in_part.replace(
@@ -848,7 +773,8 @@ test "a year that settled balances can be revised, and revised again" with scena
 }
 
 test "an issued bill stands against a lower cap or new relief" with scenarios {
-  with_late_return(() => {
+  with_diocese(late_return, () => {
+    write_file("issued.csv", old_spreadsheet)
     set_policy("caps", `{"maximum": 15000}`)
     write_relief("anne,2027,100,Flood")
     expect last_paragraph("parish d bede --issued issued.csv")
@@ -865,7 +791,7 @@ test "an issued bill stands against a lower cap or new relief" with scenarios {
 
 test "nothing is revised without a bill for each parish" with scenarios {
   command = each("council d", "parish d anne", "publish d out")
-  with_late_return(() => {
+  with_diocese(late_return, () => {
     write_file("issued.csv", old_spreadsheet.replace("david,2027", "david,2026"))
     expect run_command("{command} --issued issued.csv")
       == refusal(["issued.csv: david needs a bill for 2027, even if it was 0"])
@@ -876,8 +802,8 @@ test "nothing is revised without a bill for each parish" with scenarios {
 }
 
 test "a revision never carries forward a balance that next year couldn't read" with scenarios {
-  with_waiting_balances(() => {
-    change("contributions.csv", "20000.00,0.00,1000.00", "20000.00,0.00,1000000000000")
+  sample = Sample { ..waiting_balances, balances: [2_000, 1_000_000_000_000, -1_000, -2_000] }
+  with_diocese(sample, () => {
     expect run_command("publish d out") == assessed_four
     expect run_command("council d --issued out/comparison.csv").exit_code == 0
 
@@ -887,43 +813,31 @@ test "a revision never carries forward a balance that next year couldn't read" w
   })
 }
 
-// St Anne is below the first band, and the others' first shares are 20,000, 30,000 and 50,000.
-fn with_minimum(scene: fn()) {
-  with_four_parishes(() => {
-    change("policy.json", `"above": 0`, `"above": 20000`)
-    change("policy.json", `"caps": {"increase_percent": 25}`, `"minimum": 1000`)
-    write_last_year([0, 20_000, 30_000, 50_000])
-    write_offertories([15_000, 220_000, 320_000, 520_000])
-    scene()
-  })
-}
-
-fn write_last_year(asked: [Int; 4], balances: [Int; 4] = [0; 4]) {
-  var text = "parish,year,contribution,relief,carried_forward\n"
-  for index, id in ["anne", "bede", "clare", "david"] {
-    text.add("{id},2026,{asked[index]}.00,0.00,{balances[index]}.00\n")
-  }
-
-  write_file("d/contributions.csv", text)
-}
-
-fn write_offertories(offertories: [Int; 4]) {
-  for index, id in ["anne", "bede", "clare", "david"] {
-    write_return(id, "Offertory,{offertories[index]}.00")
-  }
+// St Anne is below the band, and the others' first shares are 20,000, 30,000 and 50,000.
+const one_below_minimum = Sample {
+  band_above: 20_000,
+  minimum: 1_000,
+  offertories: [15_000, 220_000, 320_000, 520_000],
+  contributions: [0, 20_000, 30_000, 50_000],
+  balances: [0, 0, 0, 0],
 }
 
 const raised_to_minimum: Str = embed "../test/expected/minimum/raised.txt"
 const minimum_odd_cent: Str = embed "../test/expected/minimum/odd-cent.txt"
 
 test "a parish is raised to the minimum, whether or not the bands charge it" with scenarios {
-  with_minimum(() => {
+  with_diocese(one_below_minimum, () => {
     expect run_command("council d") == CommandResult { stdout: raised_to_minimum }
 
-    set_policy("target", "66801.01")
-    set_policy("minimum", "750")
-    write_last_year([0, 400, 33_000, 33_000])
-    write_offertories([15_000, 24_000, 352_000, 352_000])
+    odd_cent = Sample {
+      ..one_below_minimum,
+      target: 66_801.01,
+      minimum: 750,
+      offertories: [15_000, 24_000, 352_000, 352_000],
+      contributions: [0, 400, 33_000, 33_000],
+    }
+
+    odd_cent.write()
     expect run_command("council d") == CommandResult { stdout: minimum_odd_cent }
   })
 }
@@ -932,15 +846,15 @@ const minimum_with_relief: Str = embed "../test/expected/minimum/with-relief.txt
 const minimum_with_a_credit: Str = embed "../test/expected/minimum/with-a-credit.txt"
 
 test "relief can take a contribution below the minimum" with scenarios {
-  with_minimum(() => {
+  with_diocese(one_below_minimum, () => {
     write_relief("anne,2027,50,Hardship\nbede,2027,10,Hardship")
     expect run_command("council d") == CommandResult { stdout: minimum_with_relief }
   })
 }
 
 test "a credit can take a bill below the minimum" with scenarios {
-  with_minimum(() => {
-    write_last_year([0, 20_000, 30_000, 50_000], balances: [-400, 0, 0, 400])
+  sample = Sample { ..one_below_minimum, balances: [-400, 0, 0, 400] }
+  with_diocese(sample, () => {
     expect run_command("council d") == CommandResult { stdout: minimum_with_a_credit }
   })
 }
@@ -949,7 +863,7 @@ const lessens_a_shortfall: Str = embed "../test/expected/minimum/lessens-a-short
 const ends_a_shortfall: Str = embed "../test/expected/minimum/ends-a-shortfall.txt"
 
 test "the minimum makes up a shortfall before anyone is reduced" with scenarios {
-  with_minimum(() => {
+  with_diocese(one_below_minimum, () => {
     set_policy("caps", `{"maximum": 32000}`)
     expect run_command("council d") == CommandResult { stdout: lessens_a_shortfall }
 
@@ -961,13 +875,17 @@ test "the minimum makes up a shortfall before anyone is reduced" with scenarios 
 const nobody_below_minimum: Str = embed "../test/expected/minimum/nobody-below.txt"
 
 test "a minimum that no parish stands below changes no report" with scenarios {
-  with_minimum(() => {
-    write_last_year([900, 20_000, 30_000, 49_000])
-    write_offertories([30_000, 210_000, 320_000, 520_000])
+  sample = Sample {
+    ..one_below_minimum,
+    offertories: [30_000, 210_000, 320_000, 520_000],
+    contributions: [900, 20_000, 30_000, 49_000],
+  }
+
+  with_diocese(sample, () => {
     expect run_command("council d") == CommandResult { stdout: nobody_below_minimum }
     expect run_command("publish d with") == assessed_four
 
-    change("policy.json", `,"minimum": 1000`, "")
+    Sample { ..sample, minimum: none }.write()
     expect run_command("publish d without") == assessed_four
     for file in ["comparison.txt", "comparison.csv", "parishes/anne.txt", "parishes/bede.txt"] {
       expect contents("with/{file}") == contents("without/{file}")
@@ -976,7 +894,7 @@ test "a minimum that no parish stands below changes no report" with scenarios {
 }
 
 test "a minimum below zero is refused" with scenarios {
-  with_minimum(() => {
+  with_diocese(one_below_minimum, () => {
     set_policy("minimum", "-1")
     expect run_command("council d")
       == refusal([`policy.json: "minimum": must be 0 to 1000000000000`])
@@ -984,9 +902,13 @@ test "a minimum below zero is refused" with scenarios {
 }
 
 test "the minimum takes no parish above its cap" with scenarios {
-  with_minimum(() => {
-    set_policy("caps", `{"increase_percent": 10}`)
-    write_last_year([400, 20_000, 30_000, 50_000])
+  sample = Sample {
+    ..one_below_minimum,
+    caps: `{"increase_percent": 10}`,
+    contributions: [400, 20_000, 30_000, 50_000],
+  }
+
+  with_diocese(sample, () => {
     change("parishes.csv", "David,,,\n", "David,,,\nnew,New,2027,,\n")
     report = run_command("council d").stdout
     expect has_line(
@@ -999,7 +921,7 @@ test "the minimum takes no parish above its cap" with scenarios {
 }
 
 test "the council is told if the target is too small for the minimum" with scenarios {
-  with_minimum(() => {
+  with_diocese(one_below_minimum, () => {
     set_policy("target", "4000")
     expect not run_command("council d").stdout.contains("too small")
 
@@ -1012,25 +934,33 @@ test "the council is told if the target is too small for the minimum" with scena
 }
 
 test "the largest minimum asks each parish for its cap" with scenarios {
-  with_minimum(() => {
-    set_policy("target", "1000000000000")
-    set_policy("minimum", "1000000000000")
-    write_offertories([15_000, 300_000_000_000, 300_000_000_000, 399_999_985_000])
+  sample = Sample {
+    ..one_below_minimum,
+    target: 1_000_000_000_000,
+    minimum: 1_000_000_000_000,
+    offertories: [15_000, 300_000_000_000, 300_000_000_000, 399_999_985_000],
+  }
+
+  with_diocese(sample, () => {
     rows = publish_to("out")
     expect column(rows, "contribution") == column(rows, "average_income")
   })
 }
 
 test "a merged parish has one minimum" with scenarios {
-  with_minimum(() => {
-    change("parishes.csv", "David,,,\n", "David,,,\nedmund,St Edmund,,2025,anne\n")
-    write_return("edmund", "Offertory,2000.00")
+  sample = Sample {
+    ..one_below_minimum,
+    merger: Merger { parish: "edmund", last_year: 2025, into: "anne" },
+    offertories: [15_000, 220_000, 320_000, 520_000, 2_000],
+  }
+
+  with_diocese(sample, () => {
     expect column(publish_to("out"), "contribution") == [100_000, 1_980_412, 2_970_103, 4_949_485]
   })
 }
 
 test "a statement shows what the minimum added, and then any relief" with scenarios {
-  with_minimum(() => {
+  with_diocese(one_below_minimum, () => {
     expect has_line(run_command("parish d anne").stdout, "Raised to the minimum 1,000.00")
     expect last_paragraph("parish d anne")
       == "The minimum contribution is 1,000.00. "
@@ -1043,7 +973,7 @@ test "a statement shows what the minimum added, and then any relief" with scenar
 
 test "a statement shows what the minimum took off, after a first round that reached the cap"
     with scenarios {
-  with_minimum(() => {
+  with_diocese(one_below_minimum, () => {
     set_policy("caps", `{"maximum": 33200}`)
     bede = run_command("parish d bede").stdout
     expect has_line(bede, "Reduced by others' minimums -200.00")
@@ -1058,7 +988,7 @@ test "a statement shows what the minimum took off, after a first round that reac
 }
 
 test "a statement says when a cap keeps a parish below the minimum" with scenarios {
-  with_minimum(() => {
+  with_diocese(one_below_minimum, () => {
     set_policy("caps", `{"percent_of_income": 4}`)
     expect has_line(run_command("parish d anne").stdout, "Raised towards the minimum 600.00")
     expect last_paragraph("parish d anne")
@@ -1073,7 +1003,7 @@ test "a statement says when a cap keeps a parish below the minimum" with scenari
 }
 
 test "a statement says when the target keeps a parish below the minimum" with scenarios {
-  with_minimum(() => {
+  with_diocese(one_below_minimum, () => {
     set_policy("target", "3000")
     expect has_line(run_command("parish d bede").stdout, "Raised towards the minimum 133.33")
     expect last_paragraph("parish d bede")
@@ -1264,26 +1194,6 @@ test "through revisions, mergers and years, a balance is all that was due less a
   })
 }
 
-// St Anne is below the first band, and the others' shares are 40,000 and 60,000.
-fn with_three_parishes(scene: fn()) {
-  with_four_parishes(() => {
-    change("policy.json", `"above": 0`, `"above": 20000`)
-    change("policy.json", `,"caps": {"increase_percent": 25}`, "")
-    change("parishes.csv", "david,St David,,,\n", "")
-    remove("returns/2025/david.csv")
-    for (id, offertory) in [("anne", 15_000), ("bede", 420_000), ("clare", 620_000)] {
-      write_return(id, "Offertory,{offertory}.00")
-    }
-
-    write_file(
-      "d/contributions.csv",
-      "parish,year,contribution,relief\n"
-        + "anne,2026,0.00,0.00\nbede,2026,40000.00,0.00\nclare,2026,60000.00,0.00\n",
-    )
-    scene()
-  })
-}
-
 const published_headings = "parish,year,contribution,relief,name,average_income,banded_amount,"
   + "first_share,cap,cut_by_cap,redistributed,last_contribution,notes,"
   + "brought_forward,billed,carried_forward"
@@ -1303,7 +1213,7 @@ test "balances aren't dropped because their heading was changed" with scenarios 
     (balances_of_2026, "carried_foward", "carried_foward"),
     (spreadsheet_of_2026, "c/f", "brought_forward, billed"),
   )
-  with_three_parishes(() => {
+  with_diocese(three_parishes, () => {
     write_file("d/contributions.csv", text)
     expect has_line(
       run_command("council d").stdout,
@@ -1325,7 +1235,7 @@ const spreadsheet_of_2027 = "\u{feff}{published_headings}\n"
   + "clare,2027,60000.00,0.00,St Clare,620000.00,60000.00,60000.00,620000.00,0.00,0.00,60000.00,,-5000.00,55000.00,0.00\n"
 
 test "issued bills aren't replaced because their heading was changed" with scenarios {
-  with_three_parishes(() => {
+  with_diocese(three_parishes, () => {
     write_file("d/contributions.csv", balances_of_2026)
     write_file("issued.csv", spreadsheet_of_2027)
     revised = run_command("council d --issued issued.csv").stdout
@@ -1422,7 +1332,7 @@ const saved_again: Str = embed "../test/expected/three-parishes/saved-again.txt"
 const saved_again_revised: Str = embed "../test/expected/three-parishes/saved-again-revised.txt"
 
 test "the spreadsheet is read after it's saved again without its cents" with scenarios {
-  with_three_parishes(() => {
+  with_diocese(three_parishes, () => {
     set_policy("minimum", "750")
     write_file("d/contributions.csv", saved_again_2026)
     expect run_command("council d") == CommandResult { stdout: saved_again }
@@ -1435,7 +1345,7 @@ test "the spreadsheet is read after it's saved again without its cents" with sce
 
 test "an amount that's really split in the spreadsheet is refused" with scenarios {
   too_long = "a row has a different number of cells than the header; if an amount has a comma, put it in quotes"
-  with_three_parishes(() => {
+  with_diocese(three_parishes, () => {
     write_file("issued.csv", spreadsheet_of_2027.replace("45000.00", "45,000"))
     revised = run_command("council d --issued issued.csv")
     expect revised.exit_code == 1
@@ -1454,7 +1364,7 @@ test "a spreadsheet with any other headings is still checked for split amounts" 
     saved_again_2026.replace("first_share,cap", "cap,first_share"),
     saved_again_2026.replace("\r\n", ",\r\n"),
   )
-  with_three_parishes(() => {
+  with_diocese(three_parishes, () => {
     write_file("issued.csv", text.replace(",2026,", ",2027,"))
     expect run_command("council d --issued issued.csv").stderr
       .starts_with("assess: issued.csv:2: for anne, 750,750 may be one amount or two cells")
@@ -1481,29 +1391,27 @@ fn without_cents(text: Str) -> Text {
 
 // Small whole amounts, and names that are numbers, are what can look like one amount that was
 // split.
-fn write_small_diocese(edit rng: random.Rng) {
-  var offertories = [0; 4], asked = [0; 4], balances = [0; 4]
-  for i in 0..4 {
-    (offertories[i], asked[i], balances[i]) =
-      (rng.below(1000) * 10, rng.below(1000), rng.below(1999) - 999)
+fn small_diocese(edit rng: random.Rng) -> Sample {
+  var sample = Sample { offertories: [], contributions: [] }
+  for _ in 0..4 {
+    sample.offertories.push(rng.below(1000) * 10)
+    sample.contributions.push(Money(rng.below(1000)))
+    sample.balances.push(Money(rng.below(1999) - 999))
   }
 
-  write_offertories(offertories)
-  write_last_year(asked, balances)
-  change("policy.json", "100000", "{offertories.sum() / 10}")
-  minimum = rng.below(2) * rng.below(500)
-  change("policy.json", `"caps": {"increase_percent": 25}`, "\"minimum\": {minimum}")
-  write_relief("bede,2027,{rng.below(5) * 25},Flood")
-  change("parishes.csv", "St Anne", ["12", `"Ss Peter, Paul"`, "A; B", "=1|2"][rng.below(4)])
+  sample.target = Money(sample.offertories.sum() / 10)
+  sample.minimum = rng.below(2) * rng.below(500)
+  sample.relief = "bede,2027,{rng.below(5) * 25},Flood"
+  sample.first_name = ["12", `"Ss Peter, Paul"`, "A; B", "=1|2"][rng.below(4)]
+  sample
 }
 
 test "a published spreadsheet gives the same figures without its trailing zeros and quotes" (
   seed: u64,
 ) with scenarios {
   set_time_limit(120s)
-  with_four_parishes(() => {
-    var rng = random.new(seed)
-    write_small_diocese(edit rng)
+  var rng = random.new(seed)
+  with_diocese(small_diocese(edit rng), () => {
     first = publish_to("first")
     text = contents("first/comparison.csv")
     write_file("saved/comparison.csv", without_cents(text))
