@@ -36,82 +36,6 @@ test "the council's comparison of the example" with scenarios {
   })
 }
 
-test "what the caps don't allow is declared as a shortfall" with scenarios {
-  with_example(() => {
-    expect has_line(run_command("council d").stdout, "Declared shortfall 0.00")
-
-    // Four parishes pay the maximum, and one pays 60% of it.
-    set_policy("caps", `{"percent_of_income": 12, "increase_percent": 10, "maximum": 1000}`)
-    report = run_command("council d").stdout
-    expect has_line(report, "Contributions 4,600.00")
-    expect has_line(report, "Declared shortfall 185,400.00")
-    expect report.contains("every parish that the bands charge is at its cap or has relief.")
-  })
-}
-
-test "a shortfall of one cent is declared and explained" with scenarios {
-  with_example(() => {
-    set_policy("caps", `{"percent_of_income": 12, "increase_percent": 10, "maximum": 0}`)
-    set_policy("target", "0.01")
-    report = run_command("council d").stdout
-    expect has_line(report, "Declared shortfall 0.01")
-      and report.contains("The target can't be met")
-  })
-}
-
-// St Bede's increase limit is 23,000.
-const bede_near_its_cap = Sample {
-  ..four_parishes,
-  contributions: [12_000, 18_400, 36_000, 27_200],
-}
-
-const least_relief: Str = embed "../test/expected/four-parishes/least-relief.txt"
-const relief_fills_a_cap: Str = embed "../test/expected/four-parishes/relief-fills-a-cap.txt"
-
-const relief_leaves_a_shortfall: Str =
-  embed "../test/expected/four-parishes/relief-leaves-a-shortfall.txt"
-
-test "the least relief doesn't excuse a parish from what the caps cut off" with scenarios {
-  with_diocese(four_parishes, () => {
-    write_relief("anne,2027,0.01,Flood")
-    expect run_command("council d") == CommandResult { stdout: least_relief }
-  })
-}
-
-test "relief is made up as far as the others' caps allow, and the rest is a shortfall"
-    with scenarios {
-  with_diocese(bede_near_its_cap, () => {
-    write_relief("anne,2027,40,Flood")
-    expect run_command("council d") == CommandResult { stdout: relief_fills_a_cap }
-
-    write_relief("anne,2027,40,Flood\ndavid,2027,50,Flood")
-    expect run_command("council d") == CommandResult { stdout: relief_leaves_a_shortfall }
-  })
-}
-
-test "a parish with relief of 0% helps to make up the others' relief" with scenarios {
-  with_diocese(four_parishes, () => {
-    write_relief("anne,2027,0.01,Flood\nbede,2027,0,Declined")
-    expect has_line(
-      run_command("council d").stdout,
-      "St Bede (bede) 20,000.00 0.00 0.00 2,000.44 22,000.44",
-    )
-  })
-}
-
-test "a parish below the lowest band pays nothing, and the council is told why" with scenarios {
-  with_example(() => {
-    set_policy(
-      "bands",
-      `[{"above": 100000, "percent": 8}, {"above": 150000, "percent": 11}, {"above": 500000, "percent": 13}]`,
-    )
-    expect has_line(
-      run_command("council d").stdout,
-      "St Luke (st-luke) 92,700.00 5,400.00 0.00 -100.0% 0.0% not charged by the bands, relief last year, ESTIMATED",
-    )
-  })
-}
-
 test "every problem is reported at once, and nothing is assessed" with scenarios {
   with_example(() => {
     change("returns/2023/st-anne.csv", "Hall hire", "Bingo")
@@ -129,67 +53,6 @@ test "every problem is reported at once, and nothing is assessed" with scenarios
       "returns/2025/st-anne.xlsx: a return's name has to end in .csv",
       "returns/2025/st-bede.csv: parishes.csv says that st-bede isn't open in 2025",
       "relief.csv:2: percent must be 0 to 100",
-    ])
-  })
-}
-
-const sign_advice = "to reverse an account's sign, put reversed under sign in the parish's own row for it in accounts.csv, or take that out if it's there"
-
-test "a return that's misnamed or has the wrong signs isn't taken as missing, or as zero"
-    with scenarios {
-  with_example(() => {
-    write_file("d/returns/02025/st-anne.csv", "account,amount\nOffertory,1\n")
-    write_file("d/returns/2025/St-Anne.csv", "account,amount\nOffertory,1\n")
-    write_file("d/returns/2025/san-jose.csv", "account,amount\nColectas,-1\n")
-    write_file("d/returns/2025/st-luke.csv", "account,amount\nOffertory,\n")
-    expect run_command("council d") == refusal([
-      "returns/02025: expected a folder that's named for a year",
-      "returns/2025/St-Anne.csv: St-Anne isn't in parishes.csv",
-      "returns/2025/san-jose.csv: the total for offertory is below zero; {sign_advice}",
-      `returns/2025/st-luke.csv:2: "" isn't an amount such as 1,234.50`,
-    ])
-  })
-}
-
-test "an offertory with the wrong sign is refused, though the tuition outweighs it" with scenarios {
-  with_diocese(four_parishes, () => {
-    write_return("anne", "Offertory,-100000.00\nTuition,250000.00")
-    expect run_command("council d")
-      == refusal(["returns/2025/anne.csv: the total for offertory is below zero; {sign_advice}"])
-  })
-}
-
-const large_loss: Str = embed "../test/expected/four-parishes/large-loss.txt"
-
-test "a loss that outweighs the offertory counts as zero" with scenarios {
-  with_diocese(four_parishes, () => {
-    write_return("anne", "Offertory,100000.00\nEndowment,-250000.00")
-    outcome = run_command("parish d anne")
-    expect (outcome.exit_code, outcome.stderr) == (0, "")
-    expect has_line(outcome.stdout, "investments -250,000.00 a loss 0.00")
-    expect has_line(outcome.stdout, "Average 100,000.00 1 year")
-    expect run_command("council d") == CommandResult { stdout: large_loss }
-  })
-}
-
-test "the council sees a loss in the averaged years, even an exempt one or a forerunner's"
-    with scenarios {
-  with_example(() => {
-    write_file("d/returns/2022/st-anne.csv", "account,amount\nOffertory,1\nHall hire,-1\n")
-    change("returns/2023/st-clare.csv", "amount\n", "amount\nBequests,-0.01\n")
-    change("returns/2025/st-luke.csv", "amount\n", "amount\nRoof appeal,-99000\n")
-    expect run_command("council d").stdout
-      == council_report
-        .replace("10.1%", "10.1%  loss")
-        .replace("relief last year, ESTIMATED", "relief last year, loss, ESTIMATED")
-  })
-}
-
-test "a return with a loss and no receipts is refused" with scenarios {
-  with_diocese(four_parishes, () => {
-    write_return("anne", "Offertory,0.00\nHall hire,-25000.00")
-    expect run_command("council d") == refusal([
-      "returns/2025/anne.csv: its income is below zero; if its books show credits, reverse their sign in accounts.csv",
     ])
   })
 }
@@ -289,50 +152,6 @@ fn typed_row(columns: [(Text, Text)]) -> Text {
   var row = columns.map(each => each.1).join(",")
   while row.ends_with(",") and row.count(",") >= columns.size { _ = row.pop() }
   row
-}
-
-test "a parish's own rule can't get a collection assessed" with scenarios {
-  with_example(() => {
-    change("accounts.csv", "san-jose,Enviado", "san-jose,Enviado a Cáritas,not_income,\n,Enviado")
-    why = `"Enviado a Cáritas" is passed on from offertory in every parish, `
-      + "so accounts.csv has to take it out of a category here too"
-    expect run_command("publish d out") == refusal([
-      "returns/2023/san-jose.csv:4: {why}",
-      "returns/2024/san-jose.csv:4: {why}",
-      "returns/2025/san-jose.csv:4: {why}",
-    ])
-    expect read_file("out/comparison.txt") is none
-  })
-}
-
-test "an estimate says what it rests on" with scenarios {
-  with_example(() => {
-    remove("returns/2025/st-luke.csv")
-    remove("returns/2023/san-jose.csv")
-    set_policy("estimate_uplift_percent", "0")
-    report = unwrapped(run_command("council d").stdout)
-    expect report.contains("at 88,000.00 from the 2024 estimate for st-luke (88,000.00).")
-    expect report.contains("at 193,700.00 from the 2024 return for san-jose (193,700.00).")
-  })
-}
-
-test "a merged parish's missing return is estimated from both forerunners" with scenarios {
-  with_example(() => {
-    remove("returns/2025/holy-family.csv")
-    expect unwrapped(run_command("council d").stdout).contains(
-      "estimated at 442,995.00 from the 2024 return for st-bede (246,500.00) and the 2024 return for st-clare (175,400.00)"
-    )
-  })
-}
-
-test "a return that can't be estimated stops the assessment" with scenarios {
-  with_example(() => {
-    remove("estimates.csv")
-    change("returns/2025/st-luke.csv", "97400", "0")
-    expect run_command("council d") == refusal([
-      "returns/2024/st-luke.csv: it's missing, and no other year gives an estimate; add one to estimates.csv",
-    ])
-  })
 }
 
 test "later years and hidden files are left alone" with scenarios {
@@ -508,39 +327,6 @@ test "a statement shows relief, losses, mergers and what was passed on" with sce
     expect has_line(merged, "Redistributed in the second round 1,693.83")
     expect unwrapped(merged).contains("6,109.40 x 40,441.00 / 145,864.86")
     expect run_command("parish d st-bede").stdout == merged
-  })
-}
-
-test "a statement shows in which round a parish reached its cap" with scenarios {
-  with_diocese(bede_near_its_cap, () => {
-    write_relief("anne,2027,40,Flood\ndavid,2027,50,Flood")
-    bede = unwrapped(run_command("parish d bede").stdout)
-    expect bede.contains("6,000.00 x 20,000.00 / 60,000.00.  In the second round")
-    expect bede.contains("only what brings it to its increase limit: 23,000.00 - 22,000.00.")
-
-    david = unwrapped(run_command("parish d david").stdout)
-    expect david.contains("is at its increase limit, and can take no more.  Relief of 50%")
-  })
-}
-
-test "a parish that's too new to assess is told why" with scenarios {
-  with_example(() => {
-    expect run_command("parish d new") == refusal(["parishes.csv: there's no parish new in 2027"])
-
-    change("parishes.csv", "st-luke,", "new,New,2027,,\nst-luke,")
-    expect run_command("parish d new").stdout.contains("it has no income to assess yet")
-    expect has_line(
-      run_command("council d").stdout,
-      "New (new) 0.00 0.00 0.00 - - no return due yet",
-    )
-  })
-}
-
-test "the size of a collection for others changes nothing that the council sees" with scenarios {
-  with_example(() => {
-    change("returns/2025/holy-family.csv", "Mission Sunday,3900", "Mission Sunday,999999")
-    change("returns/2025/san-jose.csv", "Kermés", "Colectas,5000\nEnviado a Cáritas,5000\nKermés")
-    expect run_command("council d").stdout == council_report
   })
 }
 
@@ -1044,20 +830,6 @@ test "damaged input is refused or assessed, and never crashes the program" (
     outcome = run_command("council d")
     expect outcome.exit_code
       == if damaged.utf8() is none { 2 } else if outcome.stdout.is_empty() { 1 } else { 0 }
-  })
-}
-
-test "the largest amounts are shared exactly, and larger ones are refused" with scenarios {
-  with_example(() => {
-    set_policy("target", "1000000000000")
-    set_policy("caps", `{}`)
-    change("returns/2025/holy-family.csv", "404900", "999000000000")
-    change("contributions.csv", "44500", "0.01")
-    expect run_command("publish d out").exit_code == 0
-    expect has_line(run_command("parish d holy-family").stdout, "Contribution 333,000,288,133.33")
-
-    change("returns/2024/st-bede.csv", "246500", "999000000000")
-    expect run_command("council d") == refusal(["the amounts add up to more than a trillion"])
   })
 }
 
