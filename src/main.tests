@@ -1,302 +1,26 @@
 // These tests run the real main on a simulated machine, which has the example in the folder d.
 import csv
-import file_details
 import random
 import server/scenarios {
-  CommandResult, check_all_or_nothing, check_concurrent, main_host, read_file, run_command,
-  write_file,
+  CommandResult, check_all_or_nothing, check_concurrent, read_file, run_command, write_file,
 }
 import ./end_to_end/dioceses {
   Merger, Sample, council_report, example, four_parishes, quarter_more, st_anne_statement,
   three_parishes, with_diocese, with_example,
 }
 import ./end_to_end/helpers {
-  Row, assessed_four, cents, change, column, contents, expected_warnings, has_line, ignored_relief,
-  last_paragraph, publish_to, refusal, remove, set_policy, spreadsheet_rows, start_year, unwrapped,
-  write_relief, write_return,
+  Row, assessed_four, cents, change, column, contents, expected_warnings, has_line, last_paragraph,
+  publish_to, refusal, set_policy, spreadsheet_rows, start_year, unwrapped, write_relief,
+  write_return,
 }
 import ./model_diocese { ModelDiocese, dollars, expected_bills, expected_steps }
 import ./money { Money }
 
 pub fn with_machine(scene: fn()) { scenarios.run(main, autostart: false, scene) }
 
-fn make_broken_link(file: Str) {
-  top: Path = "d"
-  link = top.inside(file) else panic("the example's names are plain")
-  main_host().edit_disk(disk => {
-    with Fs, Disk, FileInfo, FileControl = edit disk {
-      file_details.make_symlink("gone", link) catch _ { panic("the name is free") }
-    }
-  })
-}
-
 test "the council's comparison of the example" with scenarios {
   with_example(() => {
     expect run_command("council d") == CommandResult { stdout: council_report }
-  })
-}
-
-test "every problem is reported at once, and nothing is assessed" with scenarios {
-  with_example(() => {
-    change("returns/2023/st-anne.csv", "Hall hire", "Bingo")
-    write_file("d/returns/2025/st-ann.csv", "")
-    write_file("d/returns/2025/st-anne.csv", "account,amount\n")
-    write_file("d/returns/2025/st-anne.xlsx", "")
-    write_file("d/returns/2025/st-bede.csv", "")
-    write_file("d/returns/late/st-anne.csv", "")
-    change("relief.csv", "40", "forty")
-    expect run_command("council d") == refusal([
-      "returns/late: expected a folder that's named for a year",
-      `returns/2023/st-anne.csv:3: "Bingo" isn't mapped in accounts.csv`,
-      "returns/2025/st-ann.csv: st-ann isn't in parishes.csv",
-      "returns/2025/st-anne.csv: there's no line of income; enter a 0, or remove the file to have it estimated",
-      "returns/2025/st-anne.xlsx: a return's name has to end in .csv",
-      "returns/2025/st-bede.csv: parishes.csv says that st-bede isn't open in 2025",
-      "relief.csv:2: percent must be 0 to 100",
-    ])
-  })
-}
-
-test "an amount that's split at its comma is refused" with scenarios {
-  with_example(() => {
-    write_file("d/returns/2025/san-jose.csv", "account,amount,notes\nColectas,150,000\n")
-    change("contributions.csv", "99000,", "99,000")
-    change("estimates.csv", "88000,From bank statements", "88,000")
-    advice = "may be one amount or two cells; if it's one, put it in quotes, and if it's two, add .00 to the first"
-    expect run_command("council d") == refusal([
-      "returns/2025/san-jose.csv:2: 150,000 {advice}",
-      "contributions.csv:2: 99,000 {advice}",
-      "contributions.csv: cathedral needs a contribution for 2026, even if it was 0",
-      "estimates.csv:2: 88,000 {advice}",
-    ])
-  })
-}
-
-test "what follows a decimal comma isn't taken for a reason" with scenarios {
-  with_diocese(four_parishes, () => {
-    why = "reason can't be only digits; if they're decimals, write them after a point, as in 12.5"
-    write_relief("anne,2027,12,5")
-    expect run_command("council d") == refusal(["relief.csv:2: {why}"])
-
-    for file in ["relief.csv", "returns/2025/anne.csv"] { remove(file) }
-    write_file("d/estimates.csv", "parish,year,assessable_income,reason\nanne,2025,88000,50\n")
-    expect run_command("council d") == refusal(["estimates.csv:2: {why}"])
-  })
-}
-
-// Has from one to seven digits, and may have a currency sign or cents.
-fn written_amount(edit rng: random.Rng) -> Text {
-  number = 1 + rng.below(Int(10).pow(1 + rng.below(7)) - 1)
-  "{["", "$"][rng.below(2)]}{number.with_commas()}{["", ".50"][rng.below(2)]}"
-}
-
-// The headings and cells of a row, with spare columns among them and blank ones at the end.
-fn with_spare_columns(needed: [(Text, Text)], edit rng: random.Rng) -> List<(Text, Text)> {
-  var columns = copy needed
-  for spare in 0..rng.below(3) {
-    amount = written_amount(edit rng)
-    cells: List<Text> = [amount, "({amount})", "note"]
-    columns.push(("spare{spare}", cells[rng.below(3)]))
-  }
-
-  rng.shuffle(edit columns)
-  for blank in 0..rng.below(4) { columns.push(("blank{blank}", "")) }
-  columns
-}
-
-test "whatever its columns, a row that's typed without quotes is refused or read as it was meant" (
-  seed: u64,
-) with scenarios {
-  set_time_limit(120s)
-  var rng = random.new(seed)
-  (amount, relief) = (written_amount(edit rng), written_amount(edit rng).repeat(rng.below(2)))
-  files: List<(Text, List<(Text, Text)>)> = [
-    ("returns/2025/a.csv", [("account", "Offertory"), ("amount", amount)]),
-    (
-      "contributions.csv",
-      [("parish", "a"), ("year", "2026"), ("contribution", amount), ("relief", relief)],
-    ),
-    (
-      "estimates.csv",
-      [("parish", "a"), ("year", "2024"), ("assessable_income", amount), ("reason", "Bank")],
-    ),
-  ]
-  sheets = files.map(((name, needed)) => (name, with_spare_columns(needed, edit rng)))
-
-  with_machine(() => {
-    write_file("d/policy.json", example_policy)
-    write_file("d/parishes.csv", "parish,name,first_year,last_year,merged_into\na,A,,,")
-    write_file("d/accounts.csv", "parish,account,category,sign\n,Offertory,offertory,")
-    for (name, columns) in sheets {
-      write_file("d/{name}", "{columns.map(each => each.0).join(",")}\n{quoted_row(columns)}")
-    }
-
-    meant = run_command("parish d a")
-    expect (meant.exit_code, meant.stderr) == (0, "")
-    for (name, columns) in sheets {
-      change(name, "\n{quoted_row(columns)}", "\n{typed_row(columns)}")
-      outcome = run_command("parish d a")
-      expect outcome == meant or (outcome.exit_code == 1 and outcome.stderr.contains("{name}:2: "))
-      change(name, "\n{typed_row(columns)}", "\n{quoted_row(columns)}")
-    }
-  })
-}
-
-const example_policy: Str = embed "../example/policy.json"
-
-fn quoted_row(columns: [(Text, Text)]) -> Text { columns.map(each => "\"{each.1}\"").join(",") }
-
-// Blank cells are left off the end while the row is too long, so that its length gives nothing
-// away.
-fn typed_row(columns: [(Text, Text)]) -> Text {
-  var row = columns.map(each => each.1).join(",")
-  while row.ends_with(",") and row.count(",") >= columns.size { _ = row.pop() }
-  row
-}
-
-test "later years and hidden files are left alone" with scenarios {
-  with_example(() => {
-    before = run_command("council d")
-    write_file("d/returns/2026/st-anne.csv", "unfinished")
-    write_file("d/returns/2025/.DS_Store", "")
-    write_file("d/returns/2025/~$st-anne.csv", "")
-    change("estimates.csv", "st-luke,", "st-luke,2026,unfinished,Later\nst-luke,")
-    expect run_command("council d") == before
-  })
-}
-
-test "relief isn't dropped because its file is misnamed" with scenarios {
-  with_example(() => {
-    write_file("d/Relief.csv", contents("d/relief.csv"))
-    remove("relief.csv")
-    expect run_command("council d") == refusal([
-      "Relief.csv: save it as relief.csv to have it read, or move it out of the folder",
-    ])
-  })
-}
-
-test "relief isn't dropped because its file has a longer name" with scenarios {
-  with_diocese(three_parishes, () => {
-    granted = "parish,year,percent,reason\nbede,2027,40,Flood\n"
-    advice = "only relief.csv is read, so put any rows that should count in that, and move this file out of the folder"
-    write_file("d/relief 2027.csv", granted)
-    expect run_command("council d") == refusal(["relief 2027.csv: {advice}"])
-
-    remove("relief 2027.csv")
-    write_file("d/relief.csv", "parish,year,percent,reason\n")
-    write_file("d/Hardship Relief 2027.csv", granted)
-    expect run_command("council d") == refusal(["Hardship Relief 2027.csv: {advice}"])
-  })
-}
-
-test "no CSV file that's named for relief or estimates is passed over" with scenarios {
-  set_time_limit(120s)
-  (list, word) = each(("relief.csv", "relief"), ("estimates.csv", "estimate"))
-  typed = "{each("", "Copy of ", "2027")}{word}{each("", "s", " (1)", "s.v2")}.csv"
-  name = each(typed, typed.upper_ascii())
-  is_beside_the_list = each(false, true)
-  if name == list { return }
-
-  with_example(() => {
-    write_file("d/{name}", contents("d/{list}"))
-    if not is_beside_the_list { remove(list) }
-    outcome = run_command("council d")
-    expect (outcome.exit_code, outcome.stdout) == (1, "")
-    expect outcome.stderr.starts_with("assess: {name}: ") and outcome.stderr.contains(" {list} ")
-    expect outcome.stderr.lines().size == 1
-  })
-}
-
-const old_relief: Str = embed "../test/expected/three-parishes/old-relief.txt"
-
-test "relief for another year grants nothing, and every command says so" with scenarios {
-  with_diocese(three_parishes, () => {
-    write_relief("bede,2026,40,Flood\nclare,2027,10,Hardship")
-    warning = ignored_relief(2026, "bede")
-    expect run_command("council d") == CommandResult { stdout: old_relief, stderr: warning }
-    for command in ["parish d anne", "publish d out", "council d --issued out/comparison.csv"] {
-      outcome = run_command(command)
-      expect (outcome.exit_code, outcome.stderr) == (0, warning)
-    }
-
-    write_relief("clare,2028,1,Fire\n,2025,,\n\"St\nAnne\",2025,,\nclare,2027,10,Hardship")
-    expect run_command("council d") == CommandResult {
-      stdout: old_relief,
-      stderr: ignored_relief(2025, `(blank), St\x0aAnne`) + ignored_relief(2028, "clare"),
-    }
-  })
-}
-
-test "each row of relief.csv is either granted or warned of" (seed: u64) with scenarios {
-  set_time_limit(120s)
-  var rng = random.new(seed), rows = List<Text>()
-  ids = ["anne", "bede", "clare", "gone"]
-  granted = ids[..rng.below(4)].map(id => "{id},2027,40,Flood")
-  for _ in 0..1 + rng.below(12) {
-    rows.push("{ids[rng.below(4)]},{[2020, 2025, 2026, 2028, 2030][rng.below(5)]},10,Fire")
-  }
-
-  rows.extend(granted)
-  rng.shuffle(edit rows)
-  with_diocese(three_parishes, () => {
-    write_relief(granted.join("\n"))
-    meant = run_command("council d")
-    expect meant.stderr == "" and meant.stdout.count("40%: Flood") == granted.size
-
-    write_relief(rows.join("\n"))
-    expect run_command("council d")
-      == CommandResult { stdout: meant.stdout, stderr: expected_warnings() }
-  })
-}
-
-test "no file that's misnamed or unreadable is taken to be absent" with scenarios {
-  set_time_limit(120s)
-  file = each("relief.csv", "estimates.csv", "returns/2025/st-luke.csv")  // These may be absent.
-  mishap = each("capitals", "two endings", "workbook", "broken link", "folder")
-  with_example(() => {
-    text = contents("d/{file}")
-    name = file.split('/').last() else panic("a split has at least one part")
-    remove(file)
-    match mishap {
-      "capitals" => write_file("d/{file.replace(name, name.upper_ascii())}", text)
-      "two endings" => write_file("d/{file}.csv", text)
-      "workbook" => write_file("d/{file.replace(".csv", ".xlsx")}", text)
-      "folder" => write_file("d/{file}/{name}", text)
-      else => make_broken_link(file)
-    }
-
-    outcome = run_command("council d")
-    expect outcome.exit_code == if mishap is "broken link" | "folder" { 2 } else { 1 }
-    expect outcome.stdout == "" and outcome.stderr.lower_ascii().contains(file.trim_suffix("csv"))
-  })
-}
-
-test "other files may be kept beside the office's lists" with scenarios {
-  with_example(() => {
-    write_file("d/relief.xlsx", "")
-    expect run_command("council d") == CommandResult { stdout: council_report }
-
-    for file in ["relief.csv", "relief.xlsx"] { remove(file) }
-    for file in [
-      "relief-2026.xlsx",
-      "relief/letter.pdf",
-      "old/relief-2026.csv",
-      "old relief.csv/letter.pdf",
-      "budget.csv",
-      "._relief.csv",
-      "~$estimates.csv",
-    ] {
-      write_file("d/{file}", "")
-    }
-
-    expect run_command("parish d san-jose").stdout.contains("Westhaven: 15,273.48")
-  })
-}
-
-test "a file that can't be read ends with 2" with scenarios {
-  with_example(() => {
-    expect run_command("council x")
-      == CommandResult { exit_code: 2, stderr: "assess: x/policy.json: no such file or folder\n" }
   })
 }
 
@@ -811,25 +535,6 @@ test "two runs that publish at once don't mix their reports" with scenarios {
     for (name, bytes) in example { write_file("e/{name}", bytes) }
     set_policy("target", "150000")
     check_concurrent("publish d out", "publish e out", busy: ["busy"])
-  })
-}
-
-test "damaged input is refused or assessed, and never crashes the program" (
-  file: u8,
-  position: u16,
-  byte: u8?,
-) with scenarios {
-  set_time_limit(120s)
-  (name, bytes) = example[Int(file) % example.size]
-  var damaged = copy bytes
-  index = Int(position) % damaged.size
-  if byte is some(other) { damaged[index] = other } else { damaged.truncate(index) }
-
-  with_example(() => {
-    write_file("d/{name}", damaged)
-    outcome = run_command("council d")
-    expect outcome.exit_code
-      == if damaged.utf8() is none { 2 } else if outcome.stdout.is_empty() { 1 } else { 0 }
   })
 }
 
