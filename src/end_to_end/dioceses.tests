@@ -1,6 +1,7 @@
 // The dioceses that several subjects' tests start from. Each is put in the folder d.
 import server/scenarios { write_file }
 import /src/main { with_machine }
+import /src/model_diocese { ModelDiocese }
 import /src/money { Money }
 import ./helpers { set_policy, write_relief, write_return }
 
@@ -11,6 +12,13 @@ pub const st_anne_statement: Str = embed "../../test/expected/st-anne.txt"
 pub fn with_example(scene: fn()) {
   with_machine(() => {
     for (name, bytes) in example { write_file("d/{name}", bytes) }
+    scene()
+  })
+}
+
+pub fn with_model(diocese: ModelDiocese, scene: fn()) {
+  with_machine(() => {
+    for name, text in diocese.files() { write_file("d/{name}", text) }
     scene()
   })
 }

@@ -2,10 +2,9 @@
 import csv
 import random
 import server/scenarios { CommandResult, run_command, write_file }
-import /src/main { with_machine }
 import /src/model_diocese { ModelDiocese, dollars }
 import /src/money { Money }
-import ./dioceses { Sample, four_parishes, three_parishes, with_diocese, with_example }
+import ./dioceses { Sample, four_parishes, three_parishes, with_diocese, with_example, with_model }
 import ./helpers {
   change, contents, has_line, publish_to, refusal, set_policy, start_year, write_return,
 }
@@ -141,8 +140,7 @@ test "renaming a heading of last year's spreadsheet changes no figure, or is ref
   renaming: Renaming,
 ) with scenarios {
   set_time_limit(120s)
-  with_machine(() => {
-    for name, text in ModelDiocese(seed).files() { write_file("d/{name}", text) }
+  with_model(ModelDiocese(seed), () => {
     _ = publish_to("out")
     start_year(2028, contents("out/comparison.csv"))
     check_renamed_headings("council d", "d/contributions.csv", renaming)
@@ -155,8 +153,7 @@ test "renaming a heading of the issued spreadsheet changes no figure, or is refu
 ) with scenarios {
   set_time_limit(120s)
   diocese = ModelDiocese(seed)
-  with_machine(() => {
-    for name, text in diocese.files() { write_file("d/{name}", text) }
+  with_model(diocese, () => {
     _ = publish_to("first")
 
     // After a revision with a lower target, the bills aren't the contributions.
