@@ -1,8 +1,10 @@
-// These tests run each command on the example. Those in end_to_end/ each take one subject further.
+// These tests run each of the commands. Those in end_to_end/ each take one subject further.
 import server/scenarios {
   CommandResult, check_all_or_nothing, check_concurrent, read_file, run_command, write_file,
 }
-import ./end_to_end/dioceses { council_report, example, st_anne_statement, with_example }
+import ./end_to_end/dioceses {
+  council_report, example, st_anne_statement, two_parishes, with_diocese, with_example,
+}
 import ./end_to_end/helpers { has_line, set_policy, unwrapped }
 
 // Runs a scene on a simulated machine, where `run_command` calls the real main.
@@ -54,6 +56,16 @@ test "publish writes every report, and never replaces a folder" with scenarios {
     expect run_command("publish d out")
       == CommandResult { exit_code: 2, stderr: "assess: couldn't create out: it already exists\n" }
     expect read_file("out/comparison.txt") == council_report
+  })
+}
+
+test "publish leaves alone a folder that holds someone else's file" with scenarios {
+  with_diocese(two_parishes, () => {
+    write_file("out/comparison.txt", "Last year\n")
+    expect run_command("publish d out")
+      == CommandResult { exit_code: 2, stderr: "assess: couldn't create out: it already exists\n" }
+    expect read_file("out/comparison.txt") == "Last year\n"
+    expect read_file("out/comparison.csv") is none
   })
 }
 

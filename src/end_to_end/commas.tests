@@ -2,15 +2,23 @@
 import random
 import server/scenarios { run_command, write_file }
 import /src/main { with_machine }
-import ./dioceses { four_parishes, with_diocese, with_example }
+import ./dioceses { four_parishes, two_parishes, with_diocese, with_example }
 import ./helpers { change, refusal, remove, write_relief }
+
+const advice = "may be one amount or two cells; if it's one, put it in quotes, and if it's two, add .00 to the first"
+
+test "a return's amount isn't cut short by spilling into a spare column" with scenarios {
+  with_diocese(two_parishes, () => {
+    write_file("d/returns/2025/bede.csv", "account,amount,notes\nOffertory,150,000\n")
+    expect run_command("council d") == refusal(["returns/2025/bede.csv:2: 150,000 {advice}"])
+  })
+}
 
 test "an amount that's split at its comma is refused" with scenarios {
   with_example(() => {
     write_file("d/returns/2025/san-jose.csv", "account,amount,notes\nColectas,150,000\n")
     change("contributions.csv", "99000,", "99,000")
     change("estimates.csv", "88000,From bank statements", "88,000")
-    advice = "may be one amount or two cells; if it's one, put it in quotes, and if it's two, add .00 to the first"
     expect run_command("council d") == refusal([
       "returns/2025/san-jose.csv:2: 150,000 {advice}",
       "contributions.csv:2: 99,000 {advice}",

@@ -9,12 +9,14 @@ pub const example: [(Str, [u8])] = embed "../../example/"
 pub const council_report: Str = embed "../../test/expected/comparison.txt"
 pub const st_anne_statement: Str = embed "../../test/expected/st-anne.txt"
 
-pub fn with_example(scene: fn()) {
+pub fn with_files(files: [(Str, [u8])], scene: fn()) {
   with_machine(() => {
-    for (name, bytes) in example { write_file("d/{name}", bytes) }
+    for (name, bytes) in files { write_file("d/{name}", bytes) }
     scene()
   })
 }
+
+pub fn with_example(scene: fn()) { with_files(example, scene) }
 
 pub fn with_model(diocese: ModelDiocese, scene: fn()) {
   with_machine(() => {
@@ -98,6 +100,12 @@ pub fn with_diocese(sample: Sample, scene: fn()) {
 }
 
 pub const quarter_more = `{"increase_percent": 25}`
+
+pub const two_parishes = Sample {
+  target: 1_000,
+  offertories: [150_000, 50_000],
+  contributions: [500, 500],
+}
 
 // St Anne is below the band, and the others contribute 40,000 and 60,000.
 pub const three_parishes = Sample {

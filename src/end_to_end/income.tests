@@ -1,6 +1,6 @@
 // From the lines of the returns to an average income: signs, losses, collections and estimates.
 import server/scenarios { CommandResult, read_file, run_command, write_file }
-import ./dioceses { council_report, four_parishes, with_diocese, with_example }
+import ./dioceses { council_report, four_parishes, two_parishes, with_diocese, with_example }
 import ./helpers { change, has_line, refusal, remove, set_policy, unwrapped, write_return }
 
 const sign_advice = "to reverse an account's sign, put reversed under sign in the parish's own row for it in accounts.csv, or take that out if it's there"
@@ -106,13 +106,20 @@ test "a merged parish's missing return is estimated from both forerunners" with 
   })
 }
 
+const no_estimate = "it's missing, and no other year gives an estimate; add one to estimates.csv"
+
 test "a return that can't be estimated stops the assessment" with scenarios {
   with_example(() => {
     remove("estimates.csv")
     change("returns/2025/st-luke.csv", "97400", "0")
-    expect run_command("council d") == refusal([
-      "returns/2024/st-luke.csv: it's missing, and no other year gives an estimate; add one to estimates.csv",
-    ])
+    expect run_command("council d") == refusal(["returns/2024/st-luke.csv: {no_estimate}"])
+  })
+}
+
+test "a parish with nothing on file isn't taken to have no income" with scenarios {
+  with_diocese(two_parishes, () => {
+    remove("returns/2025/bede.csv")
+    expect run_command("council d") == refusal(["returns/2025/bede.csv: {no_estimate}"])
   })
 }
 

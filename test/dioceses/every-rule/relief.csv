@@ -1,0 +1,2 @@
+parish,year,percent,reason
+edmund,2027,25,Flood

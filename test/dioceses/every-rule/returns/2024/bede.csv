@@ -1,0 +1,2 @@
+account,amount
+Offertory,180000.00

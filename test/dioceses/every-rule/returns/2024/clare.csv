@@ -1,0 +1,2 @@
+account,amount
+Offertory,100000.00

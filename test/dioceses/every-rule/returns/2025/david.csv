@@ -1,0 +1,2 @@
+account,amount
+Offertory,15000.00

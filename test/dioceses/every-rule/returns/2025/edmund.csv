@@ -1,0 +1,2 @@
+account,amount
+Offertory,170000.00
