@@ -1,10 +1,9 @@
 // The finance council's comparison of all the parishes.
-import csv
 import printf
 import ./assessment { Assessed, Assessment }
-import ./money { Money, show, show_percent }
+import ./money { show, show_percent }
 import ./page { Page }
-import ./sheet { may_be_one_amount }
+import ./spreadsheet
 import ./wording
 
 pub fn report(assessment: Assessment) -> Text {
@@ -153,68 +152,29 @@ fn add_section(edit page: Page, title: Str, paragraphs: [Text]) {
   for paragraph in paragraphs { page.paragraph(paragraph) }
 }
 
-// The first four columns and the last are those of contributions.csv, so this can be next year's
-// input.
-data Row is csv.Csv {
-  parish: Text,
-  year: Int,
-  contribution: Money,
-  relief: Money,
-  name: Text,
-  average_income: Money,
-  banded_amount: Money,
-  first_share: Money,
-  cap: Money,
-  cut_by_cap: Money,
-  redistributed: Money,
-  last_contribution: Money,
-  notes: Text,
-  brought_forward: Money,
-  billed: Money,
-  carried_forward: Money,
+// The same comparison, as the text of comparison.csv.
+pub fn as_spreadsheet(assessment: Assessment) -> Text {
+  spreadsheet.text(assessment.parishes.map(each => spreadsheet_row(each, assessment.policy.year)))
 }
 
-pub fn headings() -> List<Text> { csv.column_names<Row>() }
-
-pub fn spreadsheet(assessment: Assessment) -> Text {
-  // The ids are :general, so that one such as 007 is written as it is, and reads back.
-  var sheet = csv.Writer.for_people(',', [:general])
-  sheet.write_header<Row>()
-
-  // Without a byte-order mark, Excel garbles accented names.
-  var text = "\u{feff}{sheet.take_text()}"
-  for each in assessment.parishes {
-    Assessed { standing, contribution, bill } = each
-    row = Row {
-      parish: standing.family.head.id,
-      year: assessment.policy.year,
-      contribution: contribution.due,
-      relief: contribution.relief,
-      name: printf.replace_control_chars(standing.family.head.name),
-      average_income: standing.history.average,
-      banded_amount: contribution.banded,
-      first_share: contribution.first_share,
-      cap: contribution.cap.amount,
-      cut_by_cap: contribution.cut,
-      redistributed: contribution.redistributed(),
-      last_contribution: standing.last_year.contribution,
-      notes: notes(each),
-      brought_forward: each.brought_forward(),
-      billed: bill,
-      carried_forward: each.carried_forward(),
-    }
-
-    sheet.write_record(row) catch _ { panic("the header was written from the same type") }
-    text.add(with_name_apart(sheet.take_text(), row))
+fn spreadsheet_row(parish: Assessed, year: Int) -> spreadsheet.Row {
+  Assessed { standing, contribution, bill } = parish
+  spreadsheet.Row {
+    parish: standing.family.head.id,
+    year,
+    contribution: contribution.due,
+    relief: contribution.relief,
+    name: printf.replace_control_chars(standing.family.head.name),
+    average_income: standing.history.average,
+    banded_amount: contribution.banded,
+    first_share: contribution.first_share,
+    cap: contribution.cap.amount,
+    cut_by_cap: contribution.cut,
+    redistributed: contribution.redistributed(),
+    last_contribution: standing.last_year.contribution,
+    notes: notes(parish),
+    brought_forward: parish.brought_forward(),
+    billed: bill,
+    carried_forward: parish.carried_forward(),
   }
-
-  text
-}
-
-// A name such as 12 needs quotes before an income such as 500.00, or the row would be refused as a
-// split amount once the office has added a column.
-fn with_name_apart(line: Str, row: Row) -> Text {
-  joined = "{row.name},{row.average_income}"
-  if not may_be_one_amount(joined) { return line }
-  line.replace(",{joined},", ",\"{row.name}\",{row.average_income},")
 }

@@ -75,7 +75,7 @@ fn publish(diocese: Diocese, issued: Sheet?, out: Path) {
 
   file_trees.save_tree_with(out, options, tree => {
     tree.add_file("comparison.txt", add => add(comparison.report(assessment)))
-    tree.add_file("comparison.csv", add => add(comparison.spreadsheet(assessment)))
+    tree.add_file("comparison.csv", add => add(comparison.as_spreadsheet(assessment)))
     for parish in assessment.parishes {
       text = statement.report(assessment, diocese, parish)
       tree.add_file("parishes/{parish.standing.family.head.id}.txt", add => add(text))

@@ -55,6 +55,13 @@ pub fn parse(written: Str) -> SignedAmount? {
   SignedAmount.of(try Money.read("{sign}{integer.replace(",", "")}.{cents}"))
 }
 
+const around_amount = ascii_set("() \t")
+
+// Whether two cells, joined by a comma, may be one amount that was split there.
+pub fn may_be_one_amount(joined: Str) -> Bool {
+  parse(joined.trim_chars(around_amount)) is not none
+}
+
 fn without_currency(text: Str) -> Str {
   text.strip_prefix("$") else text.strip_prefix("£") else text.strip_prefix("€") else text
 }

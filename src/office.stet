@@ -2,7 +2,6 @@
 // estimates.
 import csv
 import ./assessment { Hardship, LastYear }
-import ./comparison
 import ./estimates { OfficeEstimate }
 import ./money { Amount, Percent, Rate }
 import ./register { Merger, Parish, ParishId, Register, Year }
@@ -57,22 +56,17 @@ pub fn read_contributions(
     edit problems,
   )
   more_columns: List<Text> = if has_balances { ["carried_forward"] } else { [] }
-  sheet.each_row<ContributionRow>(
-    edit problems,
-    more_columns,
-    is_published(sheet),
-    (row, cells) => {
-      if row.year != year { return }
-      id = open_parish(register, row.parish, row.year)
-      if found.has(id) { fail repeated(id, row.year) }
-      has_balance = has_balances and not cells.is_blank("carried_forward")
-      found[id] = LastYear {
-        contribution: read_amount(cells, "contribution"),
-        relief: if row.relief is none { 0 } else { read_amount(cells, "relief") },
-        carried_forward: if has_balance { cells.amount("carried_forward") } else { 0 },
-      }
-    },
-  )
+  sheet.each_row<ContributionRow>(edit problems, more_columns, (row, cells) => {
+    if row.year != year { return }
+    id = open_parish(register, row.parish, row.year)
+    if found.has(id) { fail repeated(id, row.year) }
+    has_balance = has_balances and not cells.is_blank("carried_forward")
+    found[id] = LastYear {
+      contribution: read_amount(cells, "contribution"),
+      relief: if row.relief is none { 0 } else { read_amount(cells, "relief") },
+      carried_forward: if has_balance { cells.amount("carried_forward") } else { 0 },
+    }
+  })
 
   for id, parish in register.parishes {
     if parish.is_open(year) and not found.has(id) {
@@ -91,7 +85,7 @@ pub fn read_issued(sheet: Sheet, register: Register, year: Year) -> Map<ParishId
   problems.stop_if_any()
 
   heading: Text = if has_bills { "billed" } else { "contribution" }
-  sheet.each_row<IssuedRow>(edit problems, [heading], is_published(sheet), (row, cells) => {
+  sheet.each_row<IssuedRow>(edit problems, [heading], (row, cells) => {
     if row.year != year { return }
     id = open_parish(register, row.parish, row.year)
     if listed.has(id) { fail repeated(id, row.year) }
@@ -110,8 +104,6 @@ pub fn read_issued(sheet: Sheet, register: Register, year: Year) -> Map<ParishId
 
   bills
 }
-
-fn is_published(sheet: Sheet) -> Bool { sheet.headings() == comparison.headings() }
 
 const settling_words: List<Text> = ["bill", "carried", "forward", "balance"]
 

@@ -1,7 +1,8 @@
 // Reads the CSV files that people keep in spreadsheets.
 import csv
 import extra/multi_search
-import ./money { SignedAmount }
+import ./money { SignedAmount, may_be_one_amount }
+import ./spreadsheet
 
 // Mistakes in the input are collected, so that they can all be mended before the next run.
 pub type Problems { pub readonly messages: List<Text> = [] }
@@ -41,13 +42,11 @@ pub fn Sheet.headings(self) -> List<Text> {
 
 // Passes each row to `handle`, and records a problem for each that can't be read or is refused.
 // Every field needs its column, even an optional one, so that a misspelled heading is noticed.
-// `more_columns` are any others that `handle` reads from the cells. A sheet that `is_published` was
-// written by this program with every cell in place, so a split amount makes its row too long.
+// `more_columns` are any others that `handle` reads from the cells.
 pub fn Sheet.each_row<T: csv.Csv + Owned>(
   self,
   edit problems: Problems,
   more_columns: [Text] = [],
-  is_published: Bool = false,
   handle: fn(T, Cells) fails BadRow,
 ) {
   {
@@ -62,13 +61,13 @@ pub fn Sheet.each_row<T: csv.Csv + Owned>(
     while reader.next() {
       if reader.row.all(cell => cell.is_blank()) { continue }
       source = lines[reader.line - 1..].first_items(1 + reader.row.sum(cell => cell.count("\n")))
-      cells = Cells { row: reader.row, headings: reader.names, needed, source, is_published }
+      cells = Cells { row: reader.row, headings: reader.names, needed, source }
       handle(decode<T>(reader), cells) catch bad {
         problems.add("{@name}:{reader.line}", bad.message)
       }
     }
   } catch e {
-    may_be_split = is_published and e.kind is :wrong_cell_count
+    may_be_split = e.kind is :wrong_cell_count and spreadsheet.is_published(@headings())
     advice = if may_be_split { "; if an amount has a comma, put it in quotes" } else { "" }
     problems.add("{@name}:{e.line}", "{e.kind.message()}{advice}")
   }
@@ -82,7 +81,7 @@ fn decode<T: csv.Csv + Owned>(reader: csv.Reader) -> T {
 
 // A row, with the lines that it was read from. Amounts are read from this, since one cell isn't
 // enough to tell 99 from 99,000. A column that isn't `needed` is spare.
-pub type Cells { row: [Text], headings: [Text], needed: [Text], source: [Str], is_published: Bool }
+pub type Cells { row: [Text], headings: [Text], needed: [Text], source: [Str] }
 
 fn Cells.column(self, heading: Str) -> Size {
   @headings.find_where(each => each == heading) else panic("it's one of the needed columns")
@@ -92,7 +91,7 @@ pub fn Cells.is_blank(self, heading: Str) -> Bool { @row[@column(heading)].is_bl
 
 pub fn Cells.amount(self, heading: Str) -> SignedAmount {
   column = @column(heading)
-  if not @is_published and @find_split(column) is some(joined) {
+  if @find_split(column) is some(joined) {
     fail BadRow(
       "{joined} may be one amount or two cells; if it's one, put it in quotes, and if it's two, add .00 to the first"
     )
@@ -104,6 +103,9 @@ pub fn Cells.amount(self, heading: Str) -> SignedAmount {
 
 // Returns two cells that may be one amount, if their being split would change what's read here.
 fn Cells.find_split(self, column: Size) -> Text? {
+  // There, a split makes the row too long, and small amounts with no cents would look like one.
+  if spreadsheet.is_published(@headings) { return none }
+
   // A split in a spare column moves the needed cells after it to the right. But an amount that's
   // under the last heading hasn't moved, or the row would be too long.
   last_needed =
@@ -132,10 +134,4 @@ fn first_found(parts: [Text], lines: [Str]) -> Text? {
   search.push(lines.join("\n"))
   search.finish()
   parts[try search.next(searcher, edit skipped)]
-}
-
-const around_amount = ascii_set("() \t")
-
-pub fn may_be_one_amount(joined: Str) -> Bool {
-  money.parse(joined.trim_chars(around_amount)) is not none
 }
