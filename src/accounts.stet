@@ -2,8 +2,9 @@
 import csv
 import unicode
 import ./income { Category, Entry, Treatment }
+import ./problems { BadRow, Problems }
 import ./register { ParishId, Register }
-import ./sheet { BadRow, Problems, Sheet }
+import ./sheet { Sheet }
 
 // Some books show income as a credit, or a payment, with a minus sign. Those are reversed.
 data Rule { treatment: Treatment, is_reversed: Bool }

@@ -8,8 +8,9 @@ import ./estimates { Books, Return }
 import ./income
 import ./office
 import ./policy { Policy }
+import ./problems { BadRow, Problems }
 import ./register { ParishId, Register, Year }
-import ./sheet { BadRow, Problems, Sheet }
+import ./sheet { Sheet }
 
 // Fails with every problem that it finds, or with the first file that it can't read.
 pub fn load(folder: Path, edit warnings: List<Text>) -> Diocese {

@@ -9,7 +9,8 @@ import ./folder
 import ./history { Gaps }
 import ./money { TooLarge, show }
 import ./office
-import ./sheet { Problems, Sheet }
+import ./problems { Problems }
+import ./sheet { Sheet }
 import ./statement
 
 // Shares a diocese's budget among its parishes, from their annual returns.

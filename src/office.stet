@@ -4,8 +4,9 @@ import csv
 import ./assessment { Hardship, LastYear }
 import ./estimates { OfficeEstimate }
 import ./money { Amount, Percent, Rate }
+import ./problems { BadRow, Problems }
 import ./register { Merger, Parish, ParishId, Register, Year }
-import ./sheet { BadRow, Cells, Problems, Sheet }
+import ./sheet { Cells, Sheet }
 
 type Words = Text where not it.is_blank(), "can't be blank"
 

@@ -1,30 +1,9 @@
 // Reads the CSV files that people keep in spreadsheets.
 import csv
-import extra/multi_search
-import ./money { SignedAmount, may_be_one_amount }
+import ./money { SignedAmount }
+import ./problems { BadRow, Problems }
+import ./split_amounts { Columns }
 import ./spreadsheet
-
-// Mistakes in the input are collected, so that they can all be mended before the next run.
-pub type Problems { pub readonly messages: List<Text> = [] }
-
-pub fn Problems.new() -> Problems { Problems {} }
-
-pub fn Problems.of(place: Str, message: Str) -> Problems {
-  var problems = Problems()
-  problems.add(place, message)
-  problems
-}
-
-pub fn Problems.add(edit self, place: Str, message: Str) { @messages.push("{place}: {message}") }
-
-pub fn Problems.stop_if_any(self) {
-  if not @messages.is_empty() { fail self }
-}
-
-// The failure for a mistake in one row.
-pub data BadRow { message: Text }
-
-pub fn BadRow.new(message: Str) -> BadRow { BadRow { message } }
 
 pub data Sheet { name: Text, text: Text }
 
@@ -61,7 +40,7 @@ pub fn Sheet.each_row<T: csv.Csv + Owned>(
     while reader.next() {
       if reader.row.all(cell => cell.is_blank()) { continue }
       source = lines[reader.line - 1..].first_items(1 + reader.row.sum(cell => cell.count("\n")))
-      cells = Cells { row: reader.row, headings: reader.names, needed, source }
+      cells = Cells { row: reader.row, source, columns: Columns { headings: reader.names, needed } }
       handle(decode<T>(reader), cells) catch bad {
         problems.add("{@name}:{reader.line}", bad.message)
       }
@@ -80,18 +59,18 @@ fn decode<T: csv.Csv + Owned>(reader: csv.Reader) -> T {
 }
 
 // A row, with the lines that it was read from. Amounts are read from this, since one cell isn't
-// enough to tell 99 from 99,000. A column that isn't `needed` is spare.
-pub type Cells { row: [Text], headings: [Text], needed: [Text], source: [Str] }
+// enough to tell 99 from 99,000.
+pub type Cells { row: [Text], source: [Str], columns: Columns }
 
 fn Cells.column(self, heading: Str) -> Size {
-  @headings.find_where(each => each == heading) else panic("it's one of the needed columns")
+  @columns.headings.find_where(each => each == heading) else panic("it's one of the needed columns")
 }
 
 pub fn Cells.is_blank(self, heading: Str) -> Bool { @row[@column(heading)].is_blank() }
 
 pub fn Cells.amount(self, heading: Str) -> SignedAmount {
   column = @column(heading)
-  if @find_split(column) is some(joined) {
+  if split_amounts.find(@row, @source, @columns, column) is some(joined) {
     fail BadRow(
       "{joined} may be one amount or two cells; if it's one, put it in quotes, and if it's two, add .00 to the first"
     )
@@ -99,39 +78,4 @@ pub fn Cells.amount(self, heading: Str) -> SignedAmount {
 
   written = @row[column].trim()
   money.parse(written) else fail BadRow("\"{written}\" isn't an amount such as 1,234.50")
-}
-
-// Returns two cells that may be one amount, if their being split would change what's read here.
-fn Cells.find_split(self, column: Size) -> Text? {
-  // There, a split makes the row too long, and small amounts with no cents would look like one.
-  if spreadsheet.is_published(@headings) { return none }
-
-  // A split in a spare column moves the needed cells after it to the right. But an amount that's
-  // under the last heading hasn't moved, or the row would be too long.
-  last_needed =
-    @headings.find_last_where(each => @needed.has(each)) else panic("this one is needed")
-  may_have_moved = column < @headings.size - 1
-
-  var pairs = List<Text>()
-  for at in 0..@row.size - 1 {
-    if at == column or (may_have_moved and at < last_needed and not @needed.has(@headings[at])) {
-      joined = "{@row[at]},{@row[at + 1]}"
-      if may_be_one_amount(joined) { pairs.push(joined) }
-    }
-  }
-
-  // With quotes or another separator, the two aren't written like this.
-  (try first_found(pairs, @source)).trim()
-}
-
-// Looks for all of the parts in one pass, since a wide row may have thousands.
-fn first_found(parts: [Text], lines: [Str]) -> Text? {
-  if parts.is_empty() { return none }
-
-  searcher = multi_search.compile_stream(parts.map(part => part.bytes))
-    else panic("no part is empty, and no row runs to gigabytes")
-  var search = searcher.start(List.filled(parts.size, true)), skipped = List<u8>()
-  search.push(lines.join("\n"))
-  search.finish()
-  parts[try search.next(searcher, edit skipped)]
 }
