@@ -2,7 +2,7 @@
 import csv
 import unicode
 import ./income { Category, Entry, Treatment }
-import ./problems { BadRow, Problems }
+import ./problems { Mistake, Problems }
 import ./register { ParishId, Register }
 import ./sheet { Sheet }
 
@@ -19,16 +19,16 @@ pub fn read_chart(sheet: Sheet, register: Register, edit problems: Problems) -> 
   var chart = Chart { rules: Map() }
   sheet.each_row<ChartRow>(edit problems, (row, _) => {
     if row.parish is some(id) and not register.parishes.has(id) {
-      fail BadRow("{id} isn't in parishes.csv")
+      fail Mistake("{id} isn't in parishes.csv")
     }
 
-    if row.sign is not "" | "reversed" { fail BadRow("sign must be blank or reversed") }
+    if row.sign is not "" | "reversed" { fail Mistake("sign must be blank or reversed") }
 
-    treatment = parse_treatment(row.category) else fail BadRow(
+    treatment = parse_treatment(row.category) else fail Mistake(
       "category must be one of {Category.all.map(each => each.name).join(", ")}, not_income, passed_on, or passed_on from CATEGORY"
     )
     key = (row.parish, unicode.name_key(row.account))
-    if chart.rules.has(key) { fail BadRow("\"{row.account}\" is already mapped") }
+    if chart.rules.has(key) { fail Mistake("\"{row.account}\" is already mapped") }
     chart.rules[key] = Rule { treatment, is_reversed: row.sign == "reversed" }
   })
 
@@ -73,9 +73,9 @@ fn Chart.rule(self, parish: ParishId, account: Str) -> Rule {
   common = @rules.get((none, key))
   rule = @rules.get((parish, key))
     else common
-    else fail BadRow("\"{account}\" isn't mapped in accounts.csv")
+    else fail Mistake("\"{account}\" isn't mapped in accounts.csv")
   if common?.treatment is some(:passed_on | :passed_on_from(_)) and rule.treatment is :income(_) {
-    fail BadRow(
+    fail Mistake(
       "\"{account}\" is passed on in every parish, so accounts.csv can't make it income here"
     )
   }
@@ -83,7 +83,7 @@ fn Chart.rule(self, parish: ParishId, account: Str) -> Rule {
   // The receipt was booked as income, so merely ignoring the payment would leave it there.
   if common?.treatment is some(:passed_on_from(source))
       and rule.treatment is not :passed_on_from(_) {
-    fail BadRow(
+    fail Mistake(
       "\"{account}\" is passed on from {source} in every parish, so accounts.csv has to take it out of a category here too"
     )
   }

@@ -8,7 +8,7 @@ import ./estimates { Books, Return }
 import ./income
 import ./office
 import ./policy { Policy }
-import ./problems { BadRow, Problems }
+import ./problems { Mistake, Problems }
 import ./register { ParishId, Register, Year }
 import ./sheet { Sheet }
 
@@ -113,8 +113,8 @@ fn read_returns(
   for year in return_years(folder, rules.average.to, edit problems) {
     for file in visible_names("{folder}/returns/{year}") {
       name = "returns/{year}/{file}"
-      parish = filer(file, year, register) catch bad {
-        problems.add(name, bad.message)
+      parish = filer(file, year, register) catch mistake {
+        problems.add(name, mistake.message)
         continue
       }
 
@@ -151,7 +151,7 @@ fn return_years(folder: Path, last_year: Year, edit problems: Problems) -> List<
 
 // A file with a wrong name is refused, or its parish would be estimated although it had filed.
 fn filer(file: Str, year: Year, register: Register) -> ParishId {
-  stem = file.strip_suffix(".csv") else fail BadRow("a return's name has to end in .csv")
+  stem = file.strip_suffix(".csv") else fail Mistake("a return's name has to end in .csv")
   office.open_parish(register, stem, year)
 }
 

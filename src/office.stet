@@ -4,7 +4,7 @@ import csv
 import ./assessment { Hardship, LastYear }
 import ./estimates { OfficeEstimate }
 import ./money { Amount, Percent, Rate }
-import ./problems { BadRow, Problems }
+import ./problems { Mistake, Problems }
 import ./register { Merger, Parish, ParishId, Register, Year }
 import ./sheet { Cells, Sheet }
 
@@ -31,7 +31,7 @@ pub fn read_register(sheet: Sheet) -> Register {
     merger: Merger? = match (row.last_year, row.merged_into) {
       (some(last_year), some(into)) => Merger { last_year, into }
       (none, none) => none
-      else => fail BadRow("last_year and merged_into have to be given together")
+      else => fail Mistake("last_year and merged_into have to be given together")
     }
 
     parishes.push(Parish { id: row.parish, name: row.name, first_year: row.first_year, merger })
@@ -91,8 +91,10 @@ pub fn read_issued(sheet: Sheet, register: Register, year: Year) -> Map<ParishId
     id = open_parish(register, row.parish, row.year)
     if listed.has(id) { fail repeated(id, row.year) }
     listed.add(id)
-    if cells.is_blank(heading) { fail BadRow("for {id}, {heading} can't be blank") }
-    bills[id] = read_amount(cells, heading) catch bad { fail BadRow("for {id}, {bad.message}") }
+    if cells.is_blank(heading) { fail Mistake("for {id}, {heading} can't be blank") }
+    bills[id] = read_amount(cells, heading) catch mistake {
+      fail Mistake("for {id}, {mistake.message}")
+    }
   })
 
   for id, parish in register.parishes {
@@ -144,7 +146,7 @@ pub fn read_hardships(
 
     id = open_parish(register, row.parish, row.year)
     if found.has(id) { fail repeated(id, row.year) }
-    percent = read_percent(row.percent) else fail BadRow("percent must be 0 to 100")
+    percent = read_percent(row.percent) else fail Mistake("percent must be 0 to 100")
     found[id] = Hardship { percent, reason: read_reason(row.reason) }
   })
 
@@ -170,7 +172,7 @@ pub fn read_estimates(
     id = open_parish(register, row.parish, row.year)
     if found.has((id, row.year)) { fail repeated(id, row.year) }
     assessable = read_amount(cells, "assessable_income")
-    if assessable == 0 { fail BadRow("a missing return can't be estimated as zero") }
+    if assessable == 0 { fail Mistake("a missing return can't be estimated as zero") }
     found[(id, row.year)] = OfficeEstimate { assessable, reason: read_reason(row.reason) }
   })
 
@@ -178,31 +180,31 @@ pub fn read_estimates(
 }
 
 pub fn open_parish(register: Register, written: Str, year: Year) -> ParishId {
-  if written.is_empty() { fail BadRow("parish can't be blank") }
+  if written.is_empty() { fail Mistake("parish can't be blank") }
 
-  unknown = BadRow("{written} isn't in parishes.csv")
+  unknown = Mistake("{written} isn't in parishes.csv")
   id = ParishId.of(written) else fail unknown
   parish = register.parishes.get(id) else fail unknown
   if not parish.is_open(year) {
-    fail BadRow("parishes.csv says that {id} isn't open in {year}")
+    fail Mistake("parishes.csv says that {id} isn't open in {year}")
   }
 
   id
 }
 
-fn repeated(id: ParishId, year: Year) -> BadRow { BadRow("{id} already has a row for {year}") }
+fn repeated(id: ParishId, year: Year) -> Mistake { Mistake("{id} already has a row for {year}") }
 
 fn read_amount(cells: Cells, heading: Str) -> Amount {
-  Amount.of(cells.amount(heading)) else fail BadRow("{heading} can't be negative")
+  Amount.of(cells.amount(heading)) else fail Mistake("{heading} can't be negative")
 }
 
 fn read_percent(text: Str) -> Percent? { Percent.of(try Rate.read(text.trim_suffix("%"))) }
 
 // Digits alone may be the end of a number with a decimal comma, as in 12,5.
 fn read_reason(text: Str) -> Words {
-  reason = Words.of(text) else fail BadRow("reason can't be blank")
+  reason = Words.of(text) else fail Mistake("reason can't be blank")
   if money.is_digits(reason) {
-    fail BadRow(
+    fail Mistake(
       "reason can't be only digits; if they're decimals, write them after a point, as in 12.5"
     )
   }

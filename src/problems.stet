@@ -16,7 +16,8 @@ pub fn Problems.stop_if_any(self) {
   if not @messages.is_empty() { fail self }
 }
 
-// The failure for a mistake in one row.
-pub data BadRow { message: Text }
+// The failure for one mistake, such as in a row or in a file's name. Whoever catches it knows the
+// place, and adds it to the Problems.
+pub data Mistake { message: Text }
 
-pub fn BadRow.new(message: Str) -> BadRow { BadRow { message } }
+pub fn Mistake.new(message: Str) -> Mistake { Mistake { message } }

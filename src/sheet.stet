@@ -1,7 +1,7 @@
 // Reads the CSV files that people keep in spreadsheets.
 import csv
 import ./money { SignedAmount }
-import ./problems { BadRow, Problems }
+import ./problems { Mistake, Problems }
 import ./split_amounts { Columns }
 import ./spreadsheet
 
@@ -26,7 +26,7 @@ pub fn Sheet.each_row<T: csv.Csv + Owned>(
   self,
   edit problems: Problems,
   more_columns: [Text] = [],
-  handle: fn(T, Cells) fails BadRow,
+  handle: fn(T, Cells) fails Mistake,
 ) {
   {
     var reader = @reader()
@@ -41,8 +41,8 @@ pub fn Sheet.each_row<T: csv.Csv + Owned>(
       if reader.row.all(cell => cell.is_blank()) { continue }
       source = lines[reader.line - 1..].first_items(1 + reader.row.sum(cell => cell.count("\n")))
       cells = Cells { row: reader.row, source, columns: Columns { headings: reader.names, needed } }
-      handle(decode<T>(reader), cells) catch bad {
-        problems.add("{@name}:{reader.line}", bad.message)
+      handle(decode<T>(reader), cells) catch mistake {
+        problems.add("{@name}:{reader.line}", mistake.message)
       }
     }
   } catch e {
@@ -54,7 +54,7 @@ pub fn Sheet.each_row<T: csv.Csv + Owned>(
 
 fn decode<T: csv.Csv + Owned>(reader: csv.Reader) -> T {
   reader.decode<T>(csv.RecordOptions { trim_cells: true }) catch e {
-    fail BadRow("{e.column} {e.message}")
+    fail Mistake("{e.column} {e.message}")
   }
 }
 
@@ -71,11 +71,11 @@ pub fn Cells.is_blank(self, heading: Str) -> Bool { @row[@column(heading)].is_bl
 pub fn Cells.amount(self, heading: Str) -> SignedAmount {
   column = @column(heading)
   if split_amounts.find(@row, @source, @columns, column) is some(joined) {
-    fail BadRow(
+    fail Mistake(
       "{joined} may be one amount or two cells; if it's one, put it in quotes, and if it's two, add .00 to the first"
     )
   }
 
   written = @row[column].trim()
-  money.parse(written) else fail BadRow("\"{written}\" isn't an amount such as 1,234.50")
+  money.parse(written) else fail Mistake("\"{written}\" isn't an amount such as 1,234.50")
 }

@@ -3,7 +3,7 @@ data Hymn is csv.Csv { first_line: Text, number: Int? }
 fn read(text: Str) -> (List<Text>, List<Text>) {
   var problems = Problems(), hymns = List<Text>()
   Sheet { name: "h.csv", text }.each_row<Hymn>(edit problems, (hymn, _) => {
-    if hymn.number == 0 { fail BadRow("there's no hymn 0") }
+    if hymn.number == 0 { fail Mistake("there's no hymn 0") }
     hymns.push(hymn.first_line)
   })
 
