@@ -3,7 +3,7 @@
 import csv
 import ./assessment { Hardship, LastYear }
 import ./estimates { OfficeEstimate }
-import ./money { Amount, Percent, Rate }
+import ./money { Amount, Percent, Rate, SignedAmount }
 import ./problems { Mistake, Problems }
 import ./register { Merger, Parish, ParishId, Register, Year }
 import ./sheet { Cells, Sheet }
@@ -49,82 +49,95 @@ pub fn read_contributions(
   year: Int,
   edit problems: Problems,
 ) -> Map<ParishId, LastYear> {
-  var found = Map<ParishId, LastYear>()
-  has_balances = has_settling_column(
-    sheet,
-    "carried_forward",
-    "the balances that were carried forward, or over a blank column if there are none",
-    edit problems,
-  )
-  more_columns: List<Text> = if has_balances { ["carried_forward"] } else { [] }
+  balances = find_column(sheet, :carried_forward) catch mistake {
+    problems.add(sheet.name, mistake.message)
+    none
+  }
+
+  var found = Map<ParishId, LastYear>(), roll = Roll { register, year }
+  more_columns: List<Text> = if balances is some(heading) { [heading] } else { [] }
   sheet.each_row<ContributionRow>(edit problems, more_columns, (row, cells) => {
-    if row.year != year { return }
-    id = open_parish(register, row.parish, row.year)
-    if found.has(id) { fail repeated(id, row.year) }
-    has_balance = has_balances and not cells.is_blank("carried_forward")
+    id = roll.parish_of(row.parish, row.year) else return
     found[id] = LastYear {
       contribution: read_amount(cells, "contribution"),
       relief: if row.relief is none { 0 } else { read_amount(cells, "relief") },
-      carried_forward: if has_balance { cells.amount("carried_forward") } else { 0 },
+      carried_forward: read_balance(cells, balances),
     }
+
+    // A mistake in these amounts doesn't name the parish, so it's reported as missing too.
+    roll.tick(id)
   })
 
-  for id, parish in register.parishes {
-    if parish.is_open(year) and not found.has(id) {
-      problems.add(sheet.name, "{id} needs a contribution for {year}, even if it was 0")
-    }
-  }
-
+  roll.report_missing(sheet, "a contribution", edit problems)
   found
 }
 
 // The bills in a published comparison.csv. One from before there were balances has no `billed`,
 // since its bills were its contributions. Fails with every problem that it finds.
 pub fn read_issued(sheet: Sheet, register: Register, year: Year) -> Map<ParishId, Amount> {
-  var problems = Problems(), bills = Map<ParishId, Amount>(), listed = Set<ParishId>()
-  has_bills = has_settling_column(sheet, "billed", "the bills that were issued", edit problems)
-  problems.stop_if_any()
+  billed = find_column(sheet, :billed) catch mistake {
+    fail Problems.of(sheet.name, mistake.message)
+  }
 
-  heading: Text = if has_bills { "billed" } else { "contribution" }
+  var problems = Problems(), bills = Map<ParishId, Amount>(), roll = Roll { register, year }
+  heading: Text = billed else "contribution"
   sheet.each_row<IssuedRow>(edit problems, [heading], (row, cells) => {
-    if row.year != year { return }
-    id = open_parish(register, row.parish, row.year)
-    if listed.has(id) { fail repeated(id, row.year) }
-    listed.add(id)
-    if cells.is_blank(heading) { fail Mistake("for {id}, {heading} can't be blank") }
-    bills[id] = read_amount(cells, heading) catch mistake {
+    id = roll.parish_of(row.parish, row.year) else return
+
+    // A mistake in the bill names the parish, so it needn't be reported as missing too.
+    roll.tick(id)
+    bills[id] = read_bill(cells, heading) catch mistake {
       fail Mistake("for {id}, {mistake.message}")
     }
   })
 
-  for id, parish in register.parishes {
-    if parish.is_open(year) and not listed.has(id) {
-      problems.add(sheet.name, "{id} needs a bill for {year}, even if it was 0")
-    }
-  }
-
+  roll.report_missing(sheet, "a bill", edit problems)
   problems.stop_if_any()
 
   bills
 }
 
+// Checks that a sheet has one row of this year for each parish that's open then, and no other.
+type Roll { register: read Register, year: Int, ticked: Set<ParishId> = Set() }
+
+// Returns none for a row of another year, which is ignored.
+fn Roll.parish_of(self, written: Str, year: Year) -> ParishId? {
+  if year != @year { return none }
+  id = open_parish(@register, written, year)
+  if @ticked.has(id) { fail repeated(id, year) }
+  id
+}
+
+fn Roll.tick(edit self, id: ParishId) { @ticked.add(id) }
+
+fn Roll.report_missing(self, sheet: Sheet, needed: Str, edit problems: Problems) {
+  for id, parish in @register.parishes {
+    if parish.is_open(@year) and not @ticked.has(id) {
+      problems.add(sheet.name, "{id} needs {needed} for {@year}, even if it was 0")
+    }
+  }
+}
+
+// The columns that a sheet from before there were balances doesn't have.
+table OptionalColumn | holds: Str {
+  billed             | "the bills that were issued"
+  carried_forward    | "the balances that were carried forward, or over a blank column if there are none"
+}
+
 const settling_words: List<Text> = ["bill", "carried", "forward", "balance"]
 
-// A sheet may lack this column only if no heading is about bills or balances. Otherwise the column
-// was probably renamed, and going on without it would change the bills.
-fn has_settling_column(sheet: Sheet, heading: Text, holds: Str, edit problems: Problems) -> Bool {
+// A sheet may lack the column only if no heading is about bills or balances. Otherwise this fails,
+// since the column was probably renamed, and going on without it would change the bills.
+fn find_column(sheet: Sheet, column: OptionalColumn) -> Text? {
   headings = sheet.headings()
-  if headings.has(heading) { return true }
+  if headings.has(column.name) { return column.name }
 
   clues = headings.filter(each => settling_words.any(word => each.contains(word)))
-  if not clues.is_empty() {
-    problems.add(
-      sheet.name,
-      "the first row mentions bills or balances ({clues.join(", ")}) but has no heading for {heading}; put that over {holds}",
-    )
-  }
+  if clues.is_empty() { return none }
 
-  false
+  fail Mistake(
+    "the first row mentions bills or balances ({clues.join(", ")}) but has no heading for {column.name}; put that over {column.holds}"
+  )
 }
 
 // The office keeps old rows here, so a row for another year isn't a problem. But its year may have
@@ -196,6 +209,17 @@ fn repeated(id: ParishId, year: Year) -> Mistake { Mistake("{id} already has a r
 
 fn read_amount(cells: Cells, heading: Str) -> Amount {
   Amount.of(cells.amount(heading)) else fail Mistake("{heading} can't be negative")
+}
+
+fn read_bill(cells: Cells, heading: Str) -> Amount {
+  if cells.is_blank(heading) { fail Mistake("{heading} can't be blank") }
+  read_amount(cells, heading)
+}
+
+// A balance is zero if it's blank, or if the sheet has no column for it.
+fn read_balance(cells: Cells, column: Text?) -> SignedAmount {
+  heading = column else return 0
+  if cells.is_blank(heading) { 0 } else { cells.amount(heading) }
 }
 
 fn read_percent(text: Str) -> Percent? { Percent.of(try Rate.read(text.trim_suffix("%"))) }

@@ -96,6 +96,13 @@ test "last year's contributions have to be complete" {
   expect complaints(problems => { _ = contributions(rows, edit problems) }) == expected
 }
 
+test "a contribution that can't be read leaves its parish without one" {
+  expect complaints(problems => { _ = contributions("a,2026,-1,", edit problems) })
+    == "f:2: contribution can't be negative\nf: a needs a contribution for 2026, even if it was 0"
+  expect complaints(problems => { _ = contributions("a,2026,-1,\na,2026,1,", edit problems) })
+    == "f:2: contribution can't be negative"
+}
+
 // The balance in a sheet of one row, or else its first problem.
 fn balance(headings: Str, cells: Str) -> Text {
   var problems = Problems()
@@ -145,6 +152,10 @@ test "each assessed parish needs one issued bill, and no other may have any" {
     ("a,2027,1,1,\nx,2027,1,1,", "f:3: x isn't in parishes.csv"),
     ("a,2027,1,1,\nb,2027,1,0,", "f:3: parishes.csv says that b isn't open in 2027"),
     ("a,2027,1,,", "f:2: for a, billed can't be blank"),
+    (
+      "a,2027,1,,\na,2027,1,1,",
+      "f:2: for a, billed can't be blank\nf:3: a already has a row for 2027",
+    ),
     ("a,2027,1,-0.01,", "f:2: for a, billed can't be negative"),
     ("a,2027,1,n/a,", `f:2: for a, "n/a" isn't an amount such as 1,234.50`),
   )
