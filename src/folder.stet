@@ -48,12 +48,14 @@ pub fn load(folder: Path, edit warnings: List<Text>) -> Diocese {
     hardships: Map(),
   }
 
-  if read_optional_sheet(folder, "relief.csv", "relief", edit problems) is some(sheet) {
+  refuse_misnamed(folder, :relief, edit problems)
+  if read_optional_sheet(folder, :relief) is some(sheet) {
     diocese.hardships =
       office.read_hardships(sheet, register, rules.year, edit problems, edit warnings)
   }
 
-  if read_optional_sheet(folder, "estimates.csv", "estimate", edit problems) is some(sheet) {
+  refuse_misnamed(folder, :estimates, edit problems)
+  if read_optional_sheet(folder, :estimates) is some(sheet) {
     diocese.books.estimates =
       office.read_estimates(sheet, register, rules.average.to, edit problems)
   }
@@ -67,28 +69,52 @@ fn read_sheet(folder: Path, name: Str) -> Sheet {
   Sheet { name, text: io.read_text("{folder}/{name}") }
 }
 
-// Returns none if there's no such sheet. A broken link fails, and a near miss such as Relief.csv or
-// any other CSV file with `word` in its name is a problem, since going on without its rows would
-// change what parishes pay.
-fn read_optional_sheet(folder: Path, name: Str, word: Str, edit problems: Problems) -> Sheet? {
-  is_present = io.exists("{folder}/{name}")
-  for other in visible_names(folder) {
-    if other == name { continue }
+// Returns none if there's no such file. A broken link fails.
+fn read_optional_sheet(folder: Path, list: OptionalList) -> Sheet? {
+  if is_present(folder, list) { read_sheet(folder, list.file) } else { none }
+}
 
-    lower = other.lower_ascii()
-    if not is_present and lower.starts_with(name.trim_suffix("csv")) {
-      problems.add(other, "save it as {name} to have it read, or move it out of the folder")
-    } else if lower.ends_with(".csv")
-        and lower.contains(word)
-        and file_details.metadata("{folder}/{other}", follow: false)?.kind is not some(:folder) {
+// The lists that a folder needn't have, each with a word that its file is likely to be named for.
+table OptionalList | file: Str       | word: Str {
+  relief           | "relief.csv"    | "relief"
+  estimates        | "estimates.csv" | "estimate"
+}
+
+fn is_present(folder: Path, list: OptionalList) -> Bool { io.exists("{folder}/{list.file}") }
+
+// Whether the name differs from the list's only in case or ending, as Relief.csv and relief.xlsx
+// do.
+fn OptionalList.is_nearly(self, name: Str) -> Bool {
+  name.lower_ascii().starts_with(@file.trim_suffix("csv"))
+}
+
+// Whether it's a CSV file's name with the list's word in it, such as "Hardship relief 2027.csv".
+fn OptionalList.is_mentioned_in(self, name: Str) -> Bool {
+  lower = name.lower_ascii()
+  lower.ends_with(".csv") and lower.contains(@word)
+}
+
+// Going on without the rows of a file that was meant as this list would change what parishes pay.
+fn refuse_misnamed(folder: Path, list: OptionalList, edit problems: Problems) {
+  is_absent = not is_present(folder, list)
+  for name in visible_names(folder) {
+    if name == list.file { continue }
+
+    // Both rules fit a name such as Relief.csv, and renaming it is the simpler advice.
+    if is_absent and list.is_nearly(name) {
+      problems.add(name, "save it as {list.file} to have it read, or move it out of the folder")
+    } else if list.is_mentioned_in(name) and not is_subfolder(folder, name) {
       problems.add(
-        other,
-        "only {name} is read, so put any rows that should count in that, and move this file out of the folder",
+        name,
+        "only {list.file} is read, so put any rows that should count in that, and move this file out of the folder",
       )
     }
   }
+}
 
-  if is_present { read_sheet(folder, name) } else { none }
+// A link isn't followed, since it may lead out of the folder.
+fn is_subfolder(folder: Path, name: Str) -> Bool {
+  file_details.metadata("{folder}/{name}", follow: false)?.kind is some(:folder)
 }
 
 fn read_returns(
