@@ -99,15 +99,11 @@ pub spec fn Chart.maps(self, parish: ParishId, entries: [Entry]) -> Bool {
   }
 }
 
-pub fn Chart.read_return(
-  self,
-  parish: ParishId,
-  sheet: Sheet,
-  edit problems: Problems,
-) -> List<Entry> {
-  claim @maps(parish, result)
+// The lines of a return. Fails with every problem that it finds.
+pub fn Chart.read_entries(self, parish: ParishId, sheet: Sheet) -> List<Entry> {
+  claim if succeeds { @maps(parish, result) }
 
-  var entries = List<Entry>()
+  var problems = Problems(), entries = List<Entry>()
   sheet.each_row<ReturnRow>(edit problems, (row, cells) => {
     rule = @rule(parish, row.account)
 
@@ -121,6 +117,8 @@ pub fn Chart.read_return(
       treatment: rule.treatment,
     })
   })
+
+  problems.stop_if_any()
 
   entries
 }

@@ -13,8 +13,12 @@ fn read(own_rules: Str, lines: Str) -> (List<Entry>, Text) {
   register = Register([Parish { id: "anne", name: "Anne" }, Parish { id: "bede", name: "Bede" }])
   var problems = Problems()
   chart = read_chart(Sheet { name: "a", text: common_rules + own_rules }, register, edit problems)
-  entries =
-    chart.read_return("anne", Sheet { name: "r", text: "account,amount\n{lines}" }, edit problems)
+  sheet = Sheet { name: "r", text: "account,amount\n{lines}" }
+  entries = chart.read_entries("anne", sheet) catch found {
+    problems.add_all(found)
+    []
+  }
+
   (entries, problems.messages.join("\n"))
 }
 

@@ -5,7 +5,7 @@ import json
 import ./accounts { Chart }
 import ./assessment { Diocese }
 import ./estimates { Books, Return }
-import ./income
+import ./income { Exemptions }
 import ./office
 import ./policy { Policy }
 import ./problems { Mistake, Problems }
@@ -65,8 +65,9 @@ pub fn load(folder: Path, edit warnings: List<Text>) -> Diocese {
   diocese
 }
 
-fn read_sheet(folder: Path, name: Str) -> Sheet {
-  Sheet { name, text: io.read_text("{folder}/{name}") }
+// `place` is where `folder` is within the diocese's, for the name that messages give.
+fn read_sheet(folder: Path, file: Str, place: Str = "") -> Sheet {
+  Sheet { name: "{place}{file}", text: io.read_text("{folder}/{file}") }
 }
 
 // Returns none if there's no such file. A broken link fails.
@@ -137,28 +138,33 @@ fn read_returns(
 
   var returns = Map<(ParishId, Year), Return>()
   for year in return_years(folder, rules.average.to, edit problems) {
-    for file in visible_names("{folder}/returns/{year}") {
-      name = "returns/{year}/{file}"
+    subfolder: Path = "{folder}/returns/{year}"
+    place = "returns/{year}/"
+    for file in visible_names(subfolder) {
       parish = filer(file, year, register) catch mistake {
-        problems.add(name, mistake.message)
+        problems.add("{place}{file}", mistake.message)
         continue
       }
 
-      earlier_problems = problems.messages.size
-      sheet = Sheet { name, text: io.read_text("{folder}/returns/{year}/{file}") }
-      entries = chart.read_return(parish, sheet, edit problems)
-      if problems.messages.size > earlier_problems { continue }
-
-      assessed = income.assess(entries, rules.exemptions) catch unusable {
-        problems.add(name, unusable.message())
+      sheet = read_sheet(subfolder, file, place)
+      returns[(parish, year)] = read_return(sheet, parish, chart, rules.exemptions) catch found {
+        problems.add_all(found)
         continue
       }
-
-      returns[(parish, year)] = Return { entries, income: assessed }
     }
   }
 
   returns
+}
+
+// Fails with the Problems of its rows, or else with the one that makes the whole return unusable.
+fn read_return(sheet: Sheet, parish: ParishId, chart: Chart, exemptions: Exemptions) -> Return {
+  entries = chart.read_entries(parish, sheet)
+  assessed = income.assess(entries, exemptions) catch unusable {
+    fail Problems.of(sheet.name, unusable.message())
+  }
+
+  Return { entries, income: assessed }
 }
 
 // Years after `last_year` are left alone, so that their returns can't change a past assessment.

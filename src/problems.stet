@@ -12,6 +12,8 @@ pub fn Problems.of(place: Str, message: Str) -> Problems {
 
 pub fn Problems.add(edit self, place: Str, message: Str) { @messages.push("{place}: {message}") }
 
+pub fn Problems.add_all(edit self, others: Problems) { @messages.extend(others.messages) }
+
 pub fn Problems.stop_if_any(self) {
   if not @messages.is_empty() { fail self }
 }
