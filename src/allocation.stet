@@ -5,7 +5,7 @@ import ./minimum { Funding, Share, adjust }
 import ./money { Amount, Money, Percent, Rate, percent_of, whole }
 import ./sharing { Level, Stake, is_in_proportion }
 
-// Each step from a parish's first share to what's due from it.
+// Each step from a parish's first share to the `amount` that it contributes.
 pub type Contribution {
   pub readonly banded: Amount,
   pub readonly first_share: Money,
@@ -15,11 +15,11 @@ pub type Contribution {
   pub readonly for_minimum: Money,  // above zero if it was raised, and below if it was reduced
   pub readonly relief: Money,
   pub readonly second_round: Money,  // its part of the others' relief
-  pub readonly due: Amount,
+  pub readonly amount: Amount,
 }
-  claim @due == @first_share - @cut + @first_round + @for_minimum - @relief + @second_round
+  claim @amount == @first_share - @cut + @first_round + @for_minimum - @relief + @second_round
   claim @cut >= 0 and @first_round >= 0 and @relief >= 0 and @second_round >= 0
-  claim @due <= @cap.amount
+  claim @amount <= @cap.amount
   claim 0 <= @first_share - @cut + @first_round <= @cap.amount
 
 pub fn Contribution.after_first_round(self) -> Money { @first_share - @cut + @first_round }
@@ -53,7 +53,7 @@ pub data Allocation {
 // but for the minimum.
 pub spec fn Contribution.is_first_share_of(self, target: Amount, all_banded: Money) -> Bool {
   if @banded == 0 {
-    @first_share == 0 and @due == @for_minimum - @relief
+    @first_share == 0 and @amount == @for_minimum - @relief
   } else {
     is_in_proportion(@first_share, target, @banded, all_banded)
   }
@@ -112,57 +112,57 @@ pub spec fn is_part_at(level: Level, part: Money, banded: Amount, room: Money) -
 fn Contribution.new(banded: Amount, first_share: Money, cap: Cap) -> Contribution {
   require first_share >= 0
 
-  due = min(first_share, cap.amount)
+  amount = min(first_share, cap.amount)
   Contribution {
     banded,
     first_share,
     cap,
-    cut: first_share - due,
+    cut: first_share - amount,
     first_round: 0,
     for_minimum: 0,
     relief: 0,
     second_round: 0,
-    due,
+    amount,
   }
 }
 
-fn Contribution.room(self) -> Amount { @cap.amount - @due }
+fn Contribution.room(self) -> Amount { @cap.amount - @amount }
 
 fn Contribution.plus_first_round(self, part: Money) -> Contribution {
-  require @due == @after_first_round() and 0 <= part <= @room()
+  require @amount == @after_first_round() and 0 <= part <= @room()
 
-  Contribution { ..self, first_round: @first_round + part, due: @due + part }
+  Contribution { ..self, first_round: @first_round + part, amount: @amount + part }
 }
 
 fn Contribution.plus_minimum(self, change: Money) -> Contribution {
-  require -Money(@due) <= change <= @room()
+  require -Money(@amount) <= change <= @room()
 
-  Contribution { ..self, for_minimum: @for_minimum + change, due: @due + change }
+  Contribution { ..self, for_minimum: @for_minimum + change, amount: @amount + change }
 }
 
 fn Contribution.less_relief(self, percent: Percent) -> Contribution {
-  due = percent_of(@due, Rate(100) - percent)
-  Contribution { ..self, relief: @relief + @due - due, due }
+  amount = percent_of(@amount, Rate(100) - percent)
+  Contribution { ..self, relief: @relief + @amount - amount, amount }
 }
 
 fn Contribution.plus_second_round(self, part: Money) -> Contribution {
   require 0 <= part <= @room()
 
-  Contribution { ..self, second_round: @second_round + part, due: @due + part }
+  Contribution { ..self, second_round: @second_round + part, amount: @amount + part }
 }
 
 // Everything up to the end of the first round. It isn't told who has relief.
 fn share_within_caps(target: Amount, banded: [Amount], caps: [Cap]) -> (List<Contribution>, Round) {
   require caps.size == banded.size
   claim result.0.map(each => each.banded) == banded
-  claim result.0.sum(each => each.due) + result.1.left_over == target
+  claim result.0.sum(each => each.amount) + result.1.left_over == target
   claim result.0.sum(each => each.first_round) + result.1.left_over == result.1.pool
   claim every each in result.0 {
     each.for_minimum == 0 and each.relief == 0 and each.second_round == 0
   }
 
   claim every each in result.0 {
-    if result.1.left_over > 0 and each.banded > 0 { each.due == each.cap.amount }
+    if result.1.left_over > 0 and each.banded > 0 { each.amount == each.cap.amount }
   }
 
   claim result.0.size == banded.size and result.1.level.weight >= 0 and result.1.left_over >= 0
@@ -182,7 +182,7 @@ fn share_within_caps(target: Amount, banded: [Amount], caps: [Cap]) -> (List<Con
   first_shares = sharing.split(target, banded)
   capped = List.filled_by(banded.size, i => Contribution(banded[i], first_shares[i], caps[i]))
 
-  pool = target - capped.sum(each => each.due)
+  pool = target - capped.sum(each => each.amount)
   shared = sharing.fill(pool, capped.map(each => Stake { weight: each.banded, room: each.room() }))
   contributions = List.filled_by(banded.size, i => capped[i].plus_first_round(shared.shares[i]))
   (contributions, Round { pool, level: shared.level, left_over: shared.left_over })
@@ -207,18 +207,18 @@ fn meet_minimum(
   }
 
   claim result.0.sum(each => each.for_minimum) == result.1.made_up() <= unplaced
-  claim result.0.sum(each => each.due) == placed.sum(each => each.due) + result.1.made_up()
+  claim result.0.sum(each => each.amount) == placed.sum(each => each.amount) + result.1.made_up()
   claim if result.1.made_up() < unplaced {
     every each in result.0 { each.for_minimum >= 0 }
   }
 
-  claim if every each in placed { each.due >= minimum } {
+  claim if every each in placed { each.amount >= minimum } {
     every each in result.0 { each.for_minimum == 0 }
   }
 
   claim if placed.sum(each => min(minimum, each.cap.amount))
-      <= placed.sum(each => each.due) + unplaced {
-    every each in result.0 { each.due >= min(minimum, each.cap.amount) }
+      <= placed.sum(each => each.amount) + unplaced {
+    every each in result.0 { each.amount >= min(minimum, each.cap.amount) }
   }
 
   claim if adjust(minimum, placed.map(each => each.share()), unplaced) returns adjusted {
@@ -226,7 +226,7 @@ fn meet_minimum(
   }
 
   shares = placed.map(each => each.share())
-  prove shares.sum(each => each.amount) == placed.sum(each => each.due)
+  prove shares.sum(each => each.amount) == placed.sum(each => each.amount)
   prove shares.sum(each => min(minimum, each.cap))
     == placed.sum(each => min(minimum, each.cap.amount))
   adjusted = adjust(minimum, shares, unplaced)
@@ -248,11 +248,11 @@ fn grant_relief(in_full: [Contribution], payers: [Payer]) -> (List<Contribution>
   require in_full.size == payers.size
   require every each in in_full { each.relief == 0 and each.second_round == 0 }
   claim result.0.size == in_full.size and result.1.level.weight >= 0 and result.1.left_over >= 0
-  claim result.0.sum(each => each.due) + result.1.left_over == in_full.sum(each => each.due)
+  claim result.0.sum(each => each.amount) + result.1.left_over == in_full.sum(each => each.amount)
   claim result.1.pool == result.0.sum(each => each.relief)
   claim result.1.pool == result.0.sum(each => each.second_round) + result.1.left_over
   claim if every payer in payers { payer.relief == 0 } {
-    every each in result.0 { each.due == each.before_relief() }
+    every each in result.0 { each.amount == each.before_relief() }
   }
 
   claim every i, each in result.0 {
@@ -272,7 +272,7 @@ fn grant_relief(in_full: [Contribution], payers: [Payer]) -> (List<Contribution>
           each.banded,
           each.cap.amount - each.before_relief(),
         )
-        and if result.1.left_over > 0 and each.banded > 0 { each.due == each.cap.amount }
+        and if result.1.left_over > 0 and each.banded > 0 { each.amount == each.cap.amount }
     }
   }
 
@@ -290,7 +290,8 @@ fn grant_relief(in_full: [Contribution], payers: [Payer]) -> (List<Contribution>
   prove every part in shared.shares { part <= pool }
   contributions = List.filled_by(payers.size, i => relieved[i].plus_second_round(shared.shares[i]))
   prove contributions.sum(each => each.second_round) == shared.shares.sum()
-  prove contributions.sum(each => each.due) == relieved.sum(each => each.due) + shared.shares.sum()
+  prove contributions.sum(each => each.amount)
+    == relieved.sum(each => each.amount) + shared.shares.sum()
   (contributions, Round { pool, level: shared.level, left_over: shared.left_over })
 }
 
@@ -306,7 +307,7 @@ pub fn allocate(
 
   // The contributions and the shortfall add up to the target.
   claim result.shortfall >= 0
-  claim result.contributions.sum(each => each.due) + result.shortfall == target
+  claim result.contributions.sum(each => each.amount) + result.shortfall == target
 
   // First shares follow the bands.
   claim every i, each in result.contributions {
@@ -358,9 +359,9 @@ pub fn allocate(
     every each in result.contributions { each.before_relief() >= min(minimum, each.cap.amount) }
   }
 
-  // No parish exceeds a cap, or is asked for more than its income.
-  claim every i, payer in payers { caps.allow(payer, result.contributions[i].due) }
-  claim every i, payer in payers { result.contributions[i].due <= payer.income }
+  // No parish exceeds a cap, or contributes more than its income.
+  claim every i, payer in payers { caps.allow(payer, result.contributions[i].amount) }
+  claim every i, payer in payers { result.contributions[i].amount <= payer.income }
 
   // What a parish owes before relief doesn't depend on who has any, and it pays that if nobody has.
   spec amounts = payers.map(payer => banded_amount(bands, payer.income))
@@ -372,25 +373,25 @@ pub fn allocate(
 
   claim if share_within_caps(target, amounts, limits) returns (shared, round)
       and meet_minimum(minimum, shared, round.left_over) returns (unrelieved, _) {
-    every i, each in result.contributions { each.before_relief() == unrelieved[i].due }
+    every i, each in result.contributions { each.before_relief() == unrelieved[i].amount }
   }
 
   claim if every payer in payers { payer.relief == 0 } {
-    every each in result.contributions { each.due == each.before_relief() }
+    every each in result.contributions { each.amount == each.before_relief() }
   }
 
   // A parish that has relief pays just what its relief leaves, so redistribution takes none back.
   claim every i, each in result.contributions {
     if payers[i].relief > 0 {
-      each.due.units == each.before_relief().units * (whole - payers[i].relief.units) / whole
+      each.amount.units == each.before_relief().units * (whole - payers[i].relief.units) / whole
     }
   }
 
-  // There's no shortfall while a parish that the bands charge could be asked for another cent.
-  // One that has relief can't be, since the claim above fixes what it pays.
+  // There's no shortfall while a parish that the bands charge could contribute another cent.
+  // One that has relief can't, since the claim above fixes what it pays.
   claim every i, each in result.contributions {
     if result.shortfall > 0 and each.banded > 0 and payers[i].relief == 0 {
-      not caps.allow(payers[i], each.due + 0.01)
+      not caps.allow(payers[i], each.amount + 0.01)
     }
   }
 
@@ -435,8 +436,8 @@ pub proof fn relief_is_worth_what_it_says(
       and allocate(target, bands, caps, unrelieved, minimum) returns in_full {
     every i, payer in payers {
       if payer.relief > 0 {
-        granted.contributions[i].due.units
-          == in_full.contributions[i].due.units * (whole - payer.relief.units) / whole
+        granted.contributions[i].amount.units
+          == in_full.contributions[i].amount.units * (whole - payer.relief.units) / whole
       }
     }
   }
@@ -448,13 +449,13 @@ pub proof fn relief_is_worth_what_it_says(
       and allocate(target, bands, caps, unrelieved, minimum) returns in_full {
     every i, each in granted.contributions {
       each.before_relief() == in_full.contributions[i].before_relief()
-        and each.before_relief() == in_full.contributions[i].due
+        and each.before_relief() == in_full.contributions[i].amount
     }
   }
 }
 
 // Compares any two parishes, with no mention of the levels. While one could take more in a round,
-// no other has been asked for a larger part of its banded amount, but for an odd cent each.
+// no other has taken a larger part of its banded amount, but for an odd cent each.
 pub proof fn nobody_takes_more_than_their_part(
   first: Level,
   second: Level,
@@ -471,7 +472,7 @@ pub proof fn nobody_takes_more_than_their_part(
       < (one.first_round.units + 1) * other.banded.units
   }
 
-  claim if one_payer.relief == 0 and one.due < one.cap.amount {
+  claim if one_payer.relief == 0 and one.amount < one.cap.amount {
     (other.second_round.units - 1) * one.banded.units
       < (one.second_round.units + 1) * other.banded.units
   }

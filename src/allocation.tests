@@ -3,7 +3,7 @@ import ./bands { Band }
 const flat: Bands = [Band { above: 0, percent: 10 }]
 const tenth_more = Caps { increase_percent: 10 }
 
-fn Allocation.dues(self) -> List<Money> { @contributions.map(each => Money(each.due)) }
+fn Allocation.amounts(self) -> List<Money> { @contributions.map(each => Money(each.amount)) }
 
 test "what a cap cuts off goes to the others, until they reach their own caps" {
   payers = [
@@ -11,10 +11,10 @@ test "what a cap cuts off goes to the others, until they reach their own caps" {
     Payer { income: 100_000, last_year: 10_000 },
     Payer { income: 200_000, last_year: 30_000 },
   ]
-  expect allocate(40_000, flat, tenth_more, payers).dues() == [5_500, 11_000, 23_500]
+  expect allocate(40_000, flat, tenth_more, payers).amounts() == [5_500, 11_000, 23_500]
 
   short = allocate(50_000, flat, tenth_more, payers)
-  expect short.dues() == [5_500, 11_000, 33_000]
+  expect short.amounts() == [5_500, 11_000, 33_000]
   expect short.shortfall == 500
 }
 
@@ -23,7 +23,7 @@ test "relief comes off the capped share, and the others make it up" {
     Payer { income: 100_000, last_year: 5_000, relief: 50 },
     Payer { income: 100_000, last_year: 20_000 },
   ]
-  expect allocate(20_000, flat, tenth_more, payers).dues() == [2_750, 17_250]
+  expect allocate(20_000, flat, tenth_more, payers).amounts() == [2_750, 17_250]
 }
 
 test "relief comes off what the first round adds too" {
@@ -32,7 +32,7 @@ test "relief comes off what the first round adds too" {
     Payer { income: 100_000, last_year: 0, relief: 50 },
     Payer { income: 100_000, last_year: 0 },
   ]
-  expect allocate(30_000, flat, tenth_more, payers).dues() == [5_500, 6_125, 18_375]
+  expect allocate(30_000, flat, tenth_more, payers).amounts() == [5_500, 6_125, 18_375]
 }
 
 test "each round gives its own odd cent to the earlier of two that tie" {
@@ -42,13 +42,13 @@ test "each round gives its own odd cent to the earlier of two that tie" {
     Payer { income: 100_000, last_year: 0, relief: 0.01 },
     Payer { income: 100_000, last_year: 99.99 },
   ]
-  expect allocate(400, flat, Caps { increase_percent: 0 }, payers).dues()
+  expect allocate(400, flat, Caps { increase_percent: 0 }, payers).amounts()
     == [100.02, 100, 99.99, 99.99]
 }
 
 test "relief stands even if it leaves a shortfall" {
   alone = allocate(1_000, flat, Caps {}, [Payer { income: 100_000, last_year: 0, relief: 25 }])
-  expect alone.dues() == [750]
+  expect alone.amounts() == [750]
   expect alone.shortfall == 250
 }
 
@@ -59,7 +59,7 @@ test "a shortfall leaves a relieved parish below its cap, and every other at its
   ]
   short = allocate(20_000, flat, tenth_more, payers)
   expect short.contributions.map(each => Money(each.cap.amount)) == [22_000, 11_000]
-  expect short.dues() == [5_000, 11_000]
+  expect short.amounts() == [5_000, 11_000]
   expect short.shortfall == 4_000
 }
 
@@ -69,16 +69,16 @@ test "a parish is brought to its cap only once the others pay at its rate" {
     Payer { income: 100_000, last_year: 12_000 },
     Payer { income: 200_000, last_year: 30_000 },
   ]
-  expect allocate(40_000, flat, tenth_more, payers).dues() == [5_500, 11_500, 23_000]
+  expect allocate(40_000, flat, tenth_more, payers).amounts() == [5_500, 11_500, 23_000]
 }
 
 test "only full relief lets a parish pay nothing" {
-  (relief, due) = each((Rate(100), Money(0)), (99.99, 0.10), (0.01, 999.90))
+  (relief, amount) = each((Rate(100), Money(0)), (99.99, 0.10), (0.01, 999.90))
   payers = [
     Payer { income: 100_000, last_year: 0, relief },
     Payer { income: 100_000, last_year: 0 },
   ]
-  expect allocate(2_000, flat, Caps {}, payers).dues() == [due, Money(2_000) - due]
+  expect allocate(2_000, flat, Caps {}, payers).amounts() == [amount, Money(2_000) - amount]
 }
 
 test "if the bands charge nobody, the whole target is a shortfall" {
@@ -105,15 +105,15 @@ fn model_first_shares(target: Int, incomes: [Int]) -> List<Int> {
 // The model works in cents. A round charges one further rate on each weight, as far as each cap
 // allows, and finds the rate that meets the target by bisection.
 fn model_round(target: Int, before: [Int], weights: [Int], limits: [Int]) -> List<F64> {
-  var low = 0.0, high = 1.0, dues = List<F64>()
+  var low = 0.0, high = 1.0, amounts = List<F64>()
   for _ in 0..60 {
     rate = (low + high) / 2
-    dues =
+    amounts =
       List.filled_by(before.size, i => min(F64(limits[i]), F64(before[i]) + F64(weights[i]) * rate))
-    if dues.sum() < F64(target) { low = rate } else { high = rate }
+    if amounts.sum() < F64(target) { low = rate } else { high = rate }
   }
 
-  dues
+  amounts
 }
 
 test "each contribution is within a cent of the model's" (
@@ -143,6 +143,6 @@ test "each contribution is within a cent of the model's" (
   }
 
   for i, expected in model_round(target * 100_000, relieved, weights, limits) {
-    expect (F64(found[i].due.units) - expected).abs() < 1
+    expect (F64(found[i].amount.units) - expected).abs() < 1
   }
 }

@@ -1,4 +1,4 @@
-// The whole calculation, from what the diocese has on file to what's due from each parish.
+// The whole calculation, from what the diocese has on file to each parish's contribution and bill.
 import ./allocation { Contribution, Round, allocate }
 import ./bands { banded_amount }
 import ./caps { Caps, Payer }
@@ -28,7 +28,7 @@ pub data Assessed { standing: Standing, contribution: Contribution, bill: Amount
 // A balance is above zero if the parish owes it.
 pub fn Assessed.brought_forward(self) -> Money { @standing.last_year.carried_forward }
 
-pub fn Assessed.carried_forward(self) -> Money { @brought_forward() + @contribution.due - @bill }
+pub fn Assessed.carried_forward(self) -> Money { @brought_forward() + @contribution.amount - @bill }
 
 pub fn Assessed.position(self) -> Position { @standing.position(@contribution) }
 
@@ -60,7 +60,7 @@ pub fn Standing.payer(self) -> Payer {
 fn Standing.position(self, contribution: Contribution) -> Position {
   Position {
     balance: @last_year.carried_forward,
-    contribution: contribution.due,
+    contribution: contribution.amount,
     cap: contribution.cap.amount,
     has_relief: @payer().relief > 0,
   }
@@ -77,7 +77,7 @@ pub type Assessment {
   pub readonly billing: Billing,
 }
   claim @shortfall >= 0
-    and @parishes.sum(each => each.contribution.due) + @shortfall == @policy.target
+    and @parishes.sum(each => each.contribution.amount) + @shortfall == @policy.target
   claim @first_round.pool + @second_round.pool
     == @parishes.sum(each => each.contribution.first_round)
       + @parishes.sum(each => each.contribution.for_minimum)
@@ -96,7 +96,7 @@ spec fn Diocese.open_parishes(self) -> [Parish] {
 }
 
 // Whether `total` is these parishes' figures for last year, all together.
-spec fn Diocese.were_asked(self, members: [Parish], total: LastYear) -> Bool {
+spec fn Diocese.is_last_year_of(self, members: [Parish], total: LastYear) -> Bool {
   total.contribution.units
       == members.sum(member => @last_year.get(member.id)?.contribution.units else 0)
     and total.relief.units == members.sum(member => @last_year.get(member.id)?.relief.units else 0)
@@ -112,7 +112,7 @@ spec fn Diocese.gives(self, standing: Standing) -> Bool {
     and (every figure in standing.history.figures {
       @books.supports(figure) and @books.explains(figure, @policy.estimate_uplift_percent)
     })
-    and @were_asked(members, standing.last_year)
+    and @is_last_year_of(members, standing.last_year)
     and standing.hardship == @hardships.get(head.id)
 }
 
@@ -135,7 +135,7 @@ spec fn Assessed.is_billed_fairly(self, caps: Caps) -> Bool {
     and (0 <= @carried_forward() <= @brought_forward()
       or @brought_forward() <= @carried_forward() <= 0)
     and if @standing.hardship is some(granted) and granted.percent > 0 {
-      @bill <= @contribution.due
+      @bill <= @contribution.amount
     }
 }
 
@@ -158,7 +158,7 @@ pub fn assess(diocese: Diocese, issued: Issued? = none) -> Assessment {
   claim if succeeds { identical(result.policy, diocese.policy) }
   claim if succeeds {
     every each in result.parishes {
-      diocese.policy.caps.allow(each.standing.payer(), each.contribution.due)
+      diocese.policy.caps.allow(each.standing.payer(), each.contribution.amount)
     }
   }
 
@@ -205,7 +205,7 @@ pub fn assess(diocese: Diocese, issued: Issued? = none) -> Assessment {
     every each in result.parishes {
       each.contribution.banded == 0
         or each.standing.payer().relief > 0
-        or each.contribution.due == each.contribution.cap.amount
+        or each.contribution.amount == each.contribution.cap.amount
     }
   }
 
@@ -251,8 +251,8 @@ pub fn assess(diocese: Diocese, issued: Issued? = none) -> Assessment {
   )
   (parishes, billing) = with_bills(standings, allocation.contributions, issued)
   prove parishes.map(each => each.standing.payer()) == standings.map(standing => standing.payer())
-  prove parishes.sum(each => each.contribution.due)
-    == allocation.contributions.sum(each => each.due)
+  prove parishes.sum(each => each.contribution.amount)
+    == allocation.contributions.sum(each => each.amount)
   prove parishes.sum(each => each.contribution.first_round)
     == allocation.contributions.sum(each => each.first_round)
   prove parishes.sum(each => each.contribution.for_minimum)
@@ -289,7 +289,7 @@ fn with_bills(
   }
 
   claim if issued is none {
-    result.0.sum(each => each.bill) == contributions.sum(each => each.due)
+    result.0.sum(each => each.bill) == contributions.sum(each => each.amount)
   }
 
   claim if issued is none {
@@ -309,7 +309,7 @@ fn with_bills(
   // The reports leave out the bills only if each is just the contribution.
   claim if result.1 is :no_balances {
     every each in result.0 {
-      each.brought_forward() == 0 and each.bill == each.contribution.due
+      each.brought_forward() == 0 and each.bill == each.contribution.amount
     }
   }
 
@@ -323,7 +323,7 @@ fn with_bills(
 
   prove parishes.sum(each => each.bill) == bills.sum()
   prove parishes.map(each => each.position()) == positions
-  prove positions.sum(each => each.contribution) == contributions.sum(each => each.due)
+  prove positions.sum(each => each.contribution) == contributions.sum(each => each.amount)
   (parishes, billing)
 }
 
@@ -398,15 +398,15 @@ fn Diocese.standings(self) -> List<Standing> {
 }
 
 fn Diocese.last_year_of(self, members: [Parish]) -> LastYear {
-  claim if succeeds { @were_asked(members, result) }
+  claim if succeeds { @is_last_year_of(members, result) }
 
   carried_forward = money.signed_total(members.map(member => @balance(member.id)))
     else fail TooLarge {}
   var total = LastYear { contribution: 0, carried_forward }
   for member in members {
-    asked = @last_year.get(member.id) else continue
-    total.contribution += asked.contribution
-    total.relief += asked.relief
+    own = @last_year.get(member.id) else continue
+    total.contribution += own.contribution
+    total.relief += own.relief
   }
 
   total

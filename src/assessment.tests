@@ -19,33 +19,33 @@ fn diocese() -> Diocese {
   }
 }
 
-fn Diocese.dues(self) -> Text {
+fn Diocese.contributions(self) -> Text {
   assess(self).parishes
-    .map(each => "{each.standing.family.head.id} {each.contribution.due}")
+    .map(each => "{each.standing.family.head.id} {each.contribution.amount}")
     .join(", ")
 }
 
 test "a new union pays on its forerunners' income, and a parish too new for a return pays nothing" {
-  expect diocese().dues() == "alone 100.00, union 200.00, young 0.00"
+  expect diocese().contributions() == "alone 100.00, union 200.00, young 0.00"
 }
 
-test "an increase is measured from all that the family was asked for, before relief" {
+test "an increase is measured from all that the family contributed, before relief" {
   var sample = diocese()
   sample.last_year["hill"] = LastYear { contribution: 60, relief: 40 }
   sample.last_year["port"] = LastYear { contribution: 50 }
-  expect sample.dues() == "alone 135.00, union 165.00, young 0.00"
+  expect sample.contributions() == "alone 135.00, union 165.00, young 0.00"
 }
 
 test "hardship relief goes to the parish that was granted it" {
   var sample = diocese()
   sample.hardships["alone"] = Hardship { percent: 20, reason: "flood" }
-  expect sample.dues() == "alone 80.00, union 220.00, young 0.00"
+  expect sample.contributions() == "alone 80.00, union 220.00, young 0.00"
 }
 
 test "a merged parish's relief doesn't pass to its successor" {
   var sample = diocese()
   sample.hardships["hill"] = Hardship { percent: 20, reason: "flood" }
-  expect sample.dues() == "alone 100.00, union 200.00, young 0.00"
+  expect sample.contributions() == "alone 100.00, union 200.00, young 0.00"
 }
 
 fn with_balances(balances: [(ParishId, SignedAmount)]) -> Diocese {
@@ -66,12 +66,13 @@ test "a merged parish brings forward its own balance and its forerunners'" {
 
 test "a merger that takes a balance past a trillion is refused" {
   most: SignedAmount = 1_000_000_000_000
-  expect with_balances([("union", most), ("hill", 1)]).dues() fails TooLarge {}
-  expect with_balances([("union", most), ("hill", 1), ("port", -1)]).dues() == diocese().dues()
+  expect with_balances([("union", most), ("hill", 1)]).contributions() fails TooLarge {}
+  expect with_balances([("union", most), ("hill", 1), ("port", -1)]).contributions()
+    == diocese().contributions()
 }
 
 test "the gaps of every parish are reported together" {
-  expect Diocese { ..diocese(), books: books([("hill", 2024, 1)]) }.dues() fails Gaps {
+  expect Diocese { ..diocese(), books: books([("hill", 2024, 1)]) }.contributions() fails Gaps {
     returns: [("alone", 2024), ("port", 2024)],
   }
 }
@@ -79,9 +80,9 @@ test "the gaps of every parish are reported together" {
 test "a total that's too large is refused" {
   most: Amount = 1_000_000_000_000
   filed = books([("alone", 2024, 1), ("hill", 2024, most), ("port", 2024, each(0, 1))])
-  expect Diocese { ..diocese(), books: filed }.dues() fails TooLarge {}
+  expect Diocese { ..diocese(), books: filed }.contributions() fails TooLarge {}
 
   var sample = diocese()
   sample.last_year["alone"] = LastYear { contribution: most, relief: 1 }
-  expect sample.dues() fails TooLarge {}
+  expect sample.contributions() fails TooLarge {}
 }

@@ -29,7 +29,7 @@ fn rows(diocese: Diocese, parish: Assessed) -> List<List<Text>> {
   }
 
   found.push(["Brought forward", show(parish.brought_forward())])
-  found.push(["Plus the contribution", show(parish.contribution.due)])
+  found.push(["Plus the contribution", show(parish.contribution.amount)])
   found.push(["Less the bill", show(parish.bill)])
   found.push(["Carried forward", show(parish.carried_forward())])
   found

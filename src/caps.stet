@@ -1,4 +1,4 @@
-// The most that a parish can be asked for.
+// The most that a parish can contribute, or be billed.
 import json { Json }
 import ./money { Amount, Money, Percent, percent_of, whole }
 
@@ -18,11 +18,11 @@ pub type Kind = income | increase | maximum
 pub data Cap { kind: Kind, amount: Amount }
 
 // The caps as a treasurer would check them, in exact arithmetic and with no rounding.
-pub spec fn Caps.allow(self, payer: Payer, due: Money) -> Bool {
-  due.units * whole <= payer.income.units * @percent_of_income.units
-    and (if @maximum is some(maximum) { due <= maximum })
+pub spec fn Caps.allow(self, payer: Payer, amount: Money) -> Bool {
+  amount.units * whole <= payer.income.units * @percent_of_income.units
+    and (if @maximum is some(maximum) { amount <= maximum })
     and if @increase_percent is some(increase) and payer.last_year > 0 {
-      due.units * whole <= payer.last_year.units * (whole + increase.units)
+      amount.units * whole <= payer.last_year.units * (whole + increase.units)
     }
 }
 

@@ -9,7 +9,7 @@ test "the lowest cap applies" {
     == Cap { kind: :maximum, amount: 50_000 }
 }
 
-test "a parish that was asked for nothing isn't held at nothing for ever" {
+test "a parish that contributed nothing isn't held at nothing for ever" {
   expect caps.lowest(Payer { income: 100_000, last_year: 0 }).amount == 12_000
 }
 

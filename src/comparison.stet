@@ -59,7 +59,7 @@ pub fn report(assessment: Assessment) -> Text {
 
 fn add_summary(edit page: Page, assessment: Assessment) {
   rows: List<List<Text>> = [
-    ["Contributions", show(assessment.parishes.sum(each => each.contribution.due))],
+    ["Contributions", show(assessment.parishes.sum(each => each.contribution.amount))],
     ["Declared shortfall", show(assessment.shortfall)],
     ["Target", show(assessment.policy.target)],
   ]
@@ -83,9 +83,9 @@ fn add_summary(edit page: Page, assessment: Assessment) {
 fn compared_row(title: Str, parishes: [Assessed]) -> List<Text> {
   income = parishes.sum(each => each.standing.history.average)
   before = parishes.sum(each => each.standing.last_year.contribution)
-  due = parishes.sum(each => each.contribution.due)
-  change = wording.change(before, due) else "-"
-  [title, show(income), show(before), show(due), change, wording.percentage(due, income) else "-"]
+  now = parishes.sum(each => each.contribution.amount)
+  change = wording.change(before, now) else "-"
+  [title, show(income), show(before), show(now), change, wording.percentage(now, income) else "-"]
 }
 
 fn steps_row(title: Str, parishes: [Assessed]) -> List<Text> {
@@ -95,7 +95,7 @@ fn steps_row(title: Str, parishes: [Assessed]) -> List<Text> {
     show(parishes.sum(each => each.contribution.cut)),
     show(parishes.sum(each => each.contribution.relief)),
     show(parishes.sum(each => each.contribution.redistributed())),
-    show(parishes.sum(each => each.contribution.due)),
+    show(parishes.sum(each => each.contribution.amount)),
   ]
 }
 
@@ -114,7 +114,7 @@ fn settling_row(title: Str, parishes: [Assessed]) -> List<Text> {
   [
     title,
     show(parishes.sum(each => each.brought_forward())),
-    show(parishes.sum(each => each.contribution.due)),
+    show(parishes.sum(each => each.contribution.amount)),
     show(parishes.sum(each => each.bill)),
     show(parishes.sum(each => each.carried_forward())),
   ]
@@ -129,7 +129,7 @@ fn notes(parish: Assessed) -> Text {
     found.push("no return due yet")
   } else if contribution.banded == 0 {
     found.push("not charged by the bands")
-  } else if contribution.due == contribution.cap.amount {
+  } else if contribution.amount == contribution.cap.amount {
     found.push(wording.cap_name(contribution.cap.kind))
   }
 
@@ -162,7 +162,7 @@ fn spreadsheet_row(parish: Assessed, year: Int) -> spreadsheet.Row {
   spreadsheet.Row {
     parish: standing.family.head.id,
     year,
-    contribution: contribution.due,
+    contribution: contribution.amount,
     relief: contribution.relief,
     name: printf.replace_control_chars(standing.family.head.name),
     average_income: standing.history.average,

@@ -12,8 +12,8 @@ pub data ModelParish {
   into: Text = "",
   filed: Map<Int, Filed> = Map(),
   office: Map<Int, Int> = Map(),
-  asked: Int = 0,
-  relief_then: Int = 0,
+  last_contribution: Int = 0,
+  last_relief: Int = 0,
   relief_percent: Int = 0,
   balance: Int = 0,
 }
@@ -49,7 +49,8 @@ pub fn ModelDiocese.new(seed: u64) -> ModelDiocese {
     }
 
     if parish.is_open(2026) and rng.below(5) > 0 {
-      (parish.asked, parish.relief_then) = (rng.below(3_000_000), rng.below(2) * rng.below(500_000))
+      (parish.last_contribution, parish.last_relief) =
+        (rng.below(3_000_000), rng.below(2) * rng.below(500_000))
     }
 
     if parish.is_open(2027) and rng.below(4) == 0 { parish.relief_percent = 1 + rng.below(100) }
@@ -86,17 +87,17 @@ pub fn ModelDiocese.files(self) -> Map<Text, Text> {
   var chart = "parish,account,category,sign\n,Plate,offertory,\n,Bequest,bequests,\n"
     + ",Mission,passed_on,\n,Paid on,passed_on from offertory,\n,Shares,investments,\n"
   var register = "parish,name,first_year,last_year,merged_into\n"
-  var asked = "parish,year,contribution,relief,carried_forward\n"
+  var contributions = "parish,year,contribution,relief,carried_forward\n"
   var relief = "parish,year,percent,reason\n"
   var estimates = "parish,year,assessable_income,reason\n"
   for index, parish in @parishes {
     id = parish.id
     merger = if parish.into == "" { "," } else { "{parish.last_year},{parish.into}" }
     register.add("{id},Parish,{parish.first_year},{merger}\n")
-    asked.add("{id},2025,1,1,1\n")
+    contributions.add("{id},2025,1,1,1\n")
     if parish.is_open(2026) {
-      asked.add(
-        "{id},2026,{dollars(parish.asked)},{dollars(parish.relief_then)},{dollars(parish.balance)}\n"
+      contributions.add(
+        "{id},2026,{dollars(parish.last_contribution)},{dollars(parish.last_relief)},{dollars(parish.balance)}\n"
       )
     }
 
@@ -116,7 +117,7 @@ pub fn ModelDiocese.files(self) -> Map<Text, Text> {
 
   files["accounts.csv"] = chart
   files["parishes.csv"] = register
-  files["contributions.csv"] = asked
+  files["contributions.csv"] = contributions
   files["relief.csv"] = relief
   files["estimates.csv"] = estimates
   files
@@ -151,7 +152,7 @@ pub data Expected {
   average: Int,
   banded: Int,
   cap: Int,
-  asked: Int,
+  last_contribution: Int,
   relief_percent: Int,
   estimated: List<(Text, Int)>,
   has_loss: Bool,
@@ -173,7 +174,7 @@ fn ModelDiocese.expected_of(self, head: ModelParish) -> Expected {
   average = total / max(years, 1)
   banded = (average.clamp(2_000_000, 15_000_000) - 2_000_000) * 5 / 100
     + max(average - 15_000_000, 0) * 9 / 100
-  before = family.sum(each => each.asked + each.relief_then)
+  before = family.sum(each => each.last_contribution + each.last_relief)
   var cap = min(average * 11 / 100, 2_500_000)
   if before > 0 { cap = min(cap, before * 108 / 100) }
   Expected {
@@ -181,7 +182,7 @@ fn ModelDiocese.expected_of(self, head: ModelParish) -> Expected {
     average,
     banded,
     cap,
-    asked: family.sum(each => each.asked),
+    last_contribution: family.sum(each => each.last_contribution),
     relief_percent: head.relief_percent,
     estimated,
     has_loss: family.any(each => each.filed.any((year, filed) => year >= 2023 and filed.loss > 0)),
@@ -231,19 +232,20 @@ pub data Steps {
 
 pub fn Steps.before_relief(self) -> Int { @first_share - @cut + @first_round + @raised - @reduced }
 
-pub fn Steps.due(self) -> Int { @before_relief() - @relief + @second_round }
+pub fn Steps.contribution(self) -> Int { @before_relief() - @relief + @second_round }
 
 fn rooms_left(parishes: [Expected], steps: [Steps]) -> List<Int> {
-  List.filled_by(parishes.size, i => parishes[i].cap - steps[i].due())
+  List.filled_by(parishes.size, i => parishes[i].cap - steps[i].contribution())
 }
 
 fn apply_minimum(target: Int, minimum: Int, parishes: [Expected], edit steps: List<Steps>) {
-  below = List.filled_by(steps.size, i => max(min(minimum, parishes[i].cap) - steps[i].due(), 0))
-  above = steps.map(each => max(each.due() - minimum, 0))
-  available = target - steps.sum(each => min(each.due(), minimum))
+  below =
+    List.filled_by(steps.size, i => max(min(minimum, parishes[i].cap) - steps[i].contribution(), 0))
+  above = steps.map(each => max(each.contribution() - minimum, 0))
+  available = target - steps.sum(each => min(each.contribution(), minimum))
   for i, part in share(available, below, below) { steps[i].raised = part }
 
-  excess = max(steps.sum(each => each.due()) - target, 0)
+  excess = max(steps.sum(each => each.contribution()) - target, 0)
   for i, part in share(excess, above, above) { steps[i].reduced = part }
 }
 
@@ -260,7 +262,7 @@ pub fn expected_steps(target: Int, minimum: Int, parishes: [Expected]) -> List<S
 
   apply_minimum(target, minimum, parishes, edit steps)
   for i, parish in parishes {
-    steps[i].relief = (steps[i].due() * parish.relief_percent).ceil_div(100)
+    steps[i].relief = (steps[i].contribution() * parish.relief_percent).ceil_div(100)
   }
 
   unrelieved = parishes.map(each => if each.relief_percent == 0 { each.banded } else { 0 })
@@ -275,9 +277,9 @@ pub fn expected_bills(parishes: [Expected], steps: [Steps]) -> List<Int> {
   var paid = List.filled(parishes.size, 0), taken = List.filled(parishes.size, 0)
   for i, parish in parishes {
     if parish.balance < 0 {
-      taken[i] = min(-parish.balance, steps[i].due())
+      taken[i] = min(-parish.balance, steps[i].contribution())
     } else if parish.relief_percent == 0 {
-      paid[i] = min(parish.balance, parish.cap - steps[i].due())
+      paid[i] = min(parish.balance, parish.cap - steps[i].contribution())
     }
   }
 
@@ -287,5 +289,5 @@ pub fn expected_bills(parishes: [Expected], steps: [Steps]) -> List<Int> {
     paid = share(taken.sum(), paid, paid)
   }
 
-  List.filled_by(parishes.size, i => steps[i].due() + paid[i] - taken[i])
+  List.filled_by(parishes.size, i => steps[i].contribution() + paid[i] - taken[i])
 }

@@ -19,7 +19,7 @@ pub fn report(assessment: Assessment, diocese: Diocese, parish: Assessed) -> Tex
   revised = wording.revised(assessment.billing)
   var page = Page("{wording.label(standing.family.head)}: {revised}assessment for {policy.year}")
   if assessment.billing is :no_balances {
-    page.paragraph("Contribution to {policy.diocese}: {show(contribution.due)}")
+    page.paragraph("Contribution to {policy.diocese}: {show(contribution.amount)}")
   } else {
     page.paragraph("Bill from {policy.diocese}: {show(bill)}")
     page.paragraph(
@@ -157,7 +157,7 @@ fn add_contribution(edit page: Page, parish: Assessed, minimum: Amount) {
   }
 
   rows.push(["Redistributed in the second round", show(contribution.second_round)])
-  rows.push(["Contribution", show(contribution.due)])
+  rows.push(["Contribution", show(contribution.amount)])
   page.columns(rows, [:left, :right])
 }
 
@@ -200,7 +200,7 @@ fn add_second_round(edit page: Page, parish: Assessed, second: Round) {
       "A parish that has relief takes none of it."
     } else {
       "It goes to the parishes without relief. "
-        + redistribution(contribution, second.level, contribution.second_round, contribution.due)
+        + redistribution(contribution, second.level, contribution.second_round, contribution.amount)
     }
 
     page.paragraph(

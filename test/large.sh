@@ -79,12 +79,16 @@ awk -F, -v target="$target" -v minimum=400000 '
   function cents(amount) { sub(/\./, "", amount); return amount + 0 }
   function wrong(message) { print message; failed = 1 }
   FNR == 1 { next }
-  { gsub(/["\r]/, ""); due = cents($3); cap = cents($9) }
-  FILENAME == "unrelieved/comparison.csv" { stood[$1] = due; next }
-  { total += due }
-  stood[$1] < minimum && due != (cap < minimum ? cap : minimum) { wrong($1 " is wrongly raised") }
-  stood[$1] >= minimum && (due < minimum || due > stood[$1]) { wrong($1 " is wrongly reduced") }
-  due > stood[$1] { raised++ }
+  { gsub(/["\r]/, ""); contribution = cents($3); cap = cents($9) }
+  FILENAME == "unrelieved/comparison.csv" { stood[$1] = contribution; next }
+  { total += contribution }
+  stood[$1] < minimum && contribution != (cap < minimum ? cap : minimum) {
+    wrong($1 " is wrongly raised")
+  }
+  stood[$1] >= minimum && (contribution < minimum || contribution > stood[$1]) {
+    wrong($1 " is wrongly reduced")
+  }
+  contribution > stood[$1] { raised++ }
   END {
     if (!raised) wrong("nobody was raised")
     if (total != target * 100) wrong("the contributions miss the target")

@@ -14,7 +14,7 @@ fn shown(amount: Int) -> Text { Money.units(amount).text().with_commas() }
 // All that the model says of one parish.
 data Predicted { parish: Expected, steps: Steps, bill: Int }
 
-fn Predicted.carried(self) -> Int { @parish.balance + @steps.due() - @bill }
+fn Predicted.carried(self) -> Int { @parish.balance + @steps.contribution() - @bill }
 
 // The columns of "How the target was shared", before the contribution.
 fn Predicted.sharing(self) -> List<Int> {
@@ -40,11 +40,11 @@ fn check_spreadsheet(rows: [Row], predicted: [Predicted], target: Int) {
   for i, row in rows {
     Predicted { parish, steps, bill } = predicted[i]
     expect ["average_income", "banded_amount", "cap", "last_contribution"].map(name => row[name])
-      == [parish.average, parish.banded, parish.cap, parish.asked].map(dollars)
+      == [parish.average, parish.banded, parish.cap, parish.last_contribution].map(dollars)
     expect (cents(row, "first_share") * all_banded - target * parish.banded).abs() < all_banded
     expect ["first_share", "cut_by_cap", "relief", "redistributed"].map(name => cents(row, name))
       == predicted[i].sharing()
-    expect cents(row, "contribution") == steps.due() <= parish.cap
+    expect cents(row, "contribution") == steps.contribution() <= parish.cap
     expect ["brought_forward", "billed", "carried_forward"].map(name => cents(row, name))
       == [parish.balance, bill, predicted[i].carried()]
     expect row["notes"].contains("loss") == parish.has_loss
@@ -58,9 +58,9 @@ fn check_comparison(comparison: Str, predicted: [Predicted], shortfall: Int, has
   for each in predicted {
     Predicted { parish, steps, bill } = each
     sharing = each.sharing().map(shown).join(" ")
-    expect has_line(comparison, "Parish ({parish.id}) {sharing} {shown(steps.due())}")
+    expect has_line(comparison, "Parish ({parish.id}) {sharing} {shown(steps.contribution())}")
 
-    settling = [parish.balance, steps.due(), bill, each.carried()].map(shown).join(" ")
+    settling = [parish.balance, steps.contribution(), bill, each.carried()].map(shown).join(" ")
     expect has_line(comparison, "Parish ({parish.id}) {settling}") == has_balances
     expect names_each_estimate(comparison, parish)
   }
@@ -85,7 +85,7 @@ fn check_statement_of_steps(statement: Str, steps: Steps, minimum: Int) {
     == (steps.reduced > 0)
   expect has_line(statement, "Contribution before relief {shown(steps.before_relief())}")
   expect has_line(statement, "Redistributed in the second round {shown(steps.second_round)}")
-  expect has_line(statement, "Contribution {shown(steps.due())}")
+  expect has_line(statement, "Contribution {shown(steps.contribution())}")
 }
 
 const reasons_to_wait: List<Text> = [
@@ -100,7 +100,7 @@ fn check_statement_of_bill(statement: Str, predicted: Predicted, has_balances: B
     == if has_balances {
       "Bill from D: {shown(predicted.bill)}"
     } else {
-      "Contribution to D: {shown(predicted.steps.due())}"
+      "Contribution to D: {shown(predicted.steps.contribution())}"
     }
 
   carried = predicted.carried()
@@ -112,7 +112,7 @@ test "what's published for a random diocese agrees with a plain model" (seed: u6
   set_time_limit(120s)
   diocese = ModelDiocese(seed)
   predicted = predict(diocese)
-  shortfall = diocese.target - predicted.sum(each => each.steps.due())
+  shortfall = diocese.target - predicted.sum(each => each.steps.contribution())
   has_balances = predicted.any(each => each.parish.balance != 0)
   with_model(diocese, () => {
     outcome = run_command("publish d out")
@@ -156,7 +156,7 @@ fn publish_and_revise(diocese: ModelDiocese, year: Int, edit rng: random.Rng) ->
   last
 }
 
-test "through revisions, mergers and years, a balance is all that was due less all that was billed" (
+test "through revisions, mergers and years, a balance is all the contributions less all the bills" (
   seed: u64,
 ) with scenarios {
   set_time_limit(120s)
