@@ -1,7 +1,7 @@
 // Turns the target into a contribution for each parish.
 import ./bands { Bands, banded_amount }
 import ./caps { Cap, Caps, Payer }
-import ./minimum { Funding, Share, adjust }
+import ./minimum { AfterFirstRound, Funding, adjust }
 import ./money { Amount, Money, Percent, Rate, percent_of, whole }
 import ./sharing { Level, Stake, is_in_proportion }
 
@@ -22,17 +22,17 @@ pub type Contribution {
   claim @amount <= @cap.amount
   claim 0 <= @first_share - @cut + @first_round <= @cap.amount
 
-pub fn Contribution.after_first_round(self) -> Money { @first_share - @cut + @first_round }
-
-// What the minimum needs to know of a parish.
-pub fn Contribution.share(self) -> Share {
-  Share { amount: @after_first_round(), cap: @cap.amount }
+pub fn Contribution.after_first_round(self) -> AfterFirstRound {
+  AfterFirstRound { amount: @first_share - @cut + @first_round, cap: @cap.amount }
 }
 
 // What the parish would pay if nobody had relief.
-pub fn Contribution.before_relief(self) -> Money { @after_first_round() + @for_minimum }
+pub fn Contribution.before_relief(self) -> Money { @after_first_round().amount + @for_minimum }
 
-pub fn Contribution.redistributed(self) -> Money { @first_round + @for_minimum + @second_round }
+// The reports head this "Redistributed".
+pub fn Contribution.rounds_and_minimum(self) -> Money {
+  @first_round + @for_minimum + @second_round
+}
 
 // One round of redistribution.
 pub data Round {
@@ -69,8 +69,8 @@ pub spec fn Contribution.is_capped(self, caps: Caps, payer: Payer) -> Bool {
 // The minimum moves a contribution only towards it, and never past it. So paying for one parish's
 // minimum never takes another below it.
 pub spec fn Contribution.is_moved_towards(self, minimum: Amount) -> Bool {
-  @after_first_round() <= @before_relief() <= minimum
-    or minimum <= @before_relief() <= @after_first_round()
+  @after_first_round().amount <= @before_relief() <= minimum
+    or minimum <= @before_relief() <= @after_first_round().amount
 }
 
 // Relief takes off exactly its percentage, with any part of a cent in the parish's favor.
@@ -129,7 +129,7 @@ fn Contribution.new(banded: Amount, first_share: Money, cap: Cap) -> Contributio
 fn Contribution.room(self) -> Amount { @cap.amount - @amount }
 
 fn Contribution.plus_first_round(self, part: Money) -> Contribution {
-  require @amount == @after_first_round() and 0 <= part <= @room()
+  require @amount == @after_first_round().amount and 0 <= part <= @room()
 
   Contribution { ..self, first_round: @first_round + part, amount: @amount + part }
 }
@@ -152,7 +152,7 @@ fn Contribution.plus_second_round(self, part: Money) -> Contribution {
 }
 
 // Everything up to the end of the first round. It isn't told who has relief.
-fn share_within_caps(target: Amount, banded: [Amount], caps: [Cap]) -> (List<Contribution>, Round) {
+fn share_target(target: Amount, banded: [Amount], caps: [Cap]) -> (List<Contribution>, Round) {
   require caps.size == banded.size
   claim result.0.map(each => each.banded) == banded
   claim result.0.sum(each => each.amount) + result.1.left_over == target
@@ -221,15 +221,19 @@ fn meet_minimum(
     every each in result.0 { each.amount >= min(minimum, each.cap.amount) }
   }
 
-  claim if adjust(minimum, placed.map(each => each.share()), unplaced) returns adjusted {
+  claim if adjust(
+    minimum,
+    placed.map(each => each.after_first_round()),
+    unplaced,
+  ) returns adjusted {
     result.0.map(each => each.for_minimum) == adjusted.changes and result.1 == adjusted.funding
   }
 
-  shares = placed.map(each => each.share())
-  prove shares.sum(each => each.amount) == placed.sum(each => each.amount)
-  prove shares.sum(each => min(minimum, each.cap))
+  parishes = placed.map(each => each.after_first_round())
+  prove parishes.sum(each => each.amount) == placed.sum(each => each.amount)
+  prove parishes.sum(each => min(minimum, each.cap))
     == placed.sum(each => min(minimum, each.cap.amount))
-  adjusted = adjust(minimum, shares, unplaced)
+  adjusted = adjust(minimum, parishes, unplaced)
   in_full = List.filled_by(placed.size, i => placed[i].plus_minimum(adjusted.changes[i]))
   prove in_full.sum(each => each.for_minimum) == adjusted.changes.sum()
   (in_full, adjusted.funding)
@@ -342,7 +346,7 @@ pub fn allocate(
   // The minimum is applied to what the first round gave, and does nothing if nobody is below it.
   claim if adjust(
     minimum,
-    result.contributions.map(each => each.share()),
+    result.contributions.map(each => each.after_first_round()),
     result.first_round.left_over,
   ) returns adjusted {
     result.contributions.map(each => each.for_minimum) == adjusted.changes
@@ -350,7 +354,7 @@ pub fn allocate(
   }
 
   claim every each in result.contributions { each.is_moved_towards(minimum) }
-  claim if every each in result.contributions { each.after_first_round() >= minimum } {
+  claim if every each in result.contributions { each.after_first_round().amount >= minimum } {
     every each in result.contributions { each.for_minimum == 0 }
   }
 
@@ -366,12 +370,12 @@ pub fn allocate(
   // What a parish owes before relief doesn't depend on who has any, and it pays that if nobody has.
   spec amounts = payers.map(payer => banded_amount(bands, payer.income))
   spec limits = payers.map(payer => caps.lowest(payer))
-  claim share_within_caps(target, amounts, limits) returns _
-  claim if share_within_caps(target, amounts, limits) returns (shared, round) {
+  claim share_target(target, amounts, limits) returns _
+  claim if share_target(target, amounts, limits) returns (shared, round) {
     meet_minimum(minimum, shared, round.left_over) returns _
   }
 
-  claim if share_within_caps(target, amounts, limits) returns (shared, round)
+  claim if share_target(target, amounts, limits) returns (shared, round)
       and meet_minimum(minimum, shared, round.left_over) returns (unrelieved, _) {
     every i, each in result.contributions { each.before_relief() == unrelieved[i].amount }
   }
@@ -396,17 +400,18 @@ pub fn allocate(
   }
 
   banded: List<Amount> = payers.map(payer => banded_amount(bands, payer.income))
-  (placed, first_round) = share_within_caps(target, banded, payers.map(payer => caps.lowest(payer)))
+  (placed, first_round) = share_target(target, banded, payers.map(payer => caps.lowest(payer)))
   (in_full, funding) = meet_minimum(minimum, placed, first_round.left_over)
   (contributions, second_round) = grant_relief(in_full, payers)
   prove every i, each in contributions {
-    each.share() == placed[i].share()
+    each.after_first_round() == placed[i].after_first_round()
       and each.for_minimum == in_full[i].for_minimum
       and each.banded == banded[i]
       and each.cap == placed[i].cap
   }
 
-  prove contributions.map(each => each.share()) == placed.map(each => each.share())
+  prove contributions.map(each => each.after_first_round())
+    == placed.map(each => each.after_first_round())
   prove contributions.map(each => each.for_minimum) == in_full.map(each => each.for_minimum)
   prove contributions.sum(each => each.banded) == banded.sum()
   prove contributions.sum(each => min(minimum, each.cap.amount))

@@ -94,7 +94,7 @@ fn steps_row(title: Str, parishes: [Assessed]) -> List<Text> {
     show(parishes.sum(each => each.contribution.first_share)),
     show(parishes.sum(each => each.contribution.cut)),
     show(parishes.sum(each => each.contribution.relief)),
-    show(parishes.sum(each => each.contribution.redistributed())),
+    show(parishes.sum(each => each.contribution.rounds_and_minimum())),
     show(parishes.sum(each => each.contribution.amount)),
   ]
 }
@@ -170,7 +170,7 @@ fn spreadsheet_row(parish: Assessed, year: Int) -> spreadsheet.Row {
     first_share: contribution.first_share,
     cap: contribution.cap.amount,
     cut_by_cap: contribution.cut,
-    redistributed: contribution.redistributed(),
+    redistributed: contribution.rounds_and_minimum(),
     last_contribution: standing.last_year.contribution,
     notes: notes(parish),
     brought_forward: parish.brought_forward(),

@@ -20,27 +20,30 @@ pub fn row(contribution: Contribution, minimum: Amount) -> List<Text>? {
 
 // A parish that stood below the minimum is told about it, even if it couldn't be raised.
 pub fn paragraph(contribution: Contribution, minimum: Amount, funding: Funding) -> Text? {
-  if contribution.after_first_round() < minimum { return raising(contribution, minimum, funding) }
+  if contribution.after_first_round().amount < minimum {
+    return raising(contribution, minimum, funding)
+  }
+
   if contribution.for_minimum < 0 { return reducing(contribution, minimum, funding) }
   none
 }
 
 fn raising(contribution: Contribution, minimum: Amount, funding: Funding) -> Text {
-  share = contribution.share()
-  lacking = share.lacking(minimum)
+  stood = contribution.after_first_round()
+  lacking = stood.lacking(minimum)
   cap = wording.cap_name(contribution.cap.kind)
   var text = "The minimum contribution is {show(minimum)}. "
   if lacking == 0 {
     return "{text}This parish is at its {cap}, so it isn't raised."
   }
 
-  text += if share.cap < minimum {
+  text += if stood.cap < minimum {
     "No parish is raised above its cap, so this one lacks only what brings it to its {cap}: "
   } else {
     "After the first round, this parish lacks the difference: "
   }
 
-  text += "{show(share.amount + lacking)} - {show(share.amount)} = {show(lacking)}."
+  text += "{show(stood.amount + lacking)} - {show(stood.amount)} = {show(lacking)}."
   if funding.added() < funding.lacking {
     text += " The target is too small to raise every parish that far, so the {show(funding.added())} "
       + "that can be added is shared by what each lacks: {fraction(funding.added(), lacking, funding.lacking)}."
@@ -50,8 +53,8 @@ fn raising(contribution: Contribution, minimum: Amount, funding: Funding) -> Tex
 }
 
 fn reducing(contribution: Contribution, minimum: Amount, funding: Funding) -> Text {
-  share = contribution.share()
-  spare = share.spare(minimum)
+  stood = contribution.after_first_round()
+  spare = stood.spare(minimum)
   var text = "The minimum contribution is {show(minimum)}, "
     + "and {show(funding.added())} was added to the parishes below it. "
   if funding.made_up() > 0 {
@@ -59,7 +62,7 @@ fn reducing(contribution: Contribution, minimum: Amount, funding: Funding) -> Te
   }
 
   "{text}After the first round, this parish stood above the minimum by "
-    + "{show(share.amount)} - {show(minimum)} = {show(spare)}. "
+    + "{show(stood.amount)} - {show(minimum)} = {show(spare)}. "
     + "The parishes above it share a reduction of {show(funding.taken_off())}, by how far above it each stood: "
     + "{fraction(funding.taken_off(), spare, funding.spare)}."
 }

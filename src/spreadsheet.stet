@@ -15,7 +15,7 @@ pub data Row is csv.Csv {
   first_share: Money,
   cap: Money,
   cut_by_cap: Money,
-  redistributed: Money,
+  redistributed: Money,  // both rounds, and what the minimum added or took off
   last_contribution: Money,
   notes: Text,
   brought_forward: Money,

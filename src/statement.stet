@@ -176,7 +176,7 @@ fn add_first_round(edit page: Page, contribution: Contribution, assessment: Asse
           contribution,
           first.level,
           contribution.first_round,
-          contribution.after_first_round(),
+          contribution.after_first_round().amount,
         )
     )
   }
