@@ -1,5 +1,6 @@
 // The finance council's comparison of all the parishes.
 import printf
+import unicode { Align }
 import ./assessment { Assessed, Assessment }
 import ./money { show, show_percent }
 import ./page { Page }
@@ -12,34 +13,8 @@ pub fn report(assessment: Assessment) -> Text {
     "{policy.diocese}: {wording.revised(assessment.billing)}parish assessments for {policy.year}"
   )
   add_summary(edit page, assessment)
-
-  page.heading("Compared with last year")
-  var compared: List<List<Text>> = [
-    [
-      "Parish",
-      "Average income",
-      "{policy.year - 1}",
-      "{policy.year}",
-      "Change",
-      "Of income",
-      "Notes",
-    ],
-  ]
-  for each in assessment.parishes {
-    compared.push(compared_row(name(each), [each]) + [notes(each)])
-  }
-
-  compared.push(compared_row("Total", assessment.parishes))
-  page.columns(compared, [:left, :right, :right, :right, :right, :right])
-
-  page.heading("How the target was shared")
-  var steps: List<List<Text>> = [
-    ["Parish", "First share", "Cut by cap", "Relief", "Redistributed", "Contribution"],
-  ]
-  for each in assessment.parishes { steps.push(steps_row(name(each), [each])) }
-  steps.push(steps_row("Total", assessment.parishes))
-  page.columns(steps, [:left, :right, :right, :right, :right, :right])
-
+  add_changes(edit page, assessment.parishes, policy.year)
+  add_sharing(edit page, assessment.parishes)
   if assessment.billing is not :no_balances { add_settling(edit page, assessment.parishes) }
 
   figures = assessment.parishes.flat_map(each => each.standing.history.figures)
@@ -79,18 +54,55 @@ fn add_summary(edit page: Page, assessment: Assessment) {
   }
 }
 
-// A row adds up the parishes that it's given, which are one or all of them.
-fn compared_row(title: Str, parishes: [Assessed]) -> List<Text> {
+// Has a row for each parish, and then a total. `figures` adds up the parishes that it's given,
+// which are one or all of them.
+fn add_table(
+  edit page: Page,
+  headings: [Text],
+  parishes: [Assessed],
+  figures: fn([Assessed]) -> List<Text>,
+  remark: fn(Assessed) -> Text = no_remark,
+) {
+  var rows: List<List<Text>> = [["Parish"] + headings]
+  for each in parishes { rows.push([name(each)] + figures([each]) + [remark(each)]) }
+  totals = figures(parishes)
+  rows.push(["Total"] + totals)
+  page.columns(rows, [Align.left] + List.filled(totals.size, Align.right))
+}
+
+fn no_remark(_parish: Assessed) -> Text { "" }
+
+fn add_changes(edit page: Page, parishes: [Assessed], year: Int) {
+  page.heading("Compared with last year")
+  add_table(
+    edit page,
+    ["Average income", "{year - 1}", "{year}", "Change", "Of income", "Notes"],
+    parishes,
+    change_figures,
+    remark: notes,
+  )
+}
+
+fn change_figures(parishes: [Assessed]) -> List<Text> {
   income = parishes.sum(each => each.standing.history.average)
   before = parishes.sum(each => each.standing.last_year.contribution)
   now = parishes.sum(each => each.contribution.amount)
   change = wording.change(before, now) else "-"
-  [title, show(income), show(before), show(now), change, wording.percentage(now, income) else "-"]
+  [show(income), show(before), show(now), change, wording.percentage(now, income) else "-"]
 }
 
-fn steps_row(title: Str, parishes: [Assessed]) -> List<Text> {
+fn add_sharing(edit page: Page, parishes: [Assessed]) {
+  page.heading("How the target was shared")
+  add_table(
+    edit page,
+    ["First share", "Cut by cap", "Relief", "Redistributed", "Contribution"],
+    parishes,
+    sharing_figures,
+  )
+}
+
+fn sharing_figures(parishes: [Assessed]) -> List<Text> {
   [
-    title,
     show(parishes.sum(each => each.contribution.first_share)),
     show(parishes.sum(each => each.contribution.cut)),
     show(parishes.sum(each => each.contribution.relief)),
@@ -101,18 +113,17 @@ fn steps_row(title: Str, parishes: [Assessed]) -> List<Text> {
 
 fn add_settling(edit page: Page, parishes: [Assessed]) {
   page.heading("Settling up")
-  var rows: List<List<Text>> = [
-    ["Parish", "Brought forward", "Contribution", "Billed", "Carried forward"],
-  ]
-  for each in parishes { rows.push(settling_row(name(each), [each])) }
-  rows.push(settling_row("Total", parishes))
-  page.columns(rows, [:left, :right, :right, :right, :right])
+  add_table(
+    edit page,
+    ["Brought forward", "Contribution", "Billed", "Carried forward"],
+    parishes,
+    settling_figures,
+  )
   page.paragraph(wording.sign_of_a_balance)
 }
 
-fn settling_row(title: Str, parishes: [Assessed]) -> List<Text> {
+fn settling_figures(parishes: [Assessed]) -> List<Text> {
   [
-    title,
     show(parishes.sum(each => each.brought_forward())),
     show(parishes.sum(each => each.contribution.amount)),
     show(parishes.sum(each => each.bill)),
