@@ -2,30 +2,16 @@
 import ./allocation { Contribution }
 import ./minimum { Funding }
 import ./money { Amount, show }
+import ./page { Page }
 import ./wording { fraction }
 
-// Returns none if the parish was neither raised nor reduced.
-pub fn row(contribution: Contribution, minimum: Amount) -> List<Text>? {
-  if contribution.for_minimum == 0 { return none }
-  title: Text = if contribution.for_minimum < 0 {
-    "Reduced by others' minimums"
-  } else if contribution.before_relief() < minimum {
-    "Raised towards the minimum"
-  } else {
-    "Raised to the minimum"
-  }
-
-  [title, show(contribution.for_minimum)]
-}
-
 // A parish that stood below the minimum is told about it, even if it couldn't be raised.
-pub fn paragraph(contribution: Contribution, minimum: Amount, funding: Funding) -> Text? {
+pub fn add(edit page: Page, contribution: Contribution, minimum: Amount, funding: Funding) {
   if contribution.after_first_round().amount < minimum {
-    return raising(contribution, minimum, funding)
+    page.paragraph(raising(contribution, minimum, funding))
+  } else if contribution.for_minimum < 0 {
+    page.paragraph(reducing(contribution, minimum, funding))
   }
-
-  if contribution.for_minimum < 0 { return reducing(contribution, minimum, funding) }
-  none
 }
 
 fn raising(contribution: Contribution, minimum: Amount, funding: Funding) -> Text {

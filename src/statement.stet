@@ -1,23 +1,38 @@
 // One parish's calculation, from the lines of its returns to its bill.
-import ./allocation { Contribution, Round }
 import ./assessment { Assessed, Assessment, Diocese, Standing }
 import ./balance_working
 import ./bands { Bands, charge_within, income_within }
 import ./caps { Caps, Kind, Payer }
+import ./contribution_working
 import ./estimates { Figure, Return }
 import ./income { Treatment }
-import ./minimum_working
-import ./money { Amount, Money, Rate, show, show_percent }
+import ./money { show, show_percent }
 import ./page { Page }
 import ./policy { Policy }
-import ./sharing { Level }
-import ./wording { fraction }
+import ./wording
 
 pub fn report(assessment: Assessment, diocese: Diocese, parish: Assessed) -> Text {
-  Assessed { standing, contribution, bill } = parish
+  standing = parish.standing
   policy = assessment.policy
   revised = wording.revised(assessment.billing)
   var page = Page("{wording.label(standing.family.head)}: {revised}assessment for {policy.year}")
+  add_summary(edit page, parish, assessment)
+  for figure in standing.history.figures {
+    filed = diocese.books.returns.get((figure.parish, figure.year)) else continue
+    add_return(edit page, figure, filed)
+  }
+
+  add_average(edit page, standing, policy)
+  add_bands(edit page, parish, policy.bands)
+  add_caps(edit page, standing.payer(), policy.caps)
+  contribution_working.add(edit page, parish, assessment)
+  balance_working.add(edit page, diocese, parish, assessment.billing)
+  page.text
+}
+
+fn add_summary(edit page: Page, parish: Assessed, assessment: Assessment) {
+  Assessed { standing, contribution, bill } = parish
+  policy = assessment.policy
   if assessment.billing is :no_balances {
     page.paragraph("Contribution to {policy.diocese}: {show(contribution.amount)}")
   } else {
@@ -36,24 +51,6 @@ pub fn report(assessment: Assessment, diocese: Diocese, parish: Assessed) -> Tex
   }
 
   if wording.mergers(standing.family) is some(mergers) { page.paragraph(mergers) }
-  for figure in standing.history.figures {
-    filed = diocese.books.returns.get((figure.parish, figure.year)) else continue
-    add_return(edit page, figure, filed)
-  }
-
-  add_average(edit page, standing, policy)
-  add_bands(edit page, parish, policy.bands)
-  add_caps(edit page, standing.payer(), policy.caps)
-  add_contribution(edit page, parish, policy.minimum)
-  if contribution.banded > 0 { add_first_round(edit page, contribution, assessment) }
-  if minimum_working.paragraph(contribution, policy.minimum, assessment.funding) is some(working) {
-    page.paragraph(working)
-  }
-
-  if contribution.banded > 0 or contribution.for_minimum > 0 { add_relief(edit page, parish) }
-  if contribution.banded > 0 { add_second_round(edit page, parish, assessment.second_round) }
-  balance_working.add(edit page, diocese, parish, assessment.billing)
-  page.text
 }
 
 fn add_return(edit page: Page, figure: Figure, filed: Return) {
@@ -135,89 +132,4 @@ fn cap_row(kind: Kind, payer: Payer, caps: Caps) -> List<Text>? {
   }
 
   [wording.cap_name(kind), show(try caps.limit(kind, payer)), working]
-}
-
-fn add_contribution(edit page: Page, parish: Assessed, minimum: Amount) {
-  page.heading("Contribution")
-  contribution = parish.contribution
-  var rows: List<List<Text>> = [["First share", show(contribution.first_share)]]
-  if contribution.cut > 0 {
-    rows.push(["Cut by the {wording.cap_name(contribution.cap.kind)}", show(-contribution.cut)])
-  }
-
-  rows.push(["Redistributed in the first round", show(contribution.first_round)])
-  if minimum_working.row(contribution, minimum) is some(row) { rows.push(row) }
-  rows.push(["Contribution before relief", show(contribution.before_relief())])
-  if parish.standing.hardship is some(granted) {
-    rows.push([
-      "Hardship relief of {show_percent(granted.percent)}",
-      show(-contribution.relief),
-      granted.reason,
-    ])
-  }
-
-  rows.push(["Redistributed in the second round", show(contribution.second_round)])
-  rows.push(["Contribution", show(contribution.amount)])
-  page.columns(rows, [:left, :right])
-}
-
-fn add_first_round(edit page: Page, contribution: Contribution, assessment: Assessment) {
-  all_banded = assessment.parishes.sum(each => each.contribution.banded)
-  page.paragraph(
-    "The first share is the target, shared by banded amount among all the parishes: "
-      + "{fraction(assessment.policy.target, contribution.banded, all_banded)}."
-  )
-
-  first = assessment.first_round
-  if first.pool > 0 {
-    page.paragraph(
-      "In the first round, caps across the diocese left {show(first.pool)} to redistribute. "
-        + redistribution(
-          contribution,
-          first.level,
-          contribution.first_round,
-          contribution.after_first_round().amount,
-        )
-    )
-  }
-}
-
-fn add_relief(edit page: Page, parish: Assessed) {
-  relief = parish.standing.payer().relief
-  if relief > 0 {
-    left = show_percent(Rate(100) - relief)
-    page.paragraph(
-      "Relief of {show_percent(relief)} leaves {left} of the contribution before relief, rounded down: "
-        + "{show(parish.contribution.before_relief())} x {left}."
-    )
-  }
-}
-
-fn add_second_round(edit page: Page, parish: Assessed, second: Round) {
-  contribution = parish.contribution
-  if second.pool > 0 {
-    working: Text = if parish.standing.payer().relief > 0 {
-      "A parish that has relief takes none of it."
-    } else {
-      "It goes to the parishes without relief. "
-        + redistribution(contribution, second.level, contribution.second_round, contribution.amount)
-    }
-
-    page.paragraph(
-      "In the second round, relief across the diocese left {show(second.pool)} to redistribute. "
-        + working
-    )
-  }
-}
-
-// The round added `part`, which brought the contribution to `reached`.
-fn redistribution(contribution: Contribution, level: Level, part: Money, reached: Money) -> Text {
-  if reached == contribution.cap.amount {
-    cap = wording.cap_name(contribution.cap.kind)
-    if part == 0 { return "This parish is at its {cap}, and can take no more." }
-    return "This parish takes only what brings it to its {cap}: {show(reached)} - {show(reached - part)}."
-  }
-
-  "Parishes that stayed within their caps shared {show(level.rest)} of it by banded amount: "
-    + "{fraction(level.rest, contribution.banded, level.weight)}."
 }
