@@ -1,27 +1,13 @@
 // The whole calculation, from what the diocese has on file to each parish's contribution and bill.
 import ./allocation { Contribution, Round, allocate }
 import ./bands { banded_amount }
-import ./caps { Caps, Payer }
-import ./estimates { Books }
-import ./history { Gaps, History, times_owed }
+import ./caps { Caps }
 import ./minimum { Funding }
-import ./money { Amount, Money, Percent, SignedAmount, TooLarge }
+import ./money { Amount, Money, SignedAmount, TooLarge }
 import ./policy { Policy }
-import ./register { Family, Parish, ParishId, family_adds_up, is_in_one_family, only_one_has_an_id }
+import ./register { ParishId }
 import ./settlement { Position, Sides, settle }
-
-pub data LastYear { contribution: Amount, relief: Amount = 0, carried_forward: SignedAmount = 0 }
-pub data Hardship { percent: Percent, reason: Text }
-
-pub data Diocese {
-  policy: Policy,
-  books: Books,
-  last_year: Map<ParishId, LastYear>,
-  hardships: Map<ParishId, Hardship>,
-}
-
-// What's known of a parish before the target is shared out.
-pub data Standing { family: Family, history: History, last_year: LastYear, hardship: Hardship? }
+import ./standings { Diocese, Standing }
 
 pub data Assessed { standing: Standing, contribution: Contribution, bill: Amount }
 
@@ -30,7 +16,7 @@ pub fn Assessed.brought_forward(self) -> Money { @standing.last_year.carried_for
 
 pub fn Assessed.carried_forward(self) -> Money { @brought_forward() + @contribution.amount - @bill }
 
-pub fn Assessed.position(self) -> Position { @standing.position(@contribution) }
+pub fn Assessed.position(self) -> Position { position(@standing, @contribution) }
 
 // Where the bills come from.
 pub type Billing =
@@ -41,28 +27,12 @@ pub type Billing =
 // The bills that have gone out, one for each parish that's assessed.
 pub type Issued = Map<ParishId, Amount>
 
-pub fn Standing.payer(self) -> Payer {
-  claim result.income == @history.average
-  claim result.last_year == @last_year.contribution + @last_year.relief
-  claim if @hardship is some(granted) {
-    result.relief == granted.percent
-  } else {
-    result.relief == 0
-  }
-
-  Payer {
-    income: @history.average,
-    last_year: @last_year.contribution + @last_year.relief,
-    relief: @hardship?.percent else 0,
-  }
-}
-
-fn Standing.position(self, contribution: Contribution) -> Position {
+fn position(standing: Standing, contribution: Contribution) -> Position {
   Position {
-    balance: @last_year.carried_forward,
+    balance: standing.last_year.carried_forward,
     contribution: contribution.amount,
     cap: contribution.cap.amount,
-    has_relief: @payer().relief > 0,
+    has_relief: standing.payer().relief > 0,
   }
 }
 
@@ -84,49 +54,6 @@ pub type Assessment {
       + @parishes.sum(each => each.contribution.second_round)
       + @shortfall
   claim @second_round.pool == @parishes.sum(each => each.contribution.relief)
-
-// What the parish itself carried forward from last year. It has no row unless it was open then.
-pub fn Diocese.balance(self, id: ParishId) -> SignedAmount {
-  @last_year.get(id)?.carried_forward else 0
-}
-
-// The parishes that are open in the year that's assessed. No two have the same id.
-spec fn Diocese.open_parishes(self) -> [Parish] {
-  @books.register.parishes.values().filter(parish => parish.is_open(@policy.year))
-}
-
-// Whether `total` is these parishes' figures for last year, all together.
-spec fn Diocese.is_last_year_of(self, members: [Parish], total: LastYear) -> Bool {
-  total.contribution.units
-      == members.sum(member => @last_year.get(member.id)?.contribution.units else 0)
-    and total.relief.units == members.sum(member => @last_year.get(member.id)?.relief.units else 0)
-    and total.carried_forward.units == members.sum(member => @balance(member.id).units)
-}
-
-// The standing has its own family's history and last year, its own relief, and nobody else's.
-spec fn Diocese.gives(self, standing: Standing) -> Bool {
-  Family { head, members } = standing.family
-  members == @books.register.members(head, @policy.year)
-    and standing.history.covers(members, @policy.average)
-    and standing.history.is_averaged(members, @policy.average)
-    and (every figure in standing.history.figures {
-      @books.supports(figure) and @books.explains(figure, @policy.estimate_uplift_percent)
-    })
-    and @is_last_year_of(members, standing.last_year)
-    and standing.hardship == @hardships.get(head.id)
-}
-
-// Of all the returns that are owed for the averaged years, the standing counts those of the
-// parishes that are now part of it, once each, and none of any other parish.
-spec fn Diocese.counts_once(self, standing: Standing) -> Bool {
-  every id, parish in @books.register.parishes {
-    every year in @policy.average.from..=@policy.average.to {
-      is_its_own = @books.register.part_of(parish, @policy.year) == standing.family.head.id
-      standing.history.figures.count(figure => figure.parish == id and figure.year == year)
-        == if is_its_own and parish.is_open(year) { 1 } else { 0 }
-    }
-  }
-}
 
 // The bill is within every cap, and the balance has moved only towards zero, and not past it.
 // A parish with relief is billed no more than its contribution.
@@ -237,11 +164,6 @@ pub fn assess(diocese: Diocese, issued: Issued? = none) -> Assessment {
 
   policy = diocese.policy
   standings = diocese.standings()
-  prove every i, standing in standings { diocese.counts_once(standing) } by {
-    prove standing.family.head == diocese.open_parishes()[i]
-    nothing_is_counted_twice(diocese, standing)
-  }
-
   allocation = allocate(
     policy.target,
     policy.bands,
@@ -313,7 +235,7 @@ fn with_bills(
     }
   }
 
-  positions = List.filled_by(standings.size, i => standings[i].position(contributions[i]))
+  positions = List.filled_by(standings.size, i => position(standings[i], contributions[i]))
   (bills, billing) = find_bills(standings, positions, issued)
   parishes = List.filled_by(standings.size, i => Assessed {
     standing: standings[i],
@@ -356,87 +278,6 @@ fn check_balances(parishes: [Assessed]) {
   _ = Int.of(gross) else fail TooLarge {}
 }
 
-// The diocese's totals are checked here, so that no later sum can be too large.
-fn Diocese.standings(self) -> List<Standing> {
-  claim if succeeds {
-    result.map(standing => standing.family.head) == @open_parishes()
-  }
-
-  claim if succeeds {
-    every standing in result { @gives(standing) }
-  }
-
-  _ = money.total(@last_year.map((_, each) => each.contribution + each.relief))
-    else fail TooLarge {}
-
-  var standings = List<Standing>(), gaps = Gaps { returns: [] }
-  families = @books.register.families(@policy.year)
-  for at, family in families {
-    invariant if gaps.returns.is_empty() {
-      standings.map(each => each.family.head) == families[..at].map(each => each.head)
-    }
-
-    history = History(
-      @books, family.members, @policy.average, @policy.estimate_uplift_percent,
-    ) catch Gaps(found) {
-      gaps.returns.extend(found.returns)
-      continue
-    }
-
-    standings.push(Standing {
-      family,
-      history,
-      last_year: @last_year_of(family.members),
-      hardship: @hardships.get(family.head.id),
-    })
-  }
-
-  if not gaps.returns.is_empty() { fail gaps }
-  _ = money.total(standings.map(each => Money(each.history.average))) else fail TooLarge {}
-
-  standings
-}
-
-fn Diocese.last_year_of(self, members: [Parish]) -> LastYear {
-  claim if succeeds { @is_last_year_of(members, result) }
-
-  carried_forward = money.signed_total(members.map(member => @balance(member.id)))
-    else fail TooLarge {}
-  var total = LastYear { contribution: 0, carried_forward }
-  for member in members {
-    own = @last_year.get(member.id) else continue
-    total.contribution += own.contribution
-    total.relief += own.relief
-  }
-
-  total
-}
-
-proof fn nothing_is_counted_twice(diocese: Diocese, standing: Standing) {
-  require diocese.open_parishes().has(standing.family.head) and diocese.gives(standing)
-  claim diocese.counts_once(standing)
-
-  Family { head, members } = standing.family
-  parishes = diocese.books.register.parishes
-  prove parishes.get(head.id) == head and head.is_open(diocese.policy.year)
-  prove every id, parish in parishes {
-    every year in diocese.policy.average.from..=diocese.policy.average.to {
-      times_owed(members, diocese.policy.average, id, year)
-        == if diocese.books.register.part_of(parish, diocese.policy.year) == head.id
-            and parish.is_open(year) {
-              1
-            } else {
-              0
-            }
-    }
-  } by {
-    is_in_one_family(diocese.books.register, parish, head, diocese.policy.year)
-    prove every member in members {
-      if member.id == id { member == parish }
-    }
-  }
-}
-
 // Whatever bills were issued, the contributions and the shortfall are those of the folder. If the
 // bills came from this same folder, no other figure changes either.
 pub proof fn revising_changes_only_bills(diocese: Diocese, issued: Issued) {
@@ -451,75 +292,4 @@ pub proof fn revising_changes_only_bills(diocese: Diocese, issued: Issued) {
           }
       }
   }
-}
-
-// Together, the parishes that are assessed bring forward the balances of all that have ever opened.
-pub proof fn no_balance_is_lost(diocese: Diocese, standings: [Standing]) {
-  require standings.map(each => each.family.head) == diocese.open_parishes()
-  require every standing in standings { diocese.gives(standing) }
-  claim standings.sum(each => each.last_year.carried_forward.units)
-    == diocese.books.register.parishes.values()
-      .sum(parish => if (parish.first_year else diocese.policy.year) <= diocese.policy.year {
-        diocese.balance(parish.id).units
-      } else {
-        0
-      })
-
-  register = diocese.books.register
-  year = diocese.policy.year
-  all = register.parishes.values()
-  prove every i, standing in standings {
-    standing.last_year.carried_forward.units
-      == all.sum(parish => diocese.balance_for(standing.family.head, parish))
-  } by {
-    prove standing.family.head == diocese.open_parishes()[i]
-    family_adds_up(register, standing.family.head, year, parish => diocese.balance(parish.id).units)
-  }
-
-  prove every parish in all {
-    standings.sum(standing => diocese.balance_for(standing.family.head, parish))
-      == if (parish.first_year else year) <= year { diocese.balance(parish.id).units } else { 0 }
-  } by {
-    balance_has_one_heir(diocese, parish)
-  }
-
-  sum_by_rows_or_columns(
-    standings,
-    all,
-    (standing, parish) => diocese.balance_for(standing.family.head, parish),
-    standing => standing.last_year.carried_forward.units,
-    parish => if (parish.first_year else year) <= year {
-      diocese.balance(parish.id).units
-    } else {
-      0
-    },
-  )
-}
-
-// How many cents of the parish's balance belong to `head` now, which is all of them or none.
-spec fn Diocese.balance_for(self, head: Parish, parish: Parish) -> Int {
-  if @books.register.part_of(parish, @policy.year) == head.id {
-    @balance(parish.id).units
-  } else {
-    0
-  }
-}
-
-proof fn balance_has_one_heir(diocese: Diocese, parish: Parish) {
-  require diocese.books.register.parishes.values().has(parish)
-  claim diocese.open_parishes().sum(head => diocese.balance_for(head, parish))
-    == if (parish.first_year else diocese.policy.year) <= diocese.policy.year {
-      diocese.balance(parish.id).units
-    } else {
-      0
-    }
-
-  register = diocese.books.register
-  year = diocese.policy.year
-  heir = register.parishes.get(register.part_of(parish, year)) else parish
-  only_one_has_an_id(register, heir, head => if head.is_open(year) {
-    diocese.balance_for(head, parish)
-  } else {
-    0
-  })
 }

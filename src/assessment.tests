@@ -1,7 +1,8 @@
 import ./bands { Band }
 import ./caps { Caps }
-import ./history { Period }
+import ./history { Gaps, Period }
 import ./sample_books { books }
+import ./standings { Hardship, LastYear }
 
 fn diocese() -> Diocese {
   Diocese {

@@ -1,8 +1,9 @@
 // The part of a statement that follows a parish's balance, and says why any of it waits.
-import ./assessment { Assessed, Billing, Diocese }
+import ./assessment { Assessed, Billing }
 import ./money { Money, show }
 import ./page { Page }
 import ./settlement { Sides }
+import ./standings { Diocese }
 import ./wording { fraction }
 
 pub fn add(edit page: Page, diocese: Diocese, parish: Assessed, billing: Billing) {

@@ -3,7 +3,6 @@ import file_details
 import io
 import json
 import ./accounts { Chart }
-import ./assessment { Diocese }
 import ./estimates { Books, Return }
 import ./income { Exemptions }
 import ./office
@@ -11,6 +10,7 @@ import ./policy { Policy }
 import ./problems { Mistake, Problems }
 import ./register { ParishId, Register, Year }
 import ./sheet { Sheet }
+import ./standings { Diocese }
 
 // Fails with every problem that it finds, or with the first file that it can't read.
 pub fn load(folder: Path, edit warnings: List<Text>) -> Diocese {

@@ -3,7 +3,7 @@ import cli
 import file_trees
 import io
 import system
-import ./assessment { Assessment, Diocese, assess }
+import ./assessment { Assessment, assess }
 import ./comparison
 import ./folder
 import ./history { Gaps }
@@ -11,6 +11,7 @@ import ./money { TooLarge, show }
 import ./office
 import ./problems { Problems }
 import ./sheet { Sheet }
+import ./standings { Diocese }
 import ./statement
 
 // Shares a diocese's budget among its parishes, from their annual returns.

@@ -1,12 +1,12 @@
 // Reads the finance office's own lists: parishes, past contributions, issued bills, relief and
 // estimates.
 import csv
-import ./assessment { Hardship, LastYear }
 import ./estimates { OfficeEstimate }
 import ./money { Amount, Percent, Rate, SignedAmount }
 import ./problems { Mistake, Problems }
 import ./register { Merger, Parish, ParishId, Register, Year }
 import ./sheet { Cells, Sheet }
+import ./standings { Hardship, LastYear }
 
 type Words = Text where not it.is_blank(), "can't be blank"
 

@@ -1,5 +1,5 @@
 // One parish's calculation, from the lines of its returns to its bill.
-import ./assessment { Assessed, Assessment, Diocese, Standing }
+import ./assessment { Assessed, Assessment }
 import ./balance_working
 import ./bands { Bands, charge_within, income_within }
 import ./caps { Caps, Kind, Payer }
@@ -9,6 +9,7 @@ import ./income { Treatment }
 import ./money { show, show_percent }
 import ./page { Page }
 import ./policy { Policy }
+import ./standings { Diocese, Standing }
 import ./wording
 
 pub fn report(assessment: Assessment, diocese: Diocese, parish: Assessed) -> Text {
