@@ -1,6 +1,8 @@
 import ./bands { Band }
 import ./caps { Caps }
 import ./history { Gaps, Period }
+import ./money { Amount, SignedAmount, TooLarge }
+import ./register { ParishId }
 import ./sample_books { books }
 import ./standings { Hardship, LastYear }
 

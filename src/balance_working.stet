@@ -1,5 +1,5 @@
 // The part of a statement that follows a parish's balance, and says why any of it waits.
-import ./assessment { Assessed, Billing }
+import ./billing { Assessed, Billing }
 import ./money { Money, show }
 import ./page { Page }
 import ./settlement { Sides }

@@ -1,7 +1,8 @@
 // The finance council's comparison of all the parishes.
 import printf
 import unicode { Align }
-import ./assessment { Assessed, Assessment }
+import ./assessment { Assessment }
+import ./billing { Assessed }
 import ./money { show, show_percent }
 import ./page { Page }
 import ./spreadsheet

@@ -1,6 +1,7 @@
 // The part of a statement that follows a contribution from the first share, and explains each step.
 import ./allocation { Contribution, Round }
-import ./assessment { Assessed, Assessment }
+import ./assessment { Assessment }
+import ./billing { Assessed }
 import ./minimum_working
 import ./money { Amount, Money, Rate, show, show_percent }
 import ./page { Page }

@@ -1,7 +1,8 @@
 // One parish's calculation, from the lines of its returns to its bill.
-import ./assessment { Assessed, Assessment }
+import ./assessment { Assessment }
 import ./balance_working
 import ./bands { Bands, charge_within, income_within }
+import ./billing { Assessed }
 import ./caps { Caps, Kind, Payer }
 import ./contribution_working
 import ./estimates { Figure, Return }

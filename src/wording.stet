@@ -1,5 +1,5 @@
 // Phrases that the council's comparison and the parishes' statements share.
-import ./assessment { Billing }
+import ./billing { Billing }
 import ./caps
 import ./estimates { Basis, Figure }
 import ./money { Money, Percent, show, show_percent }
