@@ -27,7 +27,9 @@ pub fn Contribution.after_first_round(self) -> AfterFirstRound {
 }
 
 // What the parish would pay if nobody had relief.
-pub fn Contribution.before_relief(self) -> Money { @after_first_round().amount + @for_minimum }
+pub fn Contribution.before_relief(self) -> Money {
+  @first_share - @cut + @first_round + @for_minimum
+}
 
 // The reports head this "Redistributed".
 pub fn Contribution.rounds_and_minimum(self) -> Money {
