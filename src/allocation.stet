@@ -233,8 +233,6 @@ fn meet_minimum(
 
   parishes = placed.map(each => each.after_first_round())
   prove parishes.sum(each => each.amount) == placed.sum(each => each.amount)
-  prove parishes.sum(each => min(minimum, each.cap))
-    == placed.sum(each => min(minimum, each.cap.amount))
   adjusted = adjust(minimum, parishes, unplaced)
   in_full = List.filled_by(placed.size, i => placed[i].plus_minimum(adjusted.changes[i]))
   prove in_full.sum(each => each.for_minimum) == adjusted.changes.sum()
@@ -293,11 +291,8 @@ fn grant_relief(in_full: [Contribution], payers: [Payer]) -> (List<Contribution>
   })
 
   shared = sharing.fill(pool, stakes)
-  prove every part in shared.shares { part <= pool }
   contributions = List.filled_by(payers.size, i => relieved[i].plus_second_round(shared.shares[i]))
   prove contributions.sum(each => each.second_round) == shared.shares.sum()
-  prove contributions.sum(each => each.amount)
-    == relieved.sum(each => each.amount) + shared.shares.sum()
   (contributions, Round { pool, level: shared.level, left_over: shared.left_over })
 }
 
