@@ -44,14 +44,17 @@ These are the ones that neither SPEC.md nor README.md gives.
   column more or less does, even an empty one.
 - A reason in relief.csv or estimates.csv can't be blank or only digits, so `anne,2027,12,5` is
   refused. No other decimal comma is looked for: `150,50` without quotes is two cells.
-- If relief.csv or estimates.csv is absent, a file whose name differs only in case or ending, such
-  as Relief.csv or relief.xlsx, is refused. Beside the proper file, relief.xlsx isn't. A broken link
-  is a file that can't be read.
-- Every parish that was open last year needs a row in contributions.csv. Rows for other years, there,
-  in relief.csv and in the issued file, are ignored, but need a valid year and the right number of
-  cells.
-- Balances come only from contributions.csv, even in a revision. The issued file gives only the
-  bills, and needs no other column but `parish` and `year`.
+- At the top of the folder, any CSV file but relief.csv and estimates.csv is refused if its name
+  contains `relief` or `estimate`, in any case. If one of those two is absent, so is a file whose
+  name differs from it only in case or ending, such as relief.xlsx.
+- Hidden files and Excel's lock files are ignored. A broken link is a file that can't be read.
+- contributions.csv may lack `carried_forward`, and the issued file `billed`, only if no heading
+  contains `bill`, `carried`, `forward` or `balance`, in any case. A blank balance is zero, but a
+  bill can't be blank or negative.
+- contributions.csv has one row for each parish that was open last year, and the issued file one for
+  each that's open this year. No other parish may have one. Rows for other years, there and in
+  relief.csv, are ignored, but need a valid year and the right number of cells.
+- Balances come only from contributions.csv, even in a revision.
 
 ### Returns and estimates
 - A file in returns/ that isn't the return of a parish open in that year is refused. Returns and
@@ -59,8 +62,8 @@ These are the ones that neither SPEC.md nor README.md gives.
 - Accounts match whatever their case. One that's on several lines of a return is added up.
 - An unmapped account stops the assessment, and so does a blank amount that could affect income.
 - If the rules for all parishes take an account out of a category, a parish's own row has to take it
-  out of one as well. So if some parishes keep that collection out of their income, map the payment
-  for each parish instead.
+  out of one as well, though it may name another. So if some parishes keep that collection out of
+  their income, map the payment for each parish instead.
 - A return is refused if it has no line of income, but one that states an income of 0 is accepted.
   It's also refused if it passes on more from a category than that category's lines add up to.
 - A loss may be of any size, and reduces no other category. But the return is refused if anything is
@@ -76,14 +79,19 @@ These are the ones that neither SPEC.md nor README.md gives.
   of a year, which doesn't inherit its account rules. A return for part of a year isn't scaled up.
 - A parish is averaged over the years in which it or any forerunner was open. If there were none, it
   contributes nothing yet.
+- A merged parish has one minimum. It brings forward its forerunners' balances, and its increase is
+  measured from their contributions and relief, together with its own.
 
 ### Sharing the target
 - Averages, bands, caps and what's left after an exemption are rounded down to the cent.
 - When a sum is shared, odd cents go to the largest remainders, and in a tie to the earlier id. Each
   round of redistribution has its own, and so does the minimum. An odd cent of a reduction is a cent
   more that's taken off.
-- A parish that was raised takes its part of the second round on top of the minimum, if the bands
-  charge it and it has no relief.
+- An increase is measured from last year's contribution, and never from the bill.
+- A parish is raised to the minimum whether or not the bands charge it. If they do, and it has no
+  relief, it takes its part of the second round on top. Relief can still take a contribution below
+  the minimum, and a credit can take a bill below it.
+- Relief of 0% is no relief.
 
 ### Reports and warnings
 - A parish has the note `minimum` if anything was added to it, even if it's still below the minimum.
@@ -91,9 +99,14 @@ These are the ones that neither SPEC.md nor README.md gives.
 - A parish has the note `loss` if any category made one in its returns for the averaged years, or in
   its forerunners'. An earlier return doesn't count, even if an estimate rests on it. The note comes
   after the others, but before `ESTIMATED`.
-- A merged parish whose balances cancel out brings nothing forward, so it doesn't by itself give the
-  reports a section "Settling up".
+- The comparison's "Redistributed" holds both rounds and what the minimum added or took off, so it
+  may be below zero. A statement shows them apart. The comparison says so if the target is too small
+  for the minimum.
+- In a revision, or if any parish brings a balance forward, the reports have a section "Settling up",
+  and each statement begins with the bill. A merged parish whose balances cancel out brings nothing
+  forward. The spreadsheet always ends with `brought_forward`, `billed` and `carried_forward`.
 - Asking for the statement of a parish that has merged gives its successor's.
-- A warning about relief.csv names each parish once, as it's written and in the file's order, or as
-  `(blank)`. There are no warnings if a file in the folder is refused.
+- Each other year in relief.csv gets a warning on standard error. It names each parish once, as it's
+  written and in the file's order, or as `(blank)`. There are no warnings if a file in the folder is
+  refused.
 - `publish` never replaces a folder that has anything in it.
